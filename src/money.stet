@@ -1,0 +1,18 @@
+// Exact money, in one currency that has two decimal places.
+
+pub type Money = Decimal(2)
+pub type Price = Money where it >= 0, "can't be negative"
+pub type Percent = Decimal(2) where 0 <= it <= 100, "must be from 0 to 100"
+
+// Takes a percentage off a price, to the nearest cent. Half a cent rounds up.
+pub fn discounted(price: Price, discount: Percent) -> Money {
+  claim 0 <= result <= price
+  claim result.units == (price.units * (10_000 - discount.units) + 5_000) / 10_000
+
+  price.mul_div(10_000 - discount.units, 10_000, :half_up) else never
+}
+
+expect discounted(800, 30) == 560
+expect discounted(800, 0) == 800 and discounted(800, 100) == 0
+expect discounted(999.99, 62.5) == 375.00
+expect discounted(0.01, 50) == 0.01
