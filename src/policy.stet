@@ -1,0 +1,139 @@
+// The insurer's side: replays the discount through every renewal, and prices each one.
+import json { Json }
+import time { Date }
+import ./accidents { Accident, count_faults, faults_between }
+import ./ladder { Ladder, climb, fall, rung_after_claims }
+import ./money { Money, Price, discounted }
+
+pub type Years = Size where it >= 1, "must be at least 1"
+
+// Forgives the first `claims_forgiven` at-fault claims in any `within_years` policy years in a row,
+// if the year began on `from_rung` or higher.
+pub data Protection is Json { claims_forgiven: Size, within_years: Years, from_rung: Size = 0 }
+
+// One policy year, which lasts until the next one starts. The discount applies to `base_premium`
+// and not to `fees`, such as the price of protection.
+pub data Renewal is Json {
+  starts: Date,
+  base_premium: Price,
+  fees: Price = 0,
+  protection: Protection? = none,
+}
+
+// `first_rung` is the rung of the first renewal. `next_renewal` is the day after the last one's
+// cover ends.
+pub data Policy is Json {
+  ladder: Ladder,
+  first_rung: Size,
+  renewals: List<Renewal>,
+  next_renewal: Date,
+}
+  where first_rung < ladder.size, "first_rung isn't on the ladder",
+    renewals.size > 0, "needs at least one renewal",
+    every year in 1..renewals.size { is_earlier(renewals[year - 1].starts, renewals[year].starts) },
+    "each renewal must start after the one before it",
+    is_earlier(renewals[renewals.size - 1].starts, next_renewal),
+    "next_renewal must be after the last renewal starts",
+    every renewal in renewals { (renewal.protection?.from_rung else 0) < ladder.size },
+    "a protection's from_rung isn't on the ladder"
+
+fn is_earlier(first: Date, second: Date) -> Bool { first.day_number() < second.day_number() }
+
+// What the insurer charges at one renewal.
+pub data Quote is Json { rung: Size, premium: Money }
+
+// Returns the day after a policy year's cover ends.
+pub fn Policy.end_of(self, year: Size) -> Date {
+  if year + 1 < @renewals.size { @renewals[year + 1].starts } else { @next_renewal }
+}
+
+// How many of a year's at-fault claims its protection would forgive.
+pub spec fn allowance(policy: Policy, accidents: [Accident], year: Int, rung: Int) -> Int {
+  require 0 <= year < policy.renewals.size
+
+  protection = policy.renewals[year].protection else return 0
+  if rung < protection.from_rung { return 0 }
+  window_start = policy.renewals[max(0, year - protection.within_years + 1)].starts
+  used = faults_between(accidents, window_start, policy.renewals[year].starts)
+  max(0, protection.claims_forgiven - used)
+}
+
+// The one rung that a renewal lands on, by the insurer's rules.
+pub spec fn rung_at(policy: Policy, accidents: [Accident], year: Int) -> Int {
+  require 0 <= year < policy.renewals.size
+  claim 0 <= result < policy.ladder.size
+  decreases year
+
+  if year == 0 { return policy.first_rung }
+  last = rung_at(policy, accidents, year - 1)
+  faults = faults_between(accidents, policy.renewals[year - 1].starts, policy.renewals[year].starts)
+  if faults == 0 { return min(last + 1, policy.ladder.size - 1) }
+  rung_after_claims(policy.ladder, last, faults - allowance(policy, accidents, year - 1, last))
+}
+
+// A renewal's premium on a rung, in cents.
+pub spec fn cents_on_rung(policy: Policy, year: Int, rung: Int) -> Int {
+  require 0 <= year < policy.renewals.size, 0 <= rung < policy.ladder.size
+
+  renewal = policy.renewals[year]
+  (renewal.base_premium.units * (10_000 - policy.ladder[rung].discount.units) + 5_000) / 10_000
+    + renewal.fees.units
+}
+
+// A renewal's premium after these accidents, in cents.
+pub spec fn cents_at(policy: Policy, accidents: [Accident], year: Int) -> Int {
+  require 0 <= year < policy.renewals.size
+
+  cents_on_rung(policy, year, rung_at(policy, accidents, year))
+}
+
+// Returns a quote for each renewal, as if these were the only accidents.
+pub fn Policy.replay(self, accidents: [Accident]) -> List<Quote> {
+  claim result.size == @renewals.size
+  claim every year, quote in result {
+    quote.rung < @ladder.size and quote.rung == rung_at(self, accidents, year)
+  }
+
+  claim every year, quote in result {
+    quote.premium >= 0 and quote.premium.units == cents_at(self, accidents, year)
+  }
+
+  var quotes = List<Quote>(), rung = @first_rung
+  for year, renewal in @renewals {
+    invariant rung < @ladder.size and quotes.size == year
+    invariant if year < @renewals.size { rung == rung_at(self, accidents, year) }
+    invariant every done, quote in quotes { quote.rung == rung_at(self, accidents, done) }
+    invariant every done, quote in quotes {
+      quote.premium >= 0 and quote.premium.units == cents_at(self, accidents, done)
+    }
+
+    premium = discounted(renewal.base_premium, @ladder[rung].discount) + renewal.fees
+    quotes.push(Quote { rung, premium })
+    rung = @next_rung(accidents, year, rung)
+  }
+
+  quotes
+}
+
+// A year whose claims are all forgiven keeps its rung, but doesn't climb.
+fn Policy.next_rung(self, accidents: [Accident], year: Size, rung: Size) -> Size {
+  require year < @renewals.size, rung < @ladder.size
+
+  faults = count_faults(accidents, @renewals[year].starts, @end_of(year))
+  if faults == 0 { return climb(@ladder, rung) }
+  forgiven = min(faults, @forgivable(accidents, year, rung))
+  fall(@ladder, rung, faults - forgiven)
+}
+
+fn Policy.forgivable(self, accidents: [Accident], year: Size, rung: Size) -> Size {
+  require year < @renewals.size
+  claim result == allowance(self, accidents, year, rung)
+
+  renewal = @renewals[year]
+  protection = renewal.protection else return 0
+  if rung < protection.from_rung { return 0 }
+
+  years_back = min(year, protection.within_years - 1)
+  used = count_faults(accidents, @renewals[year - years_back].starts, renewal.starts)
+  protection.claims_forgiven - min(used, protection.claims_forgiven)
+}

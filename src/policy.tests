@@ -1,0 +1,69 @@
+import json
+import ./samples { crash, day, five_years }
+
+fn rungs(policy: Policy, dates: [Str]) -> List<Size> {
+  policy.replay(dates.map(date => crash(date))).map(quote => quote.rung)
+}
+
+test "claim-free years climb to the top, and stay there" {
+  expect rungs(five_years(2), []) == [2, 3, 4, 5, 5]
+  expect five_years(2).replay([]).map(quote => quote.premium) == [700, 600, 500, 400, 400]
+}
+
+test "each at-fault claim drops the next renewal" {
+  expect rungs(five_years(5), ["2020-06-01"]) == [5, 3, 4, 5, 5]
+  expect rungs(five_years(5), ["2020-06-01", "2020-06-01"]) == [5, 1, 2, 3, 4]
+  expect rungs(five_years(5), ["2024-12-31"]) == [5, 5, 5, 5, 5]
+}
+
+test "an accident on the day of a renewal belongs to the new year" {
+  expect rungs(five_years(5), ["2020-12-31"]) == [5, 3, 4, 5, 5]
+  expect rungs(five_years(5), ["2021-01-01"]) == [5, 5, 3, 4, 5]
+}
+
+test "a year with only a cleared accident is claim-free" {
+  expect five_years(2).replay([crash("2020-06-01", fault: :cleared)]) == five_years(2).replay([])
+}
+
+test "fees aren't discounted" {
+  var policy = five_years(4)
+  policy.renewals[0].fees = 25.50
+  expect policy.replay([])[0] == Quote { rung: 4, premium: 525.50 }
+}
+
+const one_in_three = Protection { claims_forgiven: 1, within_years: 3, from_rung: 3 }
+
+test "a forgiven claim keeps the rung, but doesn't climb" {
+  expect rungs(five_years(3, one_in_three), ["2020-06-01"]) == [3, 3, 4, 5, 5]
+}
+
+test "protection is used up until its years have passed" {
+  policy = five_years(5, one_in_three)
+  expect rungs(policy, ["2020-06-01", "2020-07-01"]) == [5, 3, 4, 5, 5]
+  expect rungs(policy, ["2020-06-01", "2022-12-31"]) == [5, 5, 5, 3, 4]
+  expect rungs(policy, ["2020-06-01", "2023-01-01"]) == [5, 5, 5, 5, 5]
+}
+
+test "protection needs its rung, and covers only the years that have it" {
+  expect rungs(five_years(2, one_in_three), ["2020-06-01"]) == [2, 0, 1, 2, 3]
+
+  var policy = five_years(5, one_in_three)
+  policy.renewals[1].protection = none
+  expect rungs(policy, ["2021-06-01"]) == [5, 5, 3, 4, 5]
+}
+
+// Returns why the sample policy can't be read once a part of its JSON is replaced.
+fn refusal(part: Str, replacement: Str) -> Text {
+  written = json.encode(five_years(2, one_in_three)).replace(part, replacement)
+  _ = json.decode<Policy>(written) catch e { return "{e}" }
+  "accepted"
+}
+
+test "a policy that contradicts itself is refused" {
+  expect refusal(`"first_rung":2`, `"first_rung":5`) == "accepted"
+  expect refusal(`"first_rung":2`, `"first_rung":6`).contains("first_rung isn't on the ladder")
+  expect refusal(`"from_rung":3`, `"from_rung":6`).contains("from_rung isn't on the ladder")
+  expect refusal("2022-01-01", "2021-01-01").contains("must start after the one before it")
+  expect refusal("2025-01-01", "2024-01-01").contains("next_renewal must be after")
+  expect refusal("1000.00", "-1").contains("can't be negative")
+}

@@ -1,0 +1,33 @@
+// Samples that the tests of several modules share.
+import time { Date }
+import ./accidents { Accident, Fault }
+import ./ladder { Ladder, Rung }
+import ./policy { Policy, Protection, Renewal }
+
+pub fn day(written: Str) -> Date { Date.parse(written) else panic("a test's date is valid") }
+
+// A claim drops two rungs.
+const six_rungs: Ladder = [
+  Rung { discount: 0, after_claim: 0 },
+  Rung { discount: 20, after_claim: 0 },
+  Rung { discount: 30, after_claim: 0 },
+  Rung { discount: 40, after_claim: 1 },
+  Rung { discount: 50, after_claim: 2 },
+  Rung { discount: 60, after_claim: 3 },
+]
+
+// Renews on each January 1 from 2020 to 2024, for 1,000 before the discount.
+pub fn five_years(first_rung: Size, protection: Protection? = none) -> Policy {
+  renewals = [2020, 2021, 2022, 2023, 2024].map(year => Renewal {
+    starts: day("{year}-01-01"),
+    base_premium: 1000,
+    protection,
+  })
+
+  Policy { ladder: six_rungs, first_rung, renewals, next_renewal: day("2025-01-01") }
+}
+
+// The accident's id is its date.
+pub fn crash(date: Str, driver: Str = "Ann", fault: Fault = :at_fault) -> Accident {
+  Accident { id: date, date: day(date), driver, fault }
+}
