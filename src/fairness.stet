@@ -1,0 +1,70 @@
+// Proves that fewer at-fault accidents never make a renewal dearer, whatever the protection.
+import time { Date }
+import ./accidents { Accident, faults_between }
+import ./ladder { Ladder, rung_after_claims }
+import ./policy { Policy, allowance, cents_at, cents_on_rung, rung_at }
+
+// No stretch of time has more at-fault accidents in `better` than in `worse`.
+pub spec fn is_no_worse(better: [Accident], worse: [Accident]) -> Bool {
+  every from: Date {
+    every until: Date {
+      faults_between(better, from, until) <= faults_between(worse, from, until)
+    }
+  }
+}
+
+pub proof fn fewer_faults_cost_no_more(
+  policy: Policy,
+  better: [Accident],
+  worse: [Accident],
+  year: Int,
+) {
+  require 0 <= year < policy.renewals.size, is_no_worse(better, worse)
+  claim cents_at(policy, better, year) <= cents_at(policy, worse, year)
+
+  fewer_faults_land_no_lower(policy, better, worse, year)
+  higher_rung_costs_no_more(
+    policy,
+    year,
+    rung_at(policy, better, year),
+    rung_at(policy, worse, year),
+  )
+}
+
+proof fn higher_rung_costs_no_more(policy: Policy, year: Int, high: Int, low: Int) {
+  require 0 <= year < policy.renewals.size, 0 <= low <= high < policy.ladder.size
+  claim cents_on_rung(policy, year, high) <= cents_on_rung(policy, year, low)
+}
+
+proof fn fewer_faults_land_no_lower(
+  policy: Policy,
+  better: [Accident],
+  worse: [Accident],
+  year: Int,
+) {
+  require 0 <= year < policy.renewals.size, is_no_worse(better, worse)
+  claim rung_at(policy, better, year) >= rung_at(policy, worse, year)
+  decreases year
+
+  if year > 0 {
+    fewer_faults_land_no_lower(policy, better, worse, year - 1)
+    high = rung_at(policy, better, year - 1)
+    low = rung_at(policy, worse, year - 1)
+    from = policy.renewals[year - 1].starts
+    until = policy.renewals[year].starts
+    fewer = faults_between(better, from, until) - allowance(policy, better, year - 1, high)
+    more = faults_between(worse, from, until) - allowance(policy, worse, year - 1, low)
+    prove fewer <= more
+    fewer_claims_fall_no_lower(policy.ladder, high, low, fewer, more)
+  }
+}
+
+proof fn fewer_claims_fall_no_lower(ladder: Ladder, high: Int, low: Int, fewer: Int, more: Int) {
+  require 0 <= low <= high < ladder.size, fewer <= more
+  claim rung_after_claims(ladder, high, fewer) >= rung_after_claims(ladder, low, more)
+  decreases more
+
+  if fewer > 0 {
+    fewer_claims_fall_no_lower(ladder, high, low, fewer - 1, more - 1)
+  }
+}

@@ -1,0 +1,84 @@
+// Works out what each accident added to the premiums, by replaying without it and with it.
+import json { Json }
+import ./accidents { Accident }
+import ./fairness { fewer_faults_cost_no_more, is_no_worse }
+import ./money { Money }
+import ./policy { Policy, cents_at }
+
+// What one accident costs its driver. `rises` has an amount for each renewal.
+pub data Surcharge is Json { accident: Accident, rises: List<Money>, total: Money }
+
+// All the premiums after these accidents, in cents.
+pub spec fn total_cents(policy: Policy, accidents: [Accident]) -> Int {
+  range_list(0, policy.renewals.size).sum(year => cents_at(policy, accidents, year))
+}
+
+// Returns a surcharge for each accident. Each is replayed on top of those listed before it.
+// Leaving out one accident at a time from the whole list wouldn't do: where two overlap, as at the
+// bottom of the ladder or under protection, those rises don't add up to what the insurer charged.
+pub fn attribute(policy: Policy, accidents: [Accident]) -> List<Surcharge> {
+  claim result.size == accidents.size
+  claim every at, surcharge in result { is_surcharge_for(surcharge, policy, accidents, at) }
+  claim result.sum(surcharge => surcharge.total.units)
+    == total_cents(policy, accidents) - total_cents(policy, [])
+
+  var surcharges = List<Surcharge>()
+  for at in 0..accidents.size {
+    invariant surcharges.size == at
+    invariant every done, surcharge in surcharges {
+      is_surcharge_for(surcharge, policy, accidents, done)
+    }
+
+    invariant surcharges.sum(surcharge => surcharge.total.units)
+      == total_cents(policy, accidents[..at]) - total_cents(policy, [])
+
+    surcharges.push(surcharge_for(policy, accidents, at))
+  }
+
+  surcharges
+}
+
+// The surcharge is the rise that the accident at `at` caused. It's never a gain, and it's nothing
+// if the driver was cleared.
+pub spec fn is_surcharge_for(
+  surcharge: Surcharge,
+  policy: Policy,
+  accidents: [Accident],
+  at: Int,
+) -> Bool {
+  0 <= at < accidents.size
+    and surcharge.accident == accidents[at]
+    and surcharge.total.units
+      == total_cents(policy, accidents[..at + 1]) - total_cents(policy, accidents[..at])
+    and surcharge.total >= 0
+    and (surcharge.accident.fault is :at_fault or surcharge.total == 0)
+}
+
+fn surcharge_for(policy: Policy, accidents: [Accident], at: Size) -> Surcharge {
+  require at < accidents.size
+  claim is_surcharge_for(result, policy, accidents, at)
+
+  without_it = policy.replay(accidents[..at])
+  with_it = policy.replay(accidents[..at + 1])
+  prove is_no_worse(accidents[..at], accidents[..at + 1])
+  prove if accidents[at].fault is :cleared { is_no_worse(accidents[..at + 1], accidents[..at]) }
+
+  var rises = List<Money>(), total: Money = 0
+  for year in 0..policy.renewals.size {
+    invariant total.units
+      == range_list(0, year).sum(done => cents_at(policy, accidents[..at + 1], done))
+        - range_list(0, year).sum(done => cents_at(policy, accidents[..at], done))
+    invariant total >= 0 and (accidents[at].fault is :at_fault or total == 0)
+
+    rise = with_it[year].premium - without_it[year].premium
+    proof fewer_faults_cost_no_more(policy, accidents[..at], accidents[..at + 1], year)
+    prove if accidents[at].fault is :cleared { rise == 0 } by {
+      fewer_faults_cost_no_more(policy, accidents[..at + 1], accidents[..at], year)
+    }
+
+    rises.push(rise)
+    total += rise
+  }
+
+  Surcharge { accident: accidents[at], rises, total }
+}

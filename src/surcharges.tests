@@ -1,0 +1,32 @@
+import ./policy { Protection }
+import ./samples { crash, five_years }
+
+fn totals(policy: Policy, accidents: [Accident]) -> List<Money> {
+  attribute(policy, accidents).map(surcharge => surcharge.total)
+}
+
+test "an accident costs the rise at every renewal until the discount has recovered" {
+  surcharge = attribute(five_years(5), [crash("2020-06-01")])[0]
+  expect surcharge.rises == [0, 200, 100, 0, 0] and surcharge.total == 300
+}
+
+test "a cleared accident costs nothing, even between two that were at fault" {
+  accidents = [crash("2020-02-01"), crash("2020-03-01", fault: :cleared), crash("2020-04-01")]
+  expect totals(five_years(5), accidents) == [300, 0, 700]
+}
+
+test "a later accident doesn't change what an earlier one cost" {
+  expect totals(five_years(5), [crash("2020-06-01"), crash("2021-06-01")]) == [300, 800]
+}
+
+// Leaving out either one alone would change nothing, and nobody would pay the 900.
+test "the first of two accidents that each reach the bottom pays for the fall" {
+  expect totals(five_years(1), [crash("2020-02-01"), crash("2020-03-01")]) == [900, 0]
+}
+
+test "a forgiven accident costs only the year that it didn't climb" {
+  protection = Protection { claims_forgiven: 1, within_years: 3 }
+  expect totals(five_years(5, protection), [crash("2020-06-01")]) == [0]
+  expect totals(five_years(4, protection), [crash("2020-06-01")]) == [100]
+  expect totals(five_years(5, protection), [crash("2020-06-01"), crash("2021-06-01")]) == [0, 300]
+}
