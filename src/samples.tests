@@ -2,6 +2,7 @@
 import time { Date }
 import ./accidents { Accident, Fault }
 import ./ladder { Ladder, Rung }
+import ./members { Member }
 import ./policy { Policy, Protection, Renewal }
 
 pub fn day(written: Str) -> Date { Date.parse(written) else panic("a test's date is valid") }
@@ -30,4 +31,8 @@ pub fn five_years(first_rung: Size, protection: Protection? = none) -> Policy {
 // The accident's id is its date.
 pub fn crash(date: Str, driver: Str = "Ann", fault: Fault = :at_fault) -> Accident {
   Accident { id: date, date: day(date), driver, fault }
+}
+
+pub fn member(name: Str, joined: Str, left: Str? = none) -> Member {
+  Member { name, joined: day(joined), left: left.map(written => day(written)) }
 }
