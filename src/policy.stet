@@ -47,6 +47,8 @@ pub fn Policy.end_of(self, year: Size) -> Date {
   if year + 1 < @renewals.size { @renewals[year + 1].starts } else { @next_renewal }
 }
 
+pub fn Policy.covers(self, day: Date) -> Bool { @renewals[0].starts <= day < @next_renewal }
+
 // How many of a year's at-fault claims its protection would forgive.
 pub spec fn allowance(policy: Policy, accidents: [Accident], year: Int, rung: Int) -> Int {
   require 0 <= year < policy.renewals.size

@@ -1,8 +1,10 @@
 // Samples that the tests of several modules share.
 import time { Date }
 import ./accidents { Accident, Fault }
+import ./history { History, Payment }
 import ./ladder { Ladder, Rung }
 import ./members { Member }
+import ./money { Money }
 import ./policy { Policy, Protection, Renewal }
 
 pub fn day(written: Str) -> Date { Date.parse(written) else panic("a test's date is valid") }
@@ -35,4 +37,21 @@ pub fn crash(date: Str, driver: Str = "Ann", fault: Fault = :at_fault) -> Accide
 
 pub fn member(name: Str, joined: Str, left: Str? = none) -> Member {
   Member { name, joined: day(joined), left: left.map(written => day(written)) }
+}
+
+pub fn paid(name: Str, amount: Money) -> Payment { Payment { member: name, amount } }
+
+// Ann crashed in 2020 and left as 2022 began, when Cy joined. The ordinary premium is 400 a year,
+// and her accident added 300. Everyone has paid what they owed.
+pub fn street() -> History {
+  History {
+    policy: five_years(5),
+    members: [
+      member("Ann", "2020-01-01", "2022-01-01"),
+      member("Bo", "2020-01-01"),
+      member("Cy", "2022-01-01"),
+    ],
+    accidents: [crash("2020-06-01", "Ann")],
+    payments: [paid("Ann", 700), paid("Bo", 1000), paid("Cy", 600)],
+  }
 }

@@ -1,0 +1,32 @@
+import ./samples { crash, member, paid, street }
+
+fn with_accident(take accident: Accident) -> History {
+  var history = street()
+  history.accidents.push(accident)
+  history
+}
+
+test "names and ids can't be repeated" {
+  twins = History { ..street(), members: street().members + [member("Bo", "2023-01-01")] }
+  expect twins.check() fails :repeated_member("Bo")
+  expect with_accident(crash("2020-06-01", "Bo")).check() fails :repeated_accident("2020-06-01")
+}
+
+test "every driver and payer is a member, present or former" {
+  with_accident(crash("2023-06-01", "Ann")).check()
+  expect with_accident(crash("2023-06-01", "Di")).check() fails :unknown_member("Di")
+  expect History { ..street(), payments: [paid("ann", 1)] }.check() fails :unknown_member("ann")
+}
+
+test "an accident is in one of the policy's years" {
+  with_accident(crash(each("2020-01-01", "2024-12-31"))).check()
+  outside = each("2019-12-31", "2025-01-01")
+  expect with_accident(crash(outside)).check() fails :not_covered(id) and id == outside
+}
+
+test "money that could overflow a sum is refused" {
+  room = Money.units(Int.max_value()) - 5000
+  History { ..street(), payments: [paid("Ann", room)] }.check()
+  amount = each(room + 0.01, -room - 0.01, Money.units(Int.min_value()))
+  expect History { ..street(), payments: [paid("Ann", amount)] }.check() fails :too_much_money
+}
