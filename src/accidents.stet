@@ -8,6 +8,29 @@ pub type Fault = at_fault | cleared
 // `driver` is the name of the member who answers for the accident.
 pub data Accident is Json { id: Text, date: Date, driver: Text, fault: Fault }
 
+// The insurer's new decisions, by accident id. An accident that isn't named keeps its fault.
+pub type Decisions = Map<Text, Fault>
+
+// Accidents on the same day stay in the order that they were listed.
+pub fn in_date_order(accidents: [Accident]) -> List<Accident> {
+  claim is_permutation(result, accidents)
+  claim every at in 1..result.size { result[at - 1].date <= result[at].date }
+
+  accidents.sorted_by(accident => accident.date)
+}
+
+pub fn redecide(accidents: [Accident], decisions: Decisions) -> List<Accident> {
+  claim result.size == accidents.size
+  claim every at, accident in accidents {
+    result[at] == Accident { ..accident, fault: decisions.get(accident.id) else accident.fault }
+  }
+
+  accidents.map(accident => Accident {
+    ..accident,
+    fault: decisions.get(accident.id) else accident.fault,
+  })
+}
+
 // The number of at-fault accidents on or after `from`, and before `until`.
 pub spec fn faults_between(accidents: [Accident], from: Date, until: Date) -> Int {
   accidents.count(accident => accident.fault is :at_fault and from <= accident.date < until)

@@ -3,20 +3,51 @@ import json { Json }
 import ./accidents { Accident }
 import ./fairness { fewer_faults_cost_no_more, is_no_worse }
 import ./money { Money }
-import ./policy { Policy, cents_at }
+import ./policy { Policy, Quote, cents_at, rung_at }
 
 // What one accident costs its driver. `rises` has an amount for each renewal.
 pub data Surcharge is Json { accident: Accident, rises: List<Money>, total: Money }
+
+// What the insurer charges under one set of decisions. `total` is the sum of the quotes.
+pub data Bill is Json { quotes: List<Quote>, surcharges: List<Surcharge>, total: Money }
 
 // All the premiums after these accidents, in cents.
 pub spec fn total_cents(policy: Policy, accidents: [Accident]) -> Int {
   range_list(0, policy.renewals.size).sum(year => cents_at(policy, accidents, year))
 }
 
+pub fn bill(policy: Policy, accidents: [Accident]) -> Bill {
+  claim is_bill_for(result, policy, accidents)
+
+  quotes = policy.replay(accidents)
+  Bill {
+    quotes,
+    surcharges: attribute(policy, accidents),
+    total: quotes.sum(quote => quote.premium),
+  }
+}
+
+// Each renewal is on its one rung, and the surcharges account for all that the accidents added.
+pub spec fn is_bill_for(bill: Bill, policy: Policy, accidents: [Accident]) -> Bool {
+  bill.quotes.size == policy.renewals.size
+    and every year, quote in bill.quotes {
+      quote.rung < policy.ladder.size
+        and quote.rung == rung_at(policy, accidents, year)
+        and quote.premium.units == cents_at(policy, accidents, year)
+    }
+    and bill.total.units == total_cents(policy, accidents)
+    and bill.surcharges.size == accidents.size
+    and every at, surcharge in bill.surcharges {
+      is_surcharge_for(surcharge, policy, accidents, at)
+    }
+    and bill.surcharges.sum(surcharge => surcharge.total.units)
+      == bill.total.units - total_cents(policy, [])
+}
+
 // Returns a surcharge for each accident. Each is replayed on top of those listed before it.
 // Leaving out one accident at a time from the whole list wouldn't do: where two overlap, as at the
 // bottom of the ladder or under protection, those rises don't add up to what the insurer charged.
-pub fn attribute(policy: Policy, accidents: [Accident]) -> List<Surcharge> {
+fn attribute(policy: Policy, accidents: [Accident]) -> List<Surcharge> {
   claim result.size == accidents.size
   claim every at, surcharge in result { is_surcharge_for(surcharge, policy, accidents, at) }
   claim result.sum(surcharge => surcharge.total.units)
