@@ -1,5 +1,6 @@
 // All that the neighbors know about their car's insurance, and the checks that it fits together.
 import json { Json }
+import time { Date }
 import ./accidents { Accident }
 import ./members { Member }
 import ./money { Money }
@@ -24,6 +25,9 @@ pub type Problem =
   | unknown_member(name: Text)
   | not_covered(id: Text)
   | too_much_money
+  | unknown_accident(id: Text)
+  | nobody_to_pay(day: Date)
+  | payments_differ(paid: Money, premiums: List<Money>)
 
 Problem is Shown {
   fn text(self) -> Text {
@@ -33,6 +37,12 @@ Problem is Shown {
       :unknown_member(name) => "no member is named \"{name}\""
       :not_covered(id) => "accident \"{id}\" isn't in any of the policy's years"
       :too_much_money => "the premiums, fees and payments are too large to add up"
+      :unknown_accident(id) => "no accident has the id \"{id}\""
+      :nobody_to_pay(day) => "the car was insured on {day}, but had no members"
+      :payments_differ(paid, premiums) => {
+        terms = premiums.map(premium => "{premium}").join(" + ")
+        "the payments come to {paid}, but the premiums so far come to {premiums.sum()} ({terms})"
+      }
     }
   }
 }

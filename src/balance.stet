@@ -1,0 +1,103 @@
+// Proves that the members' accounts add up to the insurer's bill.
+part of settlement
+
+// Every share, surcharge and payment is in exactly one account.
+proof fn accounts_balance(accounts: [Account], history: History, years: [Year], after: Bill) {
+  require accounts.size == history.members.size
+  require every at, account in accounts { is_account_for(account, history, at, years, after) }
+  require are_shared_fairly(years, history.policy, history.members)
+  require every surcharge in after.surcharges {
+    names_one_member(history.members, surcharge.accident.driver)
+  }
+
+  require every payment in history.payments { names_one_member(history.members, payment.member) }
+  claim accounts.sum(account => account.adjustment.units)
+    == total_cents(history.policy, [])
+      + after.surcharges.sum(surcharge => surcharge.total.units)
+      - history.payments.sum(payment => payment.amount.units)
+
+  members = history.members
+  shares_add_up(years, history.policy, members)
+  surcharges_add_up(after.surcharges, members)
+  payments_add_up(history.payments, members)
+  prove accounts.sum(account => account.ordinary.units)
+    == range_list(0, members.size).sum(at => cents_shared(years, at))
+  prove accounts.sum(account => account.surcharge_after.units)
+    == members.sum(member => cents_surcharged(after.surcharges, member.name))
+  prove accounts.sum(account => account.paid.units)
+    == members.sum(member => cents_paid(history.payments, member.name))
+}
+
+proof fn shares_add_up(years: [Year], policy: Policy, members: [Member]) {
+  require are_shared_fairly(years, policy, members)
+  claim range_list(0, members.size).sum(at => cents_shared(years, at)) == total_cents(policy, [])
+
+  sum_by_rows_or_columns(
+    range_list(0, members.size),
+    years,
+    (at, year) => year.shares.get(at)?.units else 0,
+    at => cents_shared(years, at),
+    year => year.ordinary_premium.units,
+  )
+}
+
+proof fn surcharges_add_up(surcharges: [Surcharge], members: [Member]) {
+  require every surcharge in surcharges { names_one_member(members, surcharge.accident.driver) }
+  claim members.sum(member => cents_surcharged(surcharges, member.name))
+    == surcharges.sum(surcharge => surcharge.total.units)
+
+  prove every surcharge in surcharges {
+    cents_assigned(members, surcharge.accident.driver, surcharge.total.units)
+      == surcharge.total.units
+  } by {
+    assigned_once(members, surcharge.accident.driver, surcharge.total.units)
+  }
+
+  sum_by_rows_or_columns(
+    members,
+    surcharges,
+    (member, surcharge) => if surcharge.accident.driver == member.name {
+      surcharge.total.units
+    } else {
+      0
+    },
+    member => cents_surcharged(surcharges, member.name),
+    surcharge => surcharge.total.units,
+  )
+}
+
+proof fn payments_add_up(payments: [Payment], members: [Member]) {
+  require every payment in payments { names_one_member(members, payment.member) }
+  claim members.sum(member => cents_paid(payments, member.name))
+    == payments.sum(payment => payment.amount.units)
+
+  prove every payment in payments {
+    cents_assigned(members, payment.member, payment.amount.units) == payment.amount.units
+  } by {
+    assigned_once(members, payment.member, payment.amount.units)
+  }
+
+  sum_by_rows_or_columns(
+    members,
+    payments,
+    (member, payment) => if payment.member == member.name { payment.amount.units } else { 0 },
+    member => cents_paid(payments, member.name),
+    payment => payment.amount.units,
+  )
+}
+
+spec fn cents_assigned(members: [Member], name: Str, cents: Int) -> Int {
+  members.sum(member => if name == member.name { cents } else { 0 })
+}
+
+proof fn assigned_once(members: [Member], name: Str, cents: Int) {
+  require names_one_member(members, name)
+  claim cents_assigned(members, name, cents) == cents
+
+  sum_scaled(
+    members,
+    cents,
+    member => Int(member.name == name),
+    member => if name == member.name { cents } else { 0 },
+  )
+}

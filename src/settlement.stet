@@ -1,0 +1,205 @@
+// The library's entry point: `settle` says who pays or gets what when the insurer changes its mind.
+part balance
+
+import json { Json }
+import time { Date }
+import ./accidents { Decisions, in_date_order, redecide }
+import ./history { History, Payment, Problem, names_one_member }
+import ./members { Member, Period, cents_while_member, share }
+import ./money { Money }
+import ./policy { Policy, cents_at }
+import ./surcharges { Bill, Surcharge, bill, is_bill_for, total_cents }
+
+// The premium that a renewal would have had with no at-fault accidents. `shares` has an amount for
+// each member.
+pub data Year is Json { starts: Date, ordinary_premium: Money, shares: List<Money> }
+
+// One member's totals. A positive adjustment is for them to pay, and a negative one is their
+// refund.
+pub data Account is Json {
+  member: Text,
+  ordinary: Money,
+  surcharge_before: Money,
+  surcharge_after: Money,
+  paid: Money,
+  adjustment: Money,
+}
+
+// `before` is the bill under the insurer's earlier decisions, and `after` under its new ones. A
+// positive `insurer_adjustment` is owed to the insurer, and a negative one is its refund.
+pub data Settlement is Json {
+  before: Bill,
+  after: Bill,
+  years: List<Year>,
+  accounts: List<Account>,
+  insurer_adjustment: Money,
+}
+
+// Years and accounts are in the history's order, and surcharges are in date order.
+pub fn settle(history: History, decisions: Decisions) -> Settlement fails Problem {
+  spec earlier = in_date_order(history.accidents)
+  spec revised = redecide(earlier, decisions)
+
+  // Each renewal is on exactly one rung, and each accident costs the rise that it caused.
+  claim if succeeds { is_bill_for(result.before, history.policy, earlier) }
+  claim if succeeds { is_bill_for(result.after, history.policy, revised) }
+
+  // A cleared driver bears no surcharge for that accident.
+  claim if succeeds {
+    every surcharge in result.after.surcharges {
+      if decisions.get(surcharge.accident.id) is some(:cleared) { surcharge.total == 0 }
+    }
+  }
+
+  // Nobody shares ordinary premiums from before joining, or from after leaving.
+  claim if succeeds {
+    are_shared_fairly(result.years, history.policy, history.members)
+  }
+
+  // Each member ends up having paid for those shares and their own accidents, and nothing else.
+  claim if succeeds {
+    result.accounts.size == history.members.size and every at, account in result.accounts {
+      is_account_for(account, history, at, result.years, result.after)
+    }
+  }
+
+  // The neighbors' adjustments add up exactly to the insurer's.
+  claim if succeeds {
+    result.insurer_adjustment.units
+      == total_cents(history.policy, revised) - total_cents(history.policy, earlier)
+  }
+
+  claim if succeeds {
+    result.accounts.sum(account => account.adjustment.units) == result.insurer_adjustment.units
+  }
+
+  history.check()
+  for id, _ in decisions {
+    if not history.accidents.any(accident => accident.id == id) { fail :unknown_accident(id) }
+  }
+
+  years = share_ordinary_premiums(history.policy, history.members)
+  accidents = in_date_order(history.accidents)
+  before = bill(history.policy, accidents)
+  after = bill(history.policy, redecide(accidents, decisions))
+
+  // Otherwise a missing payment or a mistyped rule would be passed off as the insurer's adjustment.
+  paid = history.payments.sum(payment => payment.amount)
+  if paid != before.total {
+    fail :payments_differ(paid, before.quotes.map(quote => quote.premium))
+  }
+
+  var accounts = List<Account>()
+  for at in 0..history.members.size {
+    invariant accounts.size == at
+    invariant every done, account in accounts {
+      is_account_for(account, history, done, years, after)
+    }
+
+    accounts.push(account_for(history, at, years, before, after))
+  }
+
+  proof accounts_balance(accounts, history, years, after)
+  Settlement { before, after, years, accounts, insurer_adjustment: after.total - before.total }
+}
+
+// Each ordinary premium is shared out in full, and no share is more than the cost of the days for
+// which that member belonged.
+pub spec fn are_shared_fairly(years: [Year], policy: Policy, members: [Member]) -> Bool {
+  years.size == policy.renewals.size
+    and every at, year in years { is_shared_fairly(year, policy, at, members) }
+}
+
+pub spec fn is_shared_fairly(year: Year, policy: Policy, at: Int, members: [Member]) -> Bool {
+  require 0 <= at < policy.renewals.size
+
+  premium = cents_at(policy, [], at)
+  period = Period {
+    from: policy.renewals[at].starts.day_number(),
+    until: policy.end_of(at).day_number(),
+  }
+
+  year.ordinary_premium.units == premium
+    and year.shares.size == members.size
+    and year.shares.sum(part => part.units) == premium
+    and every index, part in year.shares {
+      0 <= part.units <= cents_while_member(premium, period, members[index])
+    }
+}
+
+fn share_ordinary_premiums(policy: Policy, members: [Member]) -> List<Year> fails Problem {
+  claim if succeeds { are_shared_fairly(result, policy, members) }
+
+  var years = List<Year>()
+  for at, quote in policy.replay([]) {
+    invariant years.size == at
+    invariant every done, year in years { is_shared_fairly(year, policy, done, members) }
+
+    starts = policy.renewals[at].starts
+    period = Period { from: starts.day_number(), until: policy.end_of(at).day_number() }
+    shares = share(quote.premium, period, members) catch gap { fail :nobody_to_pay(gap.day) }
+    years.push(Year { starts, ordinary_premium: quote.premium, shares })
+  }
+
+  years
+}
+
+pub spec fn cents_shared(years: [Year], member: Int) -> Int {
+  years.sum(year => year.shares.get(member)?.units else 0)
+}
+
+pub spec fn cents_surcharged(surcharges: [Surcharge], name: Str) -> Int {
+  surcharges.sum(surcharge => if surcharge.accident.driver == name {
+    surcharge.total.units
+  } else {
+    0
+  })
+}
+
+pub spec fn cents_paid(payments: [Payment], name: Str) -> Int {
+  payments.sum(payment => if payment.member == name { payment.amount.units } else { 0 })
+}
+
+pub spec fn is_account_for(
+  account: Account,
+  history: History,
+  at: Int,
+  years: [Year],
+  after: Bill,
+) -> Bool {
+  0 <= at < history.members.size
+    and account.member == history.members[at].name
+    and account.ordinary.units == cents_shared(years, at)
+    and account.surcharge_after.units == cents_surcharged(after.surcharges, account.member)
+    and account.paid.units == cents_paid(history.payments, account.member)
+    and account.paid.units + account.adjustment.units
+      == account.ordinary.units + account.surcharge_after.units
+}
+
+fn account_for(history: History, at: Size, years: [Year], before: Bill, after: Bill) -> Account {
+  require at < history.members.size
+  claim is_account_for(result, history, at, years, after)
+
+  name = history.members[at].name
+  ordinary = years.sum(year => year.shares[at])
+  surcharge_after = surcharge_on(after, name)
+  paid = history.payments.sum(payment => if payment.member == name { payment.amount } else { 0 })
+  Account {
+    member: name,
+    ordinary,
+    surcharge_before: surcharge_on(before, name),
+    surcharge_after,
+    paid,
+    adjustment: ordinary + surcharge_after - paid,
+  }
+}
+
+fn surcharge_on(charged: Bill, name: Str) -> Money {
+  claim result.units == cents_surcharged(charged.surcharges, name)
+
+  charged.surcharges.sum(surcharge => if surcharge.accident.driver == name {
+    surcharge.total
+  } else {
+    0
+  })
+}
