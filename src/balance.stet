@@ -1,4 +1,5 @@
-// Proves that the members' accounts add up to the insurer's bill.
+// Proves that the members' accounts add up to the insurer's bill, and that clearing a driver can't
+// raise it.
 part of settlement
 
 // Every share, surcharge and payment is in exactly one account.
@@ -100,4 +101,21 @@ proof fn assigned_once(members: [Member], name: Str, cents: Int) {
     member => Int(member.name == name),
     member => if name == member.name { cents } else { 0 },
   )
+}
+
+proof fn clearing_costs_no_more(policy: Policy, earlier: [Accident], revised: [Accident]) {
+  require revised.size == earlier.size
+  require every at, accident in revised {
+    accident.date == earlier[at].date
+      and (accident.fault is :cleared or earlier[at].fault is :at_fault)
+  }
+
+  claim total_cents(policy, revised) <= total_cents(policy, earlier)
+
+  prove is_no_worse(revised, earlier)
+  prove every year in 0..policy.renewals.size {
+    cents_at(policy, revised, year) <= cents_at(policy, earlier, year)
+  } by {
+    fewer_faults_cost_no_more(policy, revised, earlier, year)
+  }
 }

@@ -3,7 +3,8 @@ part balance
 
 import json { Json }
 import time { Date }
-import ./accidents { Decisions, in_date_order, redecide }
+import ./accidents { Accident, Decisions, in_date_order, redecide }
+import ./fairness { fewer_faults_cost_no_more, is_no_worse }
 import ./history { History, Payment, Problem, names_one_member }
 import ./members { Member, Period, cents_while_member, share }
 import ./money { Money }
@@ -71,6 +72,13 @@ pub fn settle(history: History, decisions: Decisions) -> Settlement fails Proble
 
   claim if succeeds {
     result.accounts.sum(account => account.adjustment.units) == result.insurer_adjustment.units
+  }
+
+  // Clearing drivers never makes the insurance dearer.
+  claim if succeeds and every _, fault in decisions { fault is :cleared } {
+    result.insurer_adjustment <= 0
+  } by {
+    clearing_costs_no_more(history.policy, earlier, revised)
   }
 
   history.check()
