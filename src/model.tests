@@ -135,7 +135,7 @@ fn World.history(self, payments: [Int]) -> History {
   }
 }
 
-test "a settlement matches the model" (world: World) {
+fn expect_same_as_model(world: World) {
   earlier = world.crashes.filter(crash => crash.was_at_fault)
   revised = world.crashes.filter(crash => crash.is_at_fault)
   dues_before = world.dues(earlier)
@@ -158,4 +158,29 @@ test "a settlement matches the model" (world: World) {
     expect (account.ordinary + account.surcharge_before).units == dues_before[who]
     expect account.adjustment.units == dues_after[who] - payments[who]
   }
+}
+
+test "a generated history matches the model" (world: World) { expect_same_as_model(world) }
+
+// Generated histories seldom have two claims at the very edge of the protection.
+test "every placing of three crashes under protection matches the model" {
+  expect_same_as_model(World {
+    drop: 2,
+    first_rung: 2,
+    forgiven: each(1, 2),
+    extra_years: each(0, 1, 2),
+    protected_from: each(2, 3),
+    terms: [Terms { price: 3, fees: 1, is_protected: true }; 6],
+    others: [
+      Stay { joined: 0, days: 24 },
+      Stay { joined: 15, days: none },
+      Stay { joined: 40, days: 9 },
+    ],
+    crashes: [
+      Crash { day: each(0, 19, 20, 39), driver: 1, was_at_fault: true, is_at_fault: false },
+      Crash { day: each(0, 19, 20, 39), driver: 2, was_at_fault: true, is_at_fault: true },
+      Crash { day: each(9, 10, 29, 30, 49), driver: 0, was_at_fault: false, is_at_fault: true },
+    ],
+    others_paid: [1000, 0, -1],
+  })
 }
