@@ -22,10 +22,28 @@ pub spec fn cents_before(premium: Int, period: Period, day: Int) -> Int {
   premium * (min(max(day, period.from), period.until) - period.from) / (period.until - period.from)
 }
 
-// What the cover costs from the day that a member joined until the day that they left.
-pub spec fn cents_while_member(premium: Int, period: Period, member: Member) -> Int {
-  until = if member.left is some(left) { left.day_number() } else { period.until }
-  cents_before(premium, period, until) - cents_before(premium, period, member.joined.day_number())
+pub spec fn headcount(members: [Member], day: Int) -> Int {
+  members.count(member => is_member_on(member, day))
+}
+
+// The most that a member may be asked to pay for the cover before `until`: an equal share of each
+// day on which they belonged, rounded up to a cent, and nothing for any other day.
+pub spec fn most_due(
+  premium: Int,
+  period: Period,
+  members: [Member],
+  member: Member,
+  until: Int,
+) -> Int {
+  decreases until - period.from
+
+  if until <= period.from { return 0 }
+  day = until - 1
+  earlier = most_due(premium, period, members, member, day)
+  sharers = headcount(members, day)
+  if not is_member_on(member, day) or sharers == 0 { return earlier }
+  cost = cents_before(premium, period, until) - cents_before(premium, period, day)
+  earlier + cost.ceil_div(sharers)
 }
 
 // Returns each member's share of a premium. Weighting the whole premium by days of membership
@@ -37,7 +55,7 @@ pub fn share(premium: Price, period: Period, members: [Member]) -> List<Money> f
 
   claim if succeeds {
     every at, part in result {
-      0 <= part.units <= cents_while_member(premium.units, period, members[at])
+      0 <= part.units <= most_due(premium.units, period, members, members[at], period.until)
     }
   }
 
@@ -52,24 +70,28 @@ pub fn share(premium: Price, period: Period, members: [Member]) -> List<Money> f
     invariant period.from <= day <= period.until and shares.size == members.size
     invariant shares.sum(part => part.units) == cents_before(premium.units, period, day)
     invariant every at, part in shares {
-      0 <= part.units <= cents_so_far(premium.units, period, members[at], day)
+      0 <= part.units <= most_due(premium.units, period, members, members[at], day)
     }
 
     until = next_change(members, day, period.until)
     cost = cost_before(premium, period, until) - cost_before(premium, period, day)
     weights = members.map(member => Int(member.is_present(day)))
     parts = cost.split_by_weights(weights) else fail NobodyToPay { day: Date.from_day_number(day) }
+    prove weights.sum() == headcount(members, day)
+    prove every at, part in parts {
+      0
+        <= part.units
+        <= most_due(premium.units, period, members, members[at], until)
+          - most_due(premium.units, period, members, members[at], day)
+    } by {
+      due_over_stretch(premium.units, period, members, at, day, until)
+    }
+
     add_each(edit shares, parts)
     day = until
   }
 
   shares
-}
-
-spec fn cents_so_far(premium: Int, period: Period, member: Member, day: Int) -> Int {
-  until = if member.left is some(left) { min(day, left.day_number()) } else { day }
-  cents_before(premium, period, until)
-    - cents_before(premium, period, min(day, member.joined.day_number()))
 }
 
 fn Member.is_present(self, day: DayNumber) -> Bool {
@@ -120,4 +142,37 @@ fn add_each(edit totals: List<Money>, amounts: [Money]) {
     == (old totals).sum(total => total.units) + amounts.sum(amount => amount.units)
 
   for at, amount in amounts { totals[at] += amount }
+}
+
+// While nobody joins or leaves, a member's daily shares cover an equal share of the whole stretch.
+proof fn due_over_stretch(
+  premium: Int,
+  period: Period,
+  members: [Member],
+  at: Int,
+  from: Int,
+  until: Int,
+) {
+  require 0 <= at < members.size, period.from <= from <= until, headcount(members, from) > 0
+  require every member in members { is_unchanged(member, from, until) }
+
+  spec due = most_due(premium, period, members, members[at], until)
+    - most_due(premium, period, members, members[at], from)
+  spec cost = cents_before(premium, period, until) - cents_before(premium, period, from)
+  claim if is_member_on(members[at], from) {
+    due * headcount(members, from) >= cost
+  } else {
+    due == 0
+  }
+
+  decreases until - from
+
+  if until > from {
+    due_over_stretch(premium, period, members, at, from, until - 1)
+    count_same(
+      members,
+      member => is_member_on(member, until - 1),
+      member => is_member_on(member, from),
+    )
+  }
 }

@@ -6,7 +6,7 @@ import time { Date }
 import ./accidents { Accident, Decisions, in_date_order, redecide }
 import ./fairness { fewer_faults_cost_no_more, is_no_worse }
 import ./history { History, Payment, Problem, names_one_member }
-import ./members { Member, Period, cents_while_member, share }
+import ./members { Member, Period, most_due, share }
 import ./money { Money }
 import ./policy { Policy, cents_at }
 import ./surcharges { Bill, Surcharge, bill, is_bill_for, total_cents }
@@ -111,8 +111,8 @@ pub fn settle(history: History, decisions: Decisions) -> Settlement fails Proble
   Settlement { before, after, years, accounts, insurer_adjustment: after.total - before.total }
 }
 
-// Each ordinary premium is shared out in full, and no share is more than the cost of the days for
-// which that member belonged.
+// Each ordinary premium is shared out in full, and nobody pays more than an equal share of the days
+// on which they belonged.
 pub spec fn are_shared_fairly(years: [Year], policy: Policy, members: [Member]) -> Bool {
   years.size == policy.renewals.size
     and every at, year in years { is_shared_fairly(year, policy, at, members) }
@@ -131,7 +131,7 @@ pub spec fn is_shared_fairly(year: Year, policy: Policy, at: Int, members: [Memb
     and year.shares.size == members.size
     and year.shares.sum(part => part.units) == premium
     and every index, part in year.shares {
-      0 <= part.units <= cents_while_member(premium, period, members[index])
+      0 <= part.units <= most_due(premium, period, members, members[index], period.until)
     }
 }
 
