@@ -14,3 +14,20 @@ SPEC.md leaves these open. Each says what the program does until the owner decid
 4. Nobody shares ordinary premiums from before joining, or from after leaving.
 5. Whoever causes an accident pays the resulting rise, and nobody else does.
 6. Nobody gains from an accident, and clearing a driver never makes the insurance dearer.
+
+## Other rules
+- A new decision is backdated in full, with no interest. Only the listed renewals count, so an accident in the last year has cost nothing yet.
+- Accidents on the same day are added in the order that they're listed.
+- An accident on a renewal's date belongs to the new year. One outside the policy's years is refused.
+- Each renewal counts as one year on the ladder, whatever its length, and there are no gaps in cover.
+- Several claims in one year each drop from where the last one landed.
+- A year whose claims are all forgiven keeps its rung and doesn't climb, so a forgiven accident can still cost its driver something.
+- Every listed at-fault claim uses up protection while it's in the window, whether or not it was forgiven.
+- Fees are ordinary premium. They're owed even if the replay puts the car too low on the ladder for its protection to apply.
+- An accident moves only the discount, and never the base premium. Fault is all or nothing.
+- A ladder is refused if a claim could lead upward, or if a higher rung has a lower discount or drops to a lower rung.
+- A discounted premium is rounded to the nearest cent, with a half going up. Between one change of members and the next, odd cents go to those listed first.
+- A day of cover with no members is refused.
+- Any listed member may answer for an accident, even on a day when they didn't belong.
+- Names and ids must be unique, and match exactly. Someone who leaves and comes back is listed again under another name.
+- An amount with a fraction of a cent is refused, and so is a history whose amounts together don't fit in 64 bits of cents.
