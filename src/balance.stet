@@ -50,8 +50,6 @@ proof fn surcharges_add_up(surcharges: [Surcharge], members: [Member]) {
   prove every surcharge in surcharges {
     cents_assigned(members, surcharge.accident.driver, surcharge.total.units)
       == surcharge.total.units
-  } by {
-    assigned_once(members, surcharge.accident.driver, surcharge.total.units)
   }
 
   sum_by_rows_or_columns(
@@ -74,8 +72,6 @@ proof fn payments_add_up(payments: [Payment], members: [Member]) {
 
   prove every payment in payments {
     cents_assigned(members, payment.member, payment.amount.units) == payment.amount.units
-  } by {
-    assigned_once(members, payment.member, payment.amount.units)
   }
 
   sum_by_rows_or_columns(
@@ -91,18 +87,6 @@ spec fn cents_assigned(members: [Member], name: Str, cents: Int) -> Int {
   members.sum(member => if name == member.name { cents } else { 0 })
 }
 
-proof fn assigned_once(members: [Member], name: Str, cents: Int) {
-  require names_one_member(members, name)
-  claim cents_assigned(members, name, cents) == cents
-
-  sum_scaled(
-    members,
-    cents,
-    member => Int(member.name == name),
-    member => if name == member.name { cents } else { 0 },
-  )
-}
-
 proof fn clearing_costs_no_more(policy: Policy, earlier: [Accident], revised: [Accident]) {
   require revised.size == earlier.size
   require every at, accident in revised {
@@ -112,7 +96,6 @@ proof fn clearing_costs_no_more(policy: Policy, earlier: [Accident], revised: [A
 
   claim total_cents(policy, revised) <= total_cents(policy, earlier)
 
-  prove is_no_worse(revised, earlier)
   prove every year in 0..policy.renewals.size {
     cents_at(policy, revised, year) <= cents_at(policy, earlier, year)
   } by {

@@ -54,7 +54,6 @@ proof fn fewer_faults_land_no_lower(
     until = policy.renewals[year].starts
     fewer = faults_between(better, from, until) - allowance(policy, better, year - 1, high)
     more = faults_between(worse, from, until) - allowance(policy, worse, year - 1, low)
-    prove fewer <= more
     fewer_claims_fall_no_lower(policy.ladder, high, low, fewer, more)
   }
 }

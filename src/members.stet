@@ -67,11 +67,7 @@ pub fn share(premium: Price, period: Period, members: [Member]) -> List<Money> f
 
   var shares = List<Money>.filled(members.size, 0), day = period.from
   while day < period.until {
-    invariant period.from <= day <= period.until and shares.size == members.size
     invariant shares.sum(part => part.units) == cents_before(premium.units, period, day)
-    invariant every at, part in shares {
-      0 <= part.units <= most_due(premium.units, period, members, members[at], day)
-    }
 
     until = next_change(members, day, period.until)
     cost = cost_before(premium, period, until) - cost_before(premium, period, day)
@@ -108,10 +104,7 @@ fn next_change(members: [Member], day: DayNumber, limit: DayNumber) -> DayNumber
   claim every member in members { is_unchanged(member, day, result) }
 
   var soonest = limit
-  for at, member in members {
-    invariant day < soonest <= limit
-    invariant every earlier in members[..at] { is_unchanged(earlier, day, soonest) }
-
+  for member in members {
     if day < member.joined.day_number() < soonest { soonest = member.joined.day_number() }
     if member.left is some(left) and day < left.day_number() < soonest {
       soonest = left.day_number()

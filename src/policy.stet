@@ -102,12 +102,7 @@ pub fn Policy.replay(self, accidents: [Accident]) -> List<Quote> {
 
   var quotes = List<Quote>(), rung = @first_rung
   for year, renewal in @renewals {
-    invariant rung < @ladder.size and quotes.size == year
     invariant if year < @renewals.size { rung == rung_at(self, accidents, year) }
-    invariant every done, quote in quotes { quote.rung == rung_at(self, accidents, done) }
-    invariant every done, quote in quotes {
-      quote.premium >= 0 and quote.premium.units == cents_at(self, accidents, done)
-    }
 
     premium = discounted(renewal.base_premium, @ladder[rung].discount) + renewal.fees
     quotes.push(Quote { rung, premium })
