@@ -3,9 +3,18 @@
 part of settlement
 
 // Every share, surcharge and payment is in exactly one account.
-proof fn accounts_balance(accounts: [Account], history: History, years: [Year], after: Bill) {
+proof fn accounts_balance(
+  accounts: [Account],
+  history: History,
+  years: [Year],
+  before: Bill,
+  after: Bill,
+) {
   require accounts.size == history.members.size
-  require every at, account in accounts { is_account_for(account, history, at, years, after) }
+  require every at, account in accounts {
+    is_account_for(account, history, at, years, before, after)
+  }
+
   require are_shared_fairly(years, history.policy, history.members)
   require every surcharge in after.surcharges {
     names_one_member(history.members, surcharge.accident.driver)

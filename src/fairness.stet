@@ -1,4 +1,5 @@
-// Proves that fewer at-fault accidents never make a renewal dearer, whatever the protection.
+// Proves that fewer at-fault accidents never make a renewal dearer, whatever the protection, and
+// that no accident changes a renewal that came before it.
 import time { Date }
 import ./accidents { Accident, faults_between }
 import ./ladder { Ladder, rung_after_claims }
@@ -65,5 +66,24 @@ proof fn fewer_claims_fall_no_lower(ladder: Ladder, high: Int, low: Int, fewer: 
 
   if fewer > 0 {
     fewer_claims_fall_no_lower(ladder, high, low, fewer - 1, more - 1)
+  }
+}
+
+pub proof fn later_accident_changes_nothing(
+  policy: Policy,
+  accidents: [Accident],
+  at: Int,
+  year: Int,
+) {
+  require 0 <= at < accidents.size, 0 <= year < policy.renewals.size
+  claim if policy.renewals[year].starts <= accidents[at].date {
+    rung_at(policy, accidents[..at + 1], year) == rung_at(policy, accidents[..at], year)
+  }
+
+  decreases year
+
+  if year > 0 {
+    later_accident_changes_nothing(policy, accidents, at, year - 1)
+    prove policy.renewals[year - 1].starts < policy.renewals[year].starts
   }
 }

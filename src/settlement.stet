@@ -48,7 +48,9 @@ pub fn settle(history: History, decisions: Decisions) -> Settlement fails Proble
   // A cleared driver bears no surcharge for that accident.
   claim if succeeds {
     every surcharge in result.after.surcharges {
-      if decisions.get(surcharge.accident.id) is some(:cleared) { surcharge.total == 0 }
+      if decisions.get(surcharge.accident.id) is some(:cleared) {
+        surcharge.total == 0 and every rise in surcharge.rises { rise == 0 }
+      }
     }
   }
 
@@ -60,7 +62,7 @@ pub fn settle(history: History, decisions: Decisions) -> Settlement fails Proble
   // Each member ends up having paid for those shares and their own accidents, and nothing else.
   claim if succeeds {
     result.accounts.size == history.members.size and every at, account in result.accounts {
-      is_account_for(account, history, at, result.years, result.after)
+      is_account_for(account, history, at, result.years, result.before, result.after)
     }
   }
 
@@ -101,13 +103,13 @@ pub fn settle(history: History, decisions: Decisions) -> Settlement fails Proble
   for at in 0..history.members.size {
     invariant accounts.size == at
     invariant every done, account in accounts {
-      is_account_for(account, history, done, years, after)
+      is_account_for(account, history, done, years, before, after)
     }
 
     accounts.push(account_for(history, at, years, before, after))
   }
 
-  proof accounts_balance(accounts, history, years, after)
+  proof accounts_balance(accounts, history, years, before, after)
   Settlement { before, after, years, accounts, insurer_adjustment: after.total - before.total }
 }
 
@@ -173,11 +175,13 @@ pub spec fn is_account_for(
   history: History,
   at: Int,
   years: [Year],
+  before: Bill,
   after: Bill,
 ) -> Bool {
   0 <= at < history.members.size
     and account.member == history.members[at].name
     and account.ordinary.units == cents_shared(years, at)
+    and account.surcharge_before.units == cents_surcharged(before.surcharges, account.member)
     and account.surcharge_after.units == cents_surcharged(after.surcharges, account.member)
     and account.paid.units == cents_paid(history.payments, account.member)
     and account.paid.units + account.adjustment.units
@@ -186,7 +190,7 @@ pub spec fn is_account_for(
 
 fn account_for(history: History, at: Size, years: [Year], before: Bill, after: Bill) -> Account {
   require at < history.members.size
-  claim is_account_for(result, history, at, years, after)
+  claim is_account_for(result, history, at, years, before, after)
 
   name = history.members[at].name
   ordinary = years.sum(year => year.shares[at])

@@ -1,7 +1,7 @@
 // Works out what each accident added to the premiums, by replaying without it and with it.
 import json { Json }
 import ./accidents { Accident }
-import ./fairness { fewer_faults_cost_no_more, is_no_worse }
+import ./fairness { fewer_faults_cost_no_more, is_no_worse, later_accident_changes_nothing }
 import ./money { Money }
 import ./policy { Policy, Quote, cents_at, rung_at }
 
@@ -42,6 +42,14 @@ pub spec fn is_bill_for(bill: Bill, policy: Policy, accidents: [Accident]) -> Bo
     }
     and bill.surcharges.sum(surcharge => surcharge.total.units)
       == bill.total.units - total_cents(policy, [])
+    and every year, quote in bill.quotes {
+      quote.premium.units == cents_at(policy, [], year) + cents_risen(bill.surcharges, year)
+    }
+}
+
+// What all of these surcharges add to one renewal.
+pub spec fn cents_risen(surcharges: [Surcharge], year: Int) -> Int {
+  surcharges.sum(surcharge => surcharge.rises.get(year)?.units else 0)
 }
 
 // Returns a surcharge for each accident. Each is replayed on top of those listed before it.
@@ -52,6 +60,9 @@ fn attribute(policy: Policy, accidents: [Accident]) -> List<Surcharge> {
   claim every at, surcharge in result { is_surcharge_for(surcharge, policy, accidents, at) }
   claim result.sum(surcharge => surcharge.total.units)
     == total_cents(policy, accidents) - total_cents(policy, [])
+  claim every year in 0..policy.renewals.size {
+    cents_risen(result, year) == cents_at(policy, accidents, year) - cents_at(policy, [], year)
+  }
 
   var surcharges = List<Surcharge>()
   for at in 0..accidents.size {
@@ -60,6 +71,10 @@ fn attribute(policy: Policy, accidents: [Accident]) -> List<Surcharge> {
     // Each rise starts where the one before it ended, so together they make up the whole rise.
     invariant surcharges.sum(surcharge => surcharge.total.units)
       == total_cents(policy, accidents[..at]) - total_cents(policy, [])
+    invariant every year in 0..policy.renewals.size {
+      cents_risen(surcharges, year)
+        == cents_at(policy, accidents[..at], year) - cents_at(policy, [], year)
+    }
 
     surcharges.push(surcharge_for(policy, accidents, at))
   }
@@ -81,6 +96,26 @@ pub spec fn is_surcharge_for(
       == total_cents(policy, accidents[..at + 1]) - total_cents(policy, accidents[..at])
     and surcharge.total >= 0
     and (surcharge.accident.fault is :at_fault or surcharge.total == 0)
+    and surcharge.rises.size == policy.renewals.size
+    and surcharge.rises.sum(rise => rise.units) == surcharge.total.units
+    and every year, rise in surcharge.rises { is_rise_for(rise, policy, accidents, at, year) }
+}
+
+// The same goes for the rise at each renewal, and an accident adds nothing to one that came first.
+pub spec fn is_rise_for(
+  rise: Money,
+  policy: Policy,
+  accidents: [Accident],
+  at: Int,
+  year: Int,
+) -> Bool {
+  require 0 <= at < accidents.size, 0 <= year < policy.renewals.size
+
+  rise.units
+      == cents_at(policy, accidents[..at + 1], year) - cents_at(policy, accidents[..at], year)
+    and rise >= 0
+    and (accidents[at].fault is :at_fault or rise == 0)
+    and (accidents[at].date < policy.renewals[year].starts or rise == 0)
 }
 
 fn surcharge_for(policy: Policy, accidents: [Accident], at: Size) -> Surcharge {
@@ -97,9 +132,12 @@ fn surcharge_for(policy: Policy, accidents: [Accident], at: Size) -> Surcharge {
       == range_list(0, year).sum(done => cents_at(policy, accidents[..at + 1], done))
         - range_list(0, year).sum(done => cents_at(policy, accidents[..at], done))
     invariant total >= 0 and (accidents[at].fault is :at_fault or total == 0)
+    invariant rises.size == year and rises.sum(rise => rise.units) == total.units
+    invariant every done, rise in rises { is_rise_for(rise, policy, accidents, at, done) }
 
     rise = with_it[year].premium - without_it[year].premium
     proof fewer_faults_cost_no_more(policy, accidents[..at], accidents[..at + 1], year)
+    proof later_accident_changes_nothing(policy, accidents, at, year)
 
     rises.push(rise)
     total += rise
