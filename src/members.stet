@@ -1,5 +1,7 @@
 // The neighbors, and how they share an ordinary premium: each day's cost goes equally to those who
 // were members on that day.
+part stretches
+
 import json { Json }
 import time { Date, DayNumber }
 import ./money { Money, Price }
@@ -46,6 +48,93 @@ pub spec fn most_due(
   earlier + cost.ceil_div(sharers)
 }
 
+pub spec fn changes_on(members: [Member], day: Int) -> Bool {
+  any member in members {
+    member.joined.day_number() == day or (member.left is some(left) and left.day_number() == day)
+  }
+}
+
+// A stretch is a run of days with the same members. This is the day after the one that `day` is in.
+pub spec fn stretch_end(period: Period, members: [Member], day: Int) -> Int {
+  require day < period.until
+  claim day < result <= period.until
+  decreases period.until - day
+
+  next = day + 1
+  if next == period.until or changes_on(members, next) { return next }
+  stretch_end(period, members, next)
+}
+
+pub spec fn stretch_count(period: Period, members: [Member], from: Int) -> Int {
+  require from < period.until
+
+  1 + range_list(from + 1, period.until).count(day => changes_on(members, day))
+}
+
+pub spec type Rounding = down | up
+
+// A member's part of a cost that one day's members share equally, rounded to a cent.
+spec fn equal_part(
+  cost: Int,
+  members: [Member],
+  member: Member,
+  day: Int,
+  rounding: Rounding,
+) -> Int {
+  opaque
+
+  sharers = headcount(members, day)
+  if not is_member_on(member, day) or sharers == 0 { return 0 }
+  if rounding is :up { cost.ceil_div(sharers) } else { cost.floor_div(sharers) }
+}
+
+// A member's parts of all the stretches from `from` on.
+pub spec fn equal_share(
+  premium: Int,
+  period: Period,
+  members: [Member],
+  member: Member,
+  from: Int,
+  rounding: Rounding,
+) -> Int {
+  decreases period.until - from
+
+  if from >= period.until { return 0 }
+  until = stretch_end(period, members, from)
+  cost = cents_before(premium, period, until) - cents_before(premium, period, from)
+  equal_part(cost, members, member, from, rounding)
+    + equal_share(premium, period, members, member, until, rounding)
+}
+
+// Each member pays their equal share, and the only freedom is who gets a stretch's odd cents.
+pub spec fn are_equal_shares(
+  shares: [Money],
+  premium: Int,
+  period: Period,
+  members: [Member],
+) -> Bool {
+  shares.size == members.size and every at, part in shares {
+    equal_share(premium, period, members, members[at], period.from, :down)
+      <= part.units
+      <= equal_share(premium, period, members, members[at], period.from, :up)
+  }
+}
+
+pub spec fn has_same_dates(one: Member, other: Member) -> Bool {
+  one.joined == other.joined and one.left == other.left
+}
+
+// Two members with the same dates pay at most a cent apart for each stretch.
+pub spec fn treats_alike(shares: [Money], period: Period, members: [Member]) -> Bool {
+  shares.size == members.size and every one in 0..members.size {
+    every other in 0..members.size {
+      if has_same_dates(members[one], members[other]) {
+        shares[one].units - shares[other].units <= stretch_count(period, members, period.from)
+      }
+    }
+  }
+}
+
 // Returns each member's share of a premium. Weighting the whole premium by days of membership
 // wouldn't do, since a newcomer would then help to pay for the time when there were fewer to share.
 pub fn share(premium: Price, period: Period, members: [Member]) -> List<Money> fails NobodyToPay {
@@ -59,6 +148,11 @@ pub fn share(premium: Price, period: Period, members: [Member]) -> List<Money> f
     }
   }
 
+  claim if succeeds { are_equal_shares(result, premium.units, period, members) }
+  claim if succeeds { treats_alike(result, period, members) } by {
+    equal_shares_treat_alike(result, premium.units, period, members)
+  }
+
   claim if every day in period.from..period.until {
     any member in members { is_member_on(member, day) }
   } {
@@ -68,15 +162,24 @@ pub fn share(premium: Price, period: Period, members: [Member]) -> List<Money> f
   var shares = List<Money>.filled(members.size, 0), day = period.from
   while day < period.until {
     invariant shares.sum(part => part.units) == cents_before(premium.units, period, day)
+    invariant shares.size == members.size and every at, part in shares {
+      equal_share(premium.units, period, members, members[at], period.from, :down)
+        <= part.units + equal_share(premium.units, period, members, members[at], day, :down)
+    }
+
+    invariant every at, part in shares {
+      part.units + equal_share(premium.units, period, members, members[at], day, :up)
+        <= equal_share(premium.units, period, members, members[at], period.from, :up)
+    }
 
     until = next_change(members, day, period.until)
+    proof stretch_ends_at(period, members, day, until)
+
     cost = cost_before(premium, period, until) - cost_before(premium, period, day)
-    weights = members.map(member => Int(member.is_present(day)))
-    parts = cost.split_by_weights(weights) else fail NobodyToPay { day: Date.from_day_number(day) }
-    prove weights.sum() == headcount(members, day)
+    parts = split_equally(cost, members, day)
+      else fail NobodyToPay { day: Date.from_day_number(day) }
     prove every at, part in parts {
-      0
-        <= part.units
+      part.units
         <= most_due(premium.units, period, members, members[at], until)
           - most_due(premium.units, period, members, members[at], day)
     } by {
@@ -88,6 +191,28 @@ pub fn share(premium: Price, period: Period, members: [Member]) -> List<Money> f
   }
 
   shares
+}
+
+// Returns each member's part of a cost, or none if there's no member on that day.
+fn split_equally(cost: Money, members: [Member], day: DayNumber) -> List<Money>? {
+  require cost >= 0
+  claim (result is none) == (headcount(members, day) == 0)
+  claim if result is some(parts) {
+    parts.size == members.size and parts.sum(part => part.units) == cost.units
+  }
+
+  claim if result is some(parts) {
+    every at, part in parts {
+      0
+        <= equal_part(cost.units, members, members[at], day, :down)
+        <= part.units
+        <= equal_part(cost.units, members, members[at], day, :up)
+    }
+  }
+
+  weights = members.map(member => Int(member.is_present(day)))
+  prove weights.sum() == headcount(members, day)
+  cost.split_by_weights(weights)
 }
 
 fn Member.is_present(self, day: DayNumber) -> Bool {
@@ -102,6 +227,7 @@ fn next_change(members: [Member], day: DayNumber, limit: DayNumber) -> DayNumber
   require day < limit
   claim day < result <= limit
   claim every member in members { is_unchanged(member, day, result) }
+  claim result == limit or changes_on(members, result)
 
   var soonest = limit
   for member in members {
@@ -135,37 +261,4 @@ fn add_each(edit totals: List<Money>, amounts: [Money]) {
     == (old totals).sum(total => total.units) + amounts.sum(amount => amount.units)
 
   for at, amount in amounts { totals[at] += amount }
-}
-
-// While nobody joins or leaves, a member's daily shares cover an equal share of the whole stretch.
-proof fn due_over_stretch(
-  premium: Int,
-  period: Period,
-  members: [Member],
-  at: Int,
-  from: Int,
-  until: Int,
-) {
-  require 0 <= at < members.size, period.from <= from <= until, headcount(members, from) > 0
-  require every member in members { is_unchanged(member, from, until) }
-
-  spec due = most_due(premium, period, members, members[at], until)
-    - most_due(premium, period, members, members[at], from)
-  spec cost = cents_before(premium, period, until) - cents_before(premium, period, from)
-  claim if is_member_on(members[at], from) {
-    due * headcount(members, from) >= cost
-  } else {
-    due == 0
-  }
-
-  decreases until - from
-
-  if until > from {
-    due_over_stretch(premium, period, members, at, from, until - 1)
-    count_same(
-      members,
-      member => is_member_on(member, until - 1),
-      member => is_member_on(member, from),
-    )
-  }
 }

@@ -40,3 +40,17 @@ test "one member can hand over to another, but not with a day between" {
   expect share_2020(800, [ann, member("Bo", "2020-07-03")]) fails NobodyToPay { day: gap }
   expect share_2020(0, []) fails NobodyToPay { .. }
 }
+
+// Each day costs 7 cents and has its own visitor, so Ann gets an odd cent in all 366 stretches.
+test "members with the same dates drift apart by at most a cent for each stretch" {
+  first_day = day("2020-01-01").day_number()
+  visitors = List.filled_by(366, at => Member {
+    name: "visitor {at}",
+    joined: Date.from_day_number(first_day + at),
+    left: Date.from_day_number(first_day + at + 1),
+  })
+
+  shares = share_2020(25.62, [member("Ann", "2020-01-01"), member("Bo", "2020-01-01")] + visitors)
+  expect shares[0] == 10.98 and shares[1] == 7.32
+  expect shares[2..].all(part => part == 0.02)
+}

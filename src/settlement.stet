@@ -6,7 +6,7 @@ import time { Date }
 import ./accidents { Accident, Decisions, in_date_order, redecide }
 import ./fairness { fewer_faults_cost_no_more, is_no_worse }
 import ./history { History, Payment, Problem, names_one_member }
-import ./members { Member, Period, most_due, share }
+import ./members { Member, Period, are_equal_shares, most_due, share, treats_alike }
 import ./money { Money }
 import ./policy { Policy, cents_at }
 import ./surcharges { Bill, Surcharge, bill, is_bill_for, total_cents }
@@ -113,8 +113,8 @@ pub fn settle(history: History, decisions: Decisions) -> Settlement fails Proble
   Settlement { before, after, years, accounts, insurer_adjustment: after.total - before.total }
 }
 
-// Each ordinary premium is shared out in full, and nobody pays more than an equal share of the days
-// on which they belonged.
+// Each ordinary premium is shared out in full, and each member pays an equal share of the days on
+// which they belonged, give or take an odd cent for each stretch.
 pub spec fn are_shared_fairly(years: [Year], policy: Policy, members: [Member]) -> Bool {
   years.size == policy.renewals.size
     and every at, year in years { is_shared_fairly(year, policy, at, members) }
@@ -135,6 +135,8 @@ pub spec fn is_shared_fairly(year: Year, policy: Policy, at: Int, members: [Memb
     and every index, part in year.shares {
       0 <= part.units <= most_due(premium, period, members, members[index], period.until)
     }
+    and are_equal_shares(year.shares, premium, period, members)
+    and treats_alike(year.shares, period, members)
 }
 
 fn share_ordinary_premiums(policy: Policy, members: [Member]) -> List<Year> fails Problem {
