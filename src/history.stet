@@ -51,21 +51,77 @@ pub spec fn names_one_member(members: [Member], name: Str) -> Bool {
   members.count(member => member.name == name) == 1
 }
 
+pub spec fn is_covered(policy: Policy, day: Date) -> Bool {
+  policy.renewals[0].starts <= day and day < policy.next_renewal
+}
+
+// All the premiums before any discount, with their fees.
+pub spec fn gross_cents(policy: Policy) -> Int {
+  policy.renewals.sum(renewal => renewal.base_premium.units + renewal.fees.units)
+}
+
+// All the payments, whichever way they went.
+pub spec fn cents_moved(payments: [Payment]) -> Int {
+  payments.sum(payment => max(payment.amount.units, -payment.amount.units))
+}
+
+pub spec fn fits_in_64_bits(history: History) -> Bool {
+  gross_cents(history.policy) + cents_moved(history.payments) < 1 << 63
+}
+
+// Names and ids are unique, each driver and payer is a member, each accident is in one of the
+// policy's years, and the money can be added up.
+pub spec fn fits_together(history: History) -> Bool {
+  members = history.members
+  accidents = history.accidents
+  every member in members { names_one_member(members, member.name) }
+    and every payment in history.payments { names_one_member(members, payment.member) }
+    and every accident in accidents {
+      names_one_member(members, accident.driver) and is_covered(history.policy, accident.date)
+    }
+    and every later in 0..accidents.size {
+      every at in 0..later { accidents[at].id != accidents[later].id }
+    }
+    and fits_in_64_bits(history)
+}
+
+// The history really has this mistake. `settle` finds the other kinds of problem.
+pub spec fn is_mistake_in(problem: Problem, history: History) -> Bool {
+  accidents = history.accidents
+  match problem {
+    :repeated_member(name) => history.members.count(member => member.name == name) > 1
+    :repeated_accident(id) => any later in 0..accidents.size {
+      accidents[later].id == id and any at in 0..later { accidents[at].id == id }
+    }
+    :unknown_member(name) => every member in history.members { member.name != name }
+      and (any payment in history.payments { payment.member == name }
+        or any accident in accidents { accident.driver == name })
+    :not_covered(id) => any accident in accidents {
+      accident.id == id and not is_covered(history.policy, accident.date)
+    }
+    :too_much_money => not fits_in_64_bits(history)
+    :unknown_accident(_) | :nobody_to_pay(_) | :payments_differ(_, _) => false
+  }
+}
+
 // Fails with the first mistake that it finds.
 pub fn History.check(self) fails Problem {
-  claim if succeeds {
-    every accident in @accidents { names_one_member(@members, accident.driver) }
-  }
-
-  claim if succeeds {
-    every payment in @payments { names_one_member(@members, payment.member) }
-  }
+  claim succeeds == fits_together(self)
+  claim if fails problem { is_mistake_in(problem, self) }
 
   for member in @members { @check_name(member.name) }
   for payment in @payments { @check_name(payment.member) }
 
   var ids = Set<Text>()
-  for accident in @accidents {
+  for at, accident in @accidents {
+    invariant every id: Text {
+      ids.has(id) == any done in 0..at { @accidents[done].id == id }
+    }
+
+    invariant every later in 0..at {
+      every done in 0..later { @accidents[done].id != @accidents[later].id }
+    }
+
     @check_name(accident.driver)
     if not ids.add(accident.id) { fail :repeated_accident(accident.id) }
     if not @policy.covers(accident.date) { fail :not_covered(accident.id) }
@@ -84,6 +140,8 @@ fn History.check_name(self, name: Str) fails Problem {
 
 // All of the history's money in cents, whichever way it went. No sum in a settlement is larger.
 fn History.turnover(self) -> i128 {
+  claim result == gross_cents(@policy) + cents_moved(@payments)
+
   var cents: i128 = 0
   for renewal in @policy.renewals {
     cents += i128(renewal.base_premium.units) + renewal.fees.units

@@ -28,6 +28,15 @@ pub spec fn headcount(members: [Member], day: Int) -> Int {
   members.count(member => is_member_on(member, day))
 }
 
+pub spec fn has_members_throughout(period: Period, members: [Member]) -> Bool {
+  every day in period.from..period.until { headcount(members, day) > 0 }
+}
+
+// It's a day of cover on which nobody was a member.
+pub spec fn is_gap(period: Period, members: [Member], day: Int) -> Bool {
+  period.from <= day < period.until and headcount(members, day) == 0
+}
+
 // The most that a member may be asked to pay for the cover before `until`: an equal share of each
 // day on which they belonged, rounded up to a cent, and nothing for any other day.
 pub spec fn most_due(
@@ -153,15 +162,13 @@ pub fn share(premium: Price, period: Period, members: [Member]) -> List<Money> f
     equal_shares_treat_alike(result, premium.units, period, members)
   }
 
-  claim if every day in period.from..period.until {
-    any member in members { is_member_on(member, day) }
-  } {
-    succeeds
-  }
+  claim succeeds == has_members_throughout(period, members)
+  claim if fails NobodyToPay { day: gap } { is_gap(period, members, gap.day_number()) }
 
   var shares = List<Money>.filled(members.size, 0), day = period.from
   while day < period.until {
     invariant shares.sum(part => part.units) == cents_before(premium.units, period, day)
+    invariant every earlier in period.from..day { headcount(members, earlier) > 0 }
     invariant shares.size == members.size and every at, part in shares {
       equal_share(premium.units, period, members, members[at], period.from, :down)
         <= part.units + equal_share(premium.units, period, members, members[at], day, :down)

@@ -1,12 +1,14 @@
 // The library's entry point: `settle` says who pays or gets what when the insurer changes its mind.
-part balance
+part balance, refusals
 
 import json { Json }
 import time { Date }
 import ./accidents { Accident, Decisions, in_date_order, redecide }
 import ./fairness { fewer_faults_cost_no_more, is_no_worse }
-import ./history { History, Payment, Problem, names_one_member }
-import ./members { Member, Period, are_equal_shares, most_due, share, treats_alike }
+import ./history { History, Payment, Problem, fits_together, is_mistake_in, names_one_member }
+import ./members {
+  Member, Period, are_equal_shares, has_members_throughout, is_gap, most_due, share, treats_alike,
+}
 import ./money { Money }
 import ./policy { Policy, cents_at }
 import ./surcharges { Bill, Surcharge, bill, is_bill_for, total_cents }
@@ -40,6 +42,10 @@ pub data Settlement is Json {
 pub fn settle(history: History, decisions: Decisions) -> Settlement fails Problem {
   spec earlier = in_date_order(history.accidents)
   spec revised = redecide(earlier, decisions)
+
+  // A history is settled if and only if it's sound, and a refusal names a problem that it has.
+  claim succeeds == is_sound(history, decisions)
+  claim if fails problem { is_problem_with(problem, history, decisions) }
 
   // Each renewal is on exactly one rung, and each accident costs the rise that it caused.
   claim if succeeds { is_bill_for(result.before, history.policy, earlier) }
@@ -90,6 +96,8 @@ pub fn settle(history: History, decisions: Decisions) -> Settlement fails Proble
 
   years = share_ordinary_premiums(history.policy, history.members)
   accidents = in_date_order(history.accidents)
+  proof order_changes_no_premium(history.policy, history.accidents, accidents)
+
   before = bill(history.policy, accidents)
   after = bill(history.policy, redecide(accidents, decisions))
 
@@ -120,15 +128,19 @@ pub spec fn are_shared_fairly(years: [Year], policy: Policy, members: [Member]) 
     and every at, year in years { is_shared_fairly(year, policy, at, members) }
 }
 
+// The days that a renewal covers.
+pub spec fn period_of(policy: Policy, year: Int) -> Period {
+  require 0 <= year < policy.renewals.size
+
+  next = policy.renewals.get(year + 1)?.starts else policy.next_renewal
+  Period { from: policy.renewals[year].starts.day_number(), until: next.day_number() }
+}
+
 pub spec fn is_shared_fairly(year: Year, policy: Policy, at: Int, members: [Member]) -> Bool {
   require 0 <= at < policy.renewals.size
 
   premium = cents_at(policy, [], at)
-  period = Period {
-    from: policy.renewals[at].starts.day_number(),
-    until: policy.end_of(at).day_number(),
-  }
-
+  period = period_of(policy, at)
   year.ordinary_premium.units == premium
     and year.shares.size == members.size
     and year.shares.sum(part => part.units) == premium
@@ -141,11 +153,16 @@ pub spec fn is_shared_fairly(year: Year, policy: Policy, at: Int, members: [Memb
 
 fn share_ordinary_premiums(policy: Policy, members: [Member]) -> List<Year> fails Problem {
   claim if succeeds { are_shared_fairly(result, policy, members) }
+  claim succeeds == is_never_without_members(policy, members)
+  claim if fails problem {
+    problem is :nobody_to_pay(day) and has_nobody_on(policy, members, day)
+  }
 
   var years = List<Year>()
   for at, quote in policy.replay([]) {
     invariant years.size == at
     invariant every done, year in years { is_shared_fairly(year, policy, done, members) }
+    invariant every done in 0..at { has_members_throughout(period_of(policy, done), members) }
 
     starts = policy.renewals[at].starts
     period = Period { from: starts.day_number(), until: policy.end_of(at).day_number() }
