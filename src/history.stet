@@ -4,7 +4,7 @@ import time { Date }
 import ./accidents { Accident }
 import ./members { Member }
 import ./money { Money }
-import ./policy { Policy }
+import ./policy { Policy, gross_cents }
 
 // Money that a member put toward the insurance. It's negative for money that they got back, from
 // the insurer or from a neighbor. `note` is only for people to read.
@@ -55,18 +55,13 @@ pub spec fn is_covered(policy: Policy, day: Date) -> Bool {
   policy.renewals[0].starts <= day and day < policy.next_renewal
 }
 
-// All the premiums before any discount, with their fees.
-pub spec fn gross_cents(policy: Policy) -> Int {
-  policy.renewals.sum(renewal => renewal.base_premium.units + renewal.fees.units)
-}
-
-// All the payments, whichever way they went.
-pub spec fn cents_moved(payments: [Payment]) -> Int {
-  payments.sum(payment => max(payment.amount.units, -payment.amount.units))
+// A payment's size, whichever way it went.
+pub spec fn cents_moved(payment: Payment) -> Int {
+  max(payment.amount.units, -payment.amount.units)
 }
 
 pub spec fn fits_in_64_bits(history: History) -> Bool {
-  gross_cents(history.policy) + cents_moved(history.payments) < 1 << 63
+  gross_cents(history.policy) + history.payments.sum(payment => cents_moved(payment)) < 1 << 63
 }
 
 // Names and ids are unique, each driver and payer is a member, each accident is in one of the
@@ -140,7 +135,7 @@ fn History.check_name(self, name: Str) fails Problem {
 
 // All of the history's money in cents, whichever way it went. No sum in a settlement is larger.
 fn History.turnover(self) -> i128 {
-  claim result == gross_cents(@policy) + cents_moved(@payments)
+  claim result == gross_cents(@policy) + @payments.sum(payment => cents_moved(payment))
 
   var cents: i128 = 0
   for renewal in @policy.renewals {

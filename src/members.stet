@@ -147,6 +147,7 @@ pub spec fn treats_alike(shares: [Money], period: Period, members: [Member]) -> 
 // Returns each member's share of a premium. Weighting the whole premium by days of membership
 // wouldn't do, since a newcomer would then help to pay for the time when there were fewer to share.
 pub fn share(premium: Price, period: Period, members: [Member]) -> List<Money> fails NobodyToPay {
+  claim never panics
   claim if succeeds {
     result.size == members.size and result.sum(part => part.units) == premium.units
   }
@@ -262,6 +263,8 @@ fn cost_before(premium: Price, period: Period, day: DayNumber) -> Money {
 
 fn add_each(edit totals: List<Money>, amounts: [Money]) {
   require totals.size == amounts.size
+  proved require every at, total in totals { 0 <= total.units + amounts[at].units < 1 << 63 }
+  claim never panics
   claim totals.size == amounts.size
   claim every at, total in totals { total == (old totals)[at] + amounts[at] }
   claim totals.sum(total => total.units)

@@ -16,3 +16,15 @@ expect discounted(800, 30) == 560
 expect discounted(800, 0) == 800 and discounted(800, 100) == 0
 expect discounted(999.99, 62.5) == 375.00
 expect discounted(0.01, 50) == 0.01
+
+// If each amount is within its limit, either way, then each running total is within their sum.
+pub proof fn subtotals_fit<T: Exact>(items: [T], cents: fn(T) -> Int, limit: fn(T) -> Int) {
+  require every item in items { -limit(item) <= cents(item) <= limit(item) }
+  claim every done in 0..=items.size {
+    -items.sum(limit) <= items[..done].sum(cents) <= items.sum(limit)
+  }
+
+  decreases items.size
+
+  if items.size > 0 { subtotals_fit(items[..items.size - 1], cents, limit) }
+}

@@ -85,12 +85,20 @@ pub spec fn cents_on_rung(policy: Policy, year: Int, rung: Int) -> Int {
 // A renewal's premium after these accidents, in cents.
 pub spec fn cents_at(policy: Policy, accidents: [Accident], year: Int) -> Int {
   require 0 <= year < policy.renewals.size
+  claim 0 <= result <= policy.renewals[year].base_premium.units + policy.renewals[year].fees.units
 
   cents_on_rung(policy, year, rung_at(policy, accidents, year))
 }
 
+// All the premiums before any discount, with their fees.
+pub spec fn gross_cents(policy: Policy) -> Int {
+  policy.renewals.sum(renewal => renewal.base_premium.units + renewal.fees.units)
+}
+
 // Returns a quote for each renewal, as if these were the only accidents.
 pub fn Policy.replay(self, accidents: [Accident]) -> List<Quote> {
+  proved require gross_cents(self) < 1 << 63
+  claim never panics
   claim result.size == @renewals.size
   claim every year, quote in result {
     quote.rung < @ladder.size and quote.rung == rung_at(self, accidents, year)

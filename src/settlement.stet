@@ -5,12 +5,15 @@ import json { Json }
 import time { Date }
 import ./accidents { Accident, Decisions, in_date_order, redecide }
 import ./fairness { fewer_faults_cost_no_more, is_no_worse }
-import ./history { History, Payment, Problem, fits_together, is_mistake_in, names_one_member }
+import ./history {
+  History, Payment, Problem, cents_moved, fits_together, fits_in_64_bits, is_mistake_in,
+  names_one_member,
+}
 import ./members {
   Member, Period, are_equal_shares, has_members_throughout, is_gap, most_due, share, treats_alike,
 }
-import ./money { Money }
-import ./policy { Policy, cents_at }
+import ./money { Money, subtotals_fit }
+import ./policy { Policy, cents_at, gross_cents }
 import ./surcharges { Bill, Surcharge, bill, is_bill_for, total_cents }
 
 // The premium that a renewal would have had with no at-fault accidents. `shares` has an amount for
@@ -42,6 +45,10 @@ pub data Settlement is Json {
 pub fn settle(history: History, decisions: Decisions) -> Settlement fails Problem {
   spec earlier = in_date_order(history.accidents)
   spec revised = redecide(earlier, decisions)
+
+  // No history makes it overflow, panic in another way, or loop forever.
+  claim never panics
+  claim terminates
 
   // A history is settled if and only if it's sound, and a refusal names a problem that it has.
   claim succeeds == is_sound(history, decisions)
@@ -101,6 +108,8 @@ pub fn settle(history: History, decisions: Decisions) -> Settlement fails Proble
   before = bill(history.policy, accidents)
   after = bill(history.policy, redecide(accidents, decisions))
 
+  proof subtotals_fit(history.payments, payment => payment.amount.units, cents_moved)
+
   // Otherwise a missing payment or a mistyped rule would be passed off as the insurer's adjustment.
   paid = history.payments.sum(payment => payment.amount)
   if paid != before.total {
@@ -152,6 +161,8 @@ pub spec fn is_shared_fairly(year: Year, policy: Policy, at: Int, members: [Memb
 }
 
 fn share_ordinary_premiums(policy: Policy, members: [Member]) -> List<Year> fails Problem {
+  proved require gross_cents(policy) < 1 << 63
+  claim never panics
   claim if succeeds { are_shared_fairly(result, policy, members) }
   claim succeeds == is_never_without_members(policy, members)
   claim if fails problem {
@@ -209,10 +220,31 @@ pub spec fn is_account_for(
 
 fn account_for(history: History, at: Size, years: [Year], before: Bill, after: Bill) -> Account {
   require at < history.members.size
+  proved require fits_in_64_bits(history), are_shared_fairly(years, history.policy, history.members)
+  proved require leaves_room(before, history.policy), leaves_room(after, history.policy)
+  claim never panics
   claim is_account_for(result, history, at, years, before, after)
 
   name = history.members[at].name
+  prove every year in years {
+    year.shares.size == history.members.size
+      and 0 <= year.shares[at].units <= year.ordinary_premium.units
+  }
+
+  prove years.sum(year => year.ordinary_premium.units) == total_cents(history.policy, [])
+  proof subtotals_fit(
+    years,
+    year => year.shares.get(at)?.units else 0,
+    year => year.ordinary_premium.units,
+  )
+  proof subtotals_fit(
+    history.payments,
+    payment => if payment.member == name { payment.amount.units } else { 0 },
+    cents_moved,
+  )
+
   ordinary = years.sum(year => year.shares[at])
+  prove 0 <= ordinary.units <= total_cents(history.policy, [])
   surcharge_after = surcharge_on(after, name)
   paid = history.payments.sum(payment => if payment.member == name { payment.amount } else { 0 })
   Account {
@@ -226,11 +258,22 @@ fn account_for(history: History, at: Size, years: [Year], before: Bill, after: B
 }
 
 fn surcharge_on(charged: Bill, name: Str) -> Money {
+  proved require every surcharge in charged.surcharges { surcharge.total >= 0 }
+  proved require charged.surcharges.sum(surcharge => surcharge.total.units) < 1 << 63
+  claim never panics
   claim result.units == cents_surcharged(charged.surcharges, name)
+  claim 0 <= result.units <= charged.surcharges.sum(surcharge => surcharge.total.units)
 
   charged.surcharges.sum(surcharge => if surcharge.accident.driver == name {
     surcharge.total
   } else {
     0
   })
+}
+
+// The surcharges and the ordinary premiums together are no more than the undiscounted premiums.
+spec fn leaves_room(charged: Bill, policy: Policy) -> Bool {
+  every surcharge in charged.surcharges { surcharge.total >= 0 }
+    and charged.surcharges.sum(surcharge => surcharge.total.units) + total_cents(policy, [])
+      <= gross_cents(policy)
 }

@@ -2,8 +2,8 @@
 import json { Json }
 import ./accidents { Accident }
 import ./fairness { fewer_faults_cost_no_more, is_no_worse, later_accident_changes_nothing }
-import ./money { Money }
-import ./policy { Policy, Quote, cents_at, rung_at }
+import ./money { Money, subtotals_fit }
+import ./policy { Policy, Quote, cents_at, gross_cents, rung_at }
 
 // What one accident costs its driver. `rises` has an amount for each renewal.
 pub data Surcharge is Json { accident: Accident, rises: List<Money>, total: Money }
@@ -13,13 +13,20 @@ pub data Bill is Json { quotes: List<Quote>, surcharges: List<Surcharge>, total:
 
 // All the premiums after these accidents, in cents.
 pub spec fn total_cents(policy: Policy, accidents: [Accident]) -> Int {
+  claim 0 <= result <= gross_cents(policy)
+
   range_list(0, policy.renewals.size).sum(year => cents_at(policy, accidents, year))
 }
 
 pub fn bill(policy: Policy, accidents: [Accident]) -> Bill {
+  proved require gross_cents(policy) < 1 << 63
+  claim never panics
   claim is_bill_for(result, policy, accidents)
 
   quotes = policy.replay(accidents)
+  prove quotes.sum(quote => quote.premium.units) == total_cents(policy, accidents)
+  proof subtotals_fit(quotes, quote => quote.premium.units, quote => quote.premium.units)
+
   Bill {
     quotes,
     surcharges: attribute(policy, accidents),
@@ -56,6 +63,8 @@ pub spec fn cents_risen(surcharges: [Surcharge], year: Int) -> Int {
 // Leaving out one accident at a time from the whole list wouldn't do: where two overlap, as at the
 // bottom of the ladder or under protection, those rises don't add up to what the insurer charged.
 fn attribute(policy: Policy, accidents: [Accident]) -> List<Surcharge> {
+  proved require gross_cents(policy) < 1 << 63
+  claim never panics
   claim result.size == accidents.size
   claim every at, surcharge in result { is_surcharge_for(surcharge, policy, accidents, at) }
   claim result.sum(surcharge => surcharge.total.units)
@@ -120,6 +129,8 @@ pub spec fn is_rise_for(
 
 fn surcharge_for(policy: Policy, accidents: [Accident], at: Size) -> Surcharge {
   require at < accidents.size
+  proved require gross_cents(policy) < 1 << 63
+  claim never panics
   claim is_surcharge_for(result, policy, accidents, at)
 
   without_it = policy.replay(accidents[..at])
@@ -132,6 +143,8 @@ fn surcharge_for(policy: Policy, accidents: [Accident], at: Size) -> Surcharge {
       == range_list(0, year).sum(done => cents_at(policy, accidents[..at + 1], done))
         - range_list(0, year).sum(done => cents_at(policy, accidents[..at], done))
     invariant total >= 0 and (accidents[at].fault is :at_fault or total == 0)
+    invariant total.units
+      <= policy.renewals[..year].sum(renewal => renewal.base_premium.units + renewal.fees.units)
     invariant rises.size == year and rises.sum(rise => rise.units) == total.units
     invariant every done, rise in rises { is_rise_for(rise, policy, accidents, at, done) }
 
