@@ -15,6 +15,7 @@ pub type Decisions = Map<Text, Fault>
 pub fn in_date_order(accidents: [Accident]) -> List<Accident> {
   claim is_permutation(result, accidents)
   claim every at in 1..result.size { result[at - 1].date <= result[at].date }
+  claim keeps_ties(result, accidents, (one, other) => one.date < other.date)
 
   accidents.sorted_by(accident => accident.date)
 }

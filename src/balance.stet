@@ -1,5 +1,5 @@
-// Proves that the members' accounts add up to the insurer's bill, and that clearing a driver can't
-// raise it.
+// Proves that the members' accounts add up to the insurer's bill, that clearing a driver can't
+// raise it, and that nobody pays for a year that they missed or an accident they didn't cause.
 part of settlement
 
 // Every share, surcharge and payment is in exactly one account.
@@ -109,5 +109,28 @@ proof fn clearing_costs_no_more(policy: Policy, earlier: [Accident], revised: [A
     cents_at(policy, revised, year) <= cents_at(policy, earlier, year)
   } by {
     fewer_faults_cost_no_more(policy, revised, earlier, year)
+  }
+}
+
+proof fn outsiders_pay_nothing(years: [Year], policy: Policy, members: [Member]) {
+  require are_shared_fairly(years, policy, members)
+  claim every at, year in years {
+    every who, member in members {
+      if misses(member, period_of(policy, at)) { year.shares[who] == 0 }
+    }
+  } by {
+    period = period_of(policy, at)
+    nothing_due_if_missed(cents_at(policy, [], at), period, members, member, period.until)
+  }
+}
+
+proof fn blameless_pay_nothing(charged: Bill, policy: Policy, accidents: [Accident], name: Str) {
+  require is_bill_for(charged, policy, accidents)
+  claim if is_blameless(name, accidents) { cents_surcharged(charged.surcharges, name) == 0 }
+
+  if is_blameless(name, accidents) {
+    prove every surcharge in charged.surcharges {
+      surcharge.accident.driver != name or surcharge.total == 0
+    }
   }
 }

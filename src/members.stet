@@ -32,6 +32,12 @@ pub spec fn has_members_throughout(period: Period, members: [Member]) -> Bool {
   every day in period.from..period.until { headcount(members, day) > 0 }
 }
 
+// They joined after the period was over, or had left before it began.
+pub spec fn misses(member: Member, period: Period) -> Bool {
+  period.until <= member.joined.day_number()
+    or (member.left is some(left) and left.day_number() <= period.from)
+}
+
 // It's a day of cover on which nobody was a member.
 pub spec fn is_gap(period: Period, members: [Member], day: Int) -> Bool {
   period.from <= day < period.until and headcount(members, day) == 0
@@ -122,6 +128,8 @@ pub spec fn are_equal_shares(
   period: Period,
   members: [Member],
 ) -> Bool {
+  opaque
+
   shares.size == members.size and every at, part in shares {
     equal_share(premium, period, members, members[at], period.from, :down)
       <= part.units
@@ -135,6 +143,8 @@ pub spec fn has_same_dates(one: Member, other: Member) -> Bool {
 
 // Two members with the same dates pay at most a cent apart for each stretch.
 pub spec fn treats_alike(shares: [Money], period: Period, members: [Member]) -> Bool {
+  opaque
+
   shares.size == members.size and every one in 0..members.size {
     every other in 0..members.size {
       if has_same_dates(members[one], members[other]) {
@@ -169,6 +179,9 @@ pub fn share(premium: Price, period: Period, members: [Member]) -> List<Money> f
   var shares = List<Money>.filled(members.size, 0), day = period.from
   while day < period.until {
     invariant shares.sum(part => part.units) == cents_before(premium.units, period, day)
+
+    // With the sum above, this keeps each share from overflowing.
+    invariant every part in shares { part >= 0 }
     invariant every earlier in period.from..day { headcount(members, earlier) > 0 }
     invariant shares.size == members.size and every at, part in shares {
       equal_share(premium.units, period, members, members[at], period.from, :down)

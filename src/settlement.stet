@@ -10,7 +10,8 @@ import ./history {
   names_one_member,
 }
 import ./members {
-  Member, Period, are_equal_shares, has_members_throughout, is_gap, most_due, share, treats_alike,
+  Member, Period, are_equal_shares, has_members_throughout, is_gap, misses, most_due,
+  nothing_due_if_missed, share, treats_alike,
 }
 import ./money { Money, subtotals_fit }
 import ./policy { Policy, cents_at, gross_cents }
@@ -70,6 +71,26 @@ pub fn settle(history: History, decisions: Decisions) -> Settlement fails Proble
   // Nobody shares ordinary premiums from before joining, or from after leaving.
   claim if succeeds {
     are_shared_fairly(result.years, history.policy, history.members)
+  }
+
+  // Not even an odd cent falls on someone who was no member at any time in that year.
+  claim if succeeds {
+    every at, year in result.years {
+      every who, member in history.members {
+        if misses(member, period_of(history.policy, at)) { year.shares[who] == 0 }
+      }
+    }
+  } by {
+    outsiders_pay_nothing(result.years, history.policy, history.members)
+  }
+
+  // Someone who is at fault for no accident has no surcharge at all.
+  claim if succeeds {
+    every account in result.accounts {
+      if is_blameless(account.member, revised) { account.surcharge_after == 0 }
+    }
+  } by {
+    blameless_pay_nothing(result.after, history.policy, revised, account.member)
   }
 
   // Each member ends up having paid for those shares and their own accidents, and nothing else.
@@ -150,7 +171,8 @@ pub spec fn is_shared_fairly(year: Year, policy: Policy, at: Int, members: [Memb
 
   premium = cents_at(policy, [], at)
   period = period_of(policy, at)
-  year.ordinary_premium.units == premium
+  year.starts == policy.renewals[at].starts
+    and year.ordinary_premium.units == premium
     and year.shares.size == members.size
     and year.shares.sum(part => part.units) == premium
     and every index, part in year.shares {
@@ -194,6 +216,10 @@ pub spec fn cents_surcharged(surcharges: [Surcharge], name: Str) -> Int {
   } else {
     0
   })
+}
+
+pub spec fn is_blameless(name: Str, accidents: [Accident]) -> Bool {
+  every accident in accidents { accident.driver != name or accident.fault is :cleared }
 }
 
 pub spec fn cents_paid(payments: [Payment], name: Str) -> Int {

@@ -107,3 +107,19 @@ proof fn equal_shares_treat_alike(
     same_dates_owe_alike(premium, period, members, members[one], members[other], period.from)
   }
 }
+
+pub proof fn nothing_due_if_missed(
+  premium: Int,
+  period: Period,
+  members: [Member],
+  member: Member,
+  until: Int,
+) {
+  require until <= period.until
+  claim if misses(member, period) { most_due(premium, period, members, member, until) == 0 }
+  decreases until - period.from
+
+  if until > period.from {
+    nothing_due_if_missed(premium, period, members, member, until - 1)
+  }
+}
