@@ -1,6 +1,5 @@
 // Compares `settle` with a slow model that goes a day at a time, and calls none of its code.
-// A policy year here has ten days, and prices are chosen so that every share is a whole number of
-// cents. Rounding has its own tests.
+// The model counts days from the first renewal, and money in cents.
 import time { Date }
 import ./accidents { Accident, Fault }
 import ./history { History, Payment }
@@ -9,81 +8,152 @@ import ./members { Member }
 import ./money { Money, Percent }
 import ./policy { Policy, Protection, Renewal }
 import ./settlement { settle }
+import ./surcharges { Bill }
 
 type Few = Int where 0 <= it <= 3
-type Day = Int where 0 <= it < 60
+type Who = Int where 0 <= it < 6
+type PolicyYear = Int where 0 <= it < 6
+type AnyYear = Int where -1 <= it <= 6
+type YearLength = Int where 1 <= it <= 366
 
-data Stay { joined: Day, days: Day? }
-data Terms { price: Few, fees: Few, is_protected: Bool }
-data Crash { day: Day, driver: Few, was_at_fault: Bool, is_at_fault: Bool }
+// A day that's past the end of its year stands for the year's last day, so edges are drawn often.
+type DayOfYear = Int where 0 <= it < 366
 
-// A founder is a member throughout, along with three others.
+data When { year: AnyYear, day: DayOfYear }
+data Stay { ends: [When; 2], has_left: Bool }
+data Cover { forgiven: Few, extra_years: Few, from_rung: Few }
+data Terms { days: YearLength, price: Few, odd_cents: u16, fee_cents: u16, cover: Cover? }
+data Crash { year: PolicyYear, day: DayOfYear, driver: Who, was_at_fault: Bool, is_at_fault: Bool }
+
+// A founder hands the car over to an heir, and the heir to a second one. Three others come and go.
 data World {
-  drop: Few,
+  landing_steps: [Few; 4],
   first_rung: Few,
-  forgiven: Few,
-  extra_years: Few,
-  protected_from: Few,
   terms: [Terms; 6],
+  handovers: [When; 2],
   others: [Stay; 3],
+  is_listed_backward: Bool,
   crashes: List<Crash>,
-  others_paid: [i16; 3],
+  others_paid: [i16; 5],
 }
 
-const discounts = [0, 20, 30, 30, 60]
-const names: List<Text> = ["Founder", "Bo", "Cy", "Di"]
+data Span { first: Int, last: Int? }
 
-fn World.stays(self) -> List<Stay> { [Stay { joined: 0, days: none }] + copy @others[..] }
+const discounts = [0, 2000, 3250, 3250, 6667]  // In hundredths of a percent.
+const names: List<Text> = ["Ann", "Bo", "Cy", "Di", "Ed", "Flo"]
 
-fn World.rungs(self, fault_days: [Int]) -> List<Int> {
+fn World.start_of(self, year: Int) -> Int { @terms[..year].sum(terms => terms.days) }
+
+fn World.day_of(self, when: When) -> Int {
+  if when.year < 0 { return -1 - when.day }
+  if when.year > 5 { return @start_of(6) + when.day }
+  @start_of(when.year) + min(when.day, @terms[when.year].days - 1)
+}
+
+fn World.crash_day(self, crash: Crash) -> Int { @day_of(When { year: crash.year, day: crash.day }) }
+
+// Each member's days, in the order that the members are listed.
+fn World.spans(self) -> List<Span> {
+  handovers = @handovers.map(when => @day_of(when)).sorted()
+  var spans: List<Span> = [
+    Span { first: min(0, handovers[0] - 1), last: handovers[0] - 1 },
+    Span { first: handovers[0], last: handovers[1] },
+    Span { first: handovers[1] + 1, last: none },
+  ]
+
+  for stay in @others {
+    ends = stay.ends.map(when => @day_of(when)).sorted()
+    spans.push(Span { first: ends[0], last: if stay.has_left { ends[1] } else { none } })
+  }
+
+  if @is_listed_backward { spans.reversed() } else { spans }
+}
+
+fn World.after_claim(self, rung: Int) -> Int {
+  var landing = 0
+  for below in 0..rung { landing = min(landing + @landing_steps[below], below + 1) }
+  landing
+}
+
+fn World.rungs(self, fault_years: [Int]) -> List<Int> {
   var rungs: List<Int> = [@first_rung]
   for year in 0..5 {
     began_on = rungs[year]
     var rung = began_on
-    var recent = fault_days.count(day => year - @extra_years <= day / 10 < year)
-    this_year = fault_days.filter(day => day / 10 == year)
-    for _ in this_year {
-      recent += 1
-      is_forgiven =
-        @terms[year].is_protected and began_on >= @protected_from and recent <= @forgiven
-      if not is_forgiven { rung = max(0, rung - @drop) }
+    this_year = fault_years.count(other => other == year)
+    for earlier_this_year in 0..this_year {
+      is_forgiven = @terms[year].cover is some(cover)
+        and began_on >= cover.from_rung
+        and fault_years.count(other => year - cover.extra_years <= other < year) + earlier_this_year
+          < cover.forgiven
+      if not is_forgiven { rung = @after_claim(rung) }
     }
 
-    rungs.push(if this_year.is_empty() { min(rung + 1, 4) } else { rung })
+    rungs.push(if this_year == 0 { min(rung + 1, 4) } else { rung })
   }
 
   rungs
 }
 
-fn World.premiums(self, fault_days: [Int]) -> List<Int> {
+fn Terms.base_cents(self) -> Int { @price * 12_000 + @odd_cents }
+
+fn World.premiums(self, fault_years: [Int]) -> List<Int> {
   var premiums = List<Int>()
-  for year, rung in @rungs(fault_days) {
-    premiums.push(@terms[year].price * 120 * (100 - discounts[rung]) + @terms[year].fees * 120)
+  for year, rung in @rungs(fault_years) {
+    exact = @terms[year].base_cents() * (10_000 - discounts[rung])
+    premiums.push(exact / 10_000 + Int(exact % 10_000 >= 5_000) + @terms[year].fee_cents)
   }
 
   premiums
 }
 
-// Returns what each member should have paid in all, in cents, if these crashes were at fault.
-fn World.dues(self, faults: [Crash]) -> List<Int> {
-  var dues = List.filled(4, 0)
-  ordinary = @premiums([])
-  stays = @stays()
-  for day in 0..60 {
-    present = [0, 1, 2, 3].filter(who => 0 <= day - stays[who].joined <= (stays[who].days else 60))
-    for who in present { dues[who] += ordinary[day / 10] / 10 / present.size }
+// Who is a member on each day of a year.
+fn World.rolls(self, year: Int) -> List<List<Int>> {
+  spans = @spans()
+  start = @start_of(year)
+  List.filled_by(@terms[year].days, day => {
+    [0, 1, 2, 3, 4, 5].filter(who => spans[who].first <= start + day <= (spans[who].last else 9999))
+  })
+}
+
+// Each day's cost goes into a pot, which is dealt out whenever the members are about to change.
+fn shares_of(premium: Int, rolls: [List<Int>]) -> List<Int> {
+  var shares = List.filled(6, 0), pot = 0, carry = 0
+  for day, present in rolls {
+    carry += premium
+    pot += carry / rolls.size
+    carry %= rolls.size
+    if day + 1 < rolls.size and rolls[day + 1] == present { continue }
+
+    for who in present { shares[who] += pot / present.size }
+    for who in present[..pot % present.size] { shares[who] += 1 }
+    pot = 0
   }
 
-  var so_far = List<Int>()
-  for day in 0..60 {
-    for crash in faults.filter(fault => fault.day == day) {
-      without = @premiums(so_far).sum()
-      so_far.push(day)
-      dues[crash.driver] += @premiums(so_far).sum() - without
-    }
+  shares
+}
+
+data Charge { id: Text, driver: Int, rises: List<Int> }
+data Outcome { rungs: List<Int>, premiums: List<Int>, charges: List<Charge> }
+
+fn World.outcome(self, is_at_fault: fn(Crash) -> Bool) -> Outcome {
+  days = @crashes.map(crash => @crash_day(crash))
+  var waiting = List.filled_by(@crashes.size, at => Int(at))
+  var fault_years = List<Int>(), charges = List<Charge>()
+  while waiting.find_min_by(at => (days[at], at)) is some(next) {
+    at = waiting.remove(next)
+    without = @premiums(fault_years)
+    if is_at_fault(@crashes[at]) { fault_years.push(@crashes[at].year) }
+    with_it = @premiums(fault_years)
+    rises = List.filled_by(6, year => with_it[year] - without[year])
+    charges.push(Charge { id: "{at}", driver: @crashes[at].driver, rises })
   }
 
-  dues
+  Outcome { rungs: @rungs(fault_years), premiums: @premiums(fault_years), charges }
+}
+
+fn Outcome.charged_to(self, who: Int) -> Int {
+  @charges.filter(charge => charge.driver == who).sum(charge => charge.rises.sum())
 }
 
 fn date(day: Int) -> Date { Date.from_day_number(18_280 + day) }
@@ -93,55 +163,74 @@ fn fault_if(is_at_fault: Bool) -> Fault {
 }
 
 fn World.history(self, payments: [Int]) -> History {
-  protection = Protection {
-    claims_forgiven: @forgiven,
-    within_years: @extra_years + 1,
-    from_rung: @protected_from,
-  }
-
   policy = Policy {
     ladder: List.filled_by(5, at => Rung {
-      discount: Percent(discounts[at]),
-      after_claim: max(0, at - @drop),
+      discount: Percent.units(discounts[at]),
+      after_claim: @after_claim(at),
     }),
     first_rung: @first_rung,
     renewals: List.filled_by(6, year => Renewal {
-      starts: date(year * 10),
-      base_premium: Money(@terms[year].price * 120),
-      fees: Money.units(@terms[year].fees * 120),
-      protection: if @terms[year].is_protected { protection } else { none },
+      starts: date(@start_of(year)),
+      base_premium: Money.units(@terms[year].base_cents()),
+      fees: Money.units(@terms[year].fee_cents),
+      protection: @terms[year].cover.map(cover => Protection {
+        claims_forgiven: cover.forgiven,
+        within_years: cover.extra_years + 1,
+        from_rung: cover.from_rung,
+      }),
     }),
-    next_renewal: date(60),
+    next_renewal: date(@start_of(6)),
   }
 
-  stays = @stays()
+  spans = @spans()
   History {
     policy,
-    members: List.filled_by(4, who => Member {
+    members: List.filled_by(6, who => Member {
       name: names[who],
-      joined: date(stays[who].joined),
-      left: stays[who].days.map(days => date(stays[who].joined + days + 1)),
+      joined: date(spans[who].first),
+      left: spans[who].last.map(last => date(last + 1)),
     }),
     accidents: List.filled_by(@crashes.size, at => Accident {
       id: "{at}",
-      date: date(@crashes[at].day),
+      date: date(@crash_day(@crashes[at])),
       driver: names[@crashes[at].driver],
       fault: fault_if(@crashes[at].was_at_fault),
     }),
-    payments: List.filled_by(4, who => Payment {
+    payments: List.filled_by(6, who => Payment {
       member: names[who],
       amount: Money.units(payments[who]),
     }),
   }
 }
 
+fn cents(amounts: [Money]) -> List<Int> { amounts.map(amount => amount.units) }
+
+fn expect_same_bill(bill: Bill, outcome: Outcome) {
+  expect bill.quotes.map(quote => Int(quote.rung)) == outcome.rungs
+  expect bill.quotes.map(quote => quote.premium.units) == outcome.premiums
+  expect bill.surcharges.size == outcome.charges.size
+  for at, surcharge in bill.surcharges {
+    expect surcharge.accident.id == outcome.charges[at].id
+    expect cents(surcharge.rises) == outcome.charges[at].rises
+  }
+}
+
+// This knows nothing of how cents are dealt. A share can miss the exact fraction by under two cents
+// for each stretch of the member's own. Every headcount divides 60.
+fn expect_near_exact(shares: [Int], premium: Int, rolls: [List<Int>]) {
+  stretches = rolls.chunks_by(present => present)
+  for who, share in shares {
+    exact = rolls.sum(present => if present.has(who) { premium * 60 / present.size } else { 0 })
+    slack = 2 * stretches.count(stretch => stretch[0].has(who))
+    expect (share * 60 * rolls.size - exact).abs() <= slack * 60 * rolls.size
+  }
+}
+
 fn expect_same_as_model(world: World) {
-  earlier = world.crashes.filter(crash => crash.was_at_fault)
-  revised = world.crashes.filter(crash => crash.is_at_fault)
-  dues_before = world.dues(earlier)
-  dues_after = world.dues(revised)
-  others_paid = world.others_paid.map(cents => Int(cents))
-  payments = [dues_before.sum() - others_paid.sum()] + others_paid
+  before = world.outcome(crash => crash.was_at_fault)
+  after = world.outcome(crash => crash.is_at_fault)
+  others_paid = world.others_paid.map(amount => Int(amount))
+  payments = [before.premiums.sum() - others_paid.sum()] + others_paid
 
   var decisions = Map<Text, Fault>()
   for at, crash in world.crashes {
@@ -149,38 +238,77 @@ fn expect_same_as_model(world: World) {
   }
 
   settlement = settle(world.history(payments), decisions)
-  expect settlement.before.quotes.map(quote => Int(quote.rung))
-    == world.rungs(earlier.map(crash => Int(crash.day)))
-  expect settlement.after.quotes.map(quote => Int(quote.rung))
-    == world.rungs(revised.map(crash => Int(crash.day)))
-  expect settlement.insurer_adjustment.units == dues_after.sum() - dues_before.sum()
+  expect_same_bill(settlement.before, before)
+  expect_same_bill(settlement.after, after)
+  expect settlement.insurer_adjustment.units == after.premiums.sum() - before.premiums.sum()
+
+  var ordinary = List.filled(6, 0)
+  for year, premium in world.premiums([]) {
+    rolls = world.rolls(year)
+    shares = shares_of(premium, rolls)
+    expect cents(settlement.years[year].shares) == shares
+    expect_near_exact(cents(settlement.years[year].shares), premium, rolls)
+    for who, share in shares { ordinary[who] += share }
+  }
+
   for who, account in settlement.accounts {
-    expect (account.ordinary + account.surcharge_before).units == dues_before[who]
-    expect account.adjustment.units == dues_after[who] - payments[who]
+    expect account.ordinary.units == ordinary[who]
+    expect account.surcharge_before.units == before.charged_to(who)
+    expect account.adjustment.units == ordinary[who] + after.charged_to(who) - payments[who]
   }
 }
 
 test "a generated history matches the model" (world: World) { expect_same_as_model(world) }
 
-// Generated histories seldom have two claims at the very edge of the protection.
-test "every placing of three crashes under protection matches the model" {
-  expect_same_as_model(World {
-    drop: 2,
+// Generated histories seldom have two claims at the very edge of the protection, so the tests below
+// go through those cases. Years have ten days here, and a claim drops two rungs.
+fn small_world(covers: [Cover?], take crashes: List<Crash>) -> World {
+  var terms = [Terms { days: 10, price: 3, odd_cents: 1, fee_cents: 120, cover: none }; 6]
+  for year, cover in covers { terms[year].cover = cover }
+  World {
+    landing_steps: [0, 0, 1, 1],
     first_rung: 2,
-    forgiven: each(1, 2),
-    extra_years: each(0, 1, 2),
-    protected_from: each(2, 3),
-    terms: [Terms { price: 3, fees: 1, is_protected: true }; 6],
+    terms,
+    handovers: [on(27), on(44)],
     others: [
-      Stay { joined: 0, days: 24 },
-      Stay { joined: 15, days: none },
-      Stay { joined: 40, days: 9 },
+      Stay { ends: [on(0), on(24)], has_left: true },
+      Stay { ends: [on(15), on(15)], has_left: false },
+      Stay { ends: [on(40), on(49)], has_left: true },
     ],
-    crashes: [
-      Crash { day: each(0, 19, 20, 39), driver: 1, was_at_fault: true, is_at_fault: false },
-      Crash { day: each(0, 19, 20, 39), driver: 2, was_at_fault: true, is_at_fault: true },
-      Crash { day: each(9, 10, 29, 30, 49), driver: 0, was_at_fault: false, is_at_fault: true },
-    ],
-    others_paid: [1000, 0, -1],
-  })
+    is_listed_backward: false,
+    crashes,
+    others_paid: [1000, 0, -1, 0, 0],
+  }
+}
+
+fn on(day: Int) -> When { When { year: day / 10, day: day % 10 } }
+
+// The first driver is cleared, the second stays at fault, and the third is now blamed.
+fn three_crashes(first: Int, second: Int, third: Int) -> List<Crash> {
+  [
+    Crash { year: first / 10, day: first % 10, driver: 1, was_at_fault: true, is_at_fault: false },
+    Crash { year: second / 10, day: second % 10, driver: 2, was_at_fault: true, is_at_fault: true },
+    Crash { year: third / 10, day: third % 10, driver: 0, was_at_fault: false, is_at_fault: true },
+  ]
+}
+
+test "every placing of three crashes under protection matches the model" {
+  cover: Cover? = Cover { forgiven: each(1, 2), extra_years: each(0, 1, 2), from_rung: each(2, 3) }
+  crashes = three_crashes(each(0, 19, 20, 39), each(0, 19, 20, 39), each(9, 10, 29, 30, 49))
+  expect_same_as_model(small_world([cover; 6], crashes))
+}
+
+const some_covers: List<Cover?> = [
+  none,
+  Cover { forgiven: 1, extra_years: 0, from_rung: 0 },
+  Cover { forgiven: 1, extra_years: 1, from_rung: 0 },
+  Cover { forgiven: 2, extra_years: 2, from_rung: 0 },
+  Cover { forgiven: 1, extra_years: 0, from_rung: 3 },
+]
+
+test "every change of protection at a renewal matches the model" {
+  earlier = some_covers[each(0..5)]
+  later = some_covers[each(0..5)]
+  crashes = three_crashes(each(9, 19, 20), each(19, 20), each(10, 20, 30))
+  expect_same_as_model(small_world([earlier, earlier, later, later, later, later], crashes))
 }
