@@ -65,6 +65,20 @@ test "a mistake in the history is named" {
   })
 }
 
+test "each reason for not settling is put in words" {
+  with_tool(() => {
+    expect refusal(`"name": "Cy"`, `"name": "Bo"`) == "resettle: two members are named \"Bo\"\n"
+    expect refusal("car-park", "roundabout")
+      == "resettle: two accidents have the id \"roundabout\"\n"
+    expect refusal("2025-03-08", "2027-01-01")
+      == "resettle: accident \"car-park\" isn't in any of the policy's years\n"
+    expect refusal("601.66", "-92233720368547758.07")
+      == "resettle: the premiums, fees and payments are too large to add up\n"
+    expect refusal(`"joined": "2023-01-01"`, `"joined": "2023-02-01"`)
+      == "resettle: the car was insured on 2023-01-01, but had no members\n"
+  })
+}
+
 test "a mistake on the command line is named" {
   with_tool(() => {
     expect run_command("street.json --cleared dent")

@@ -35,3 +35,11 @@ code=0
 test "$code" = 1
 test ! -s out
 grep -qF 'no accident has the id "nothing"' err
+
+# A report that can't be written isn't passed off as a success.
+if test -w /dev/full; then
+  code=0
+  "$PROGRAM" large.json > /dev/full 2> err || code=$?
+  test "$code" = 3
+  grep -qF 'the output is incomplete' err
+fi
