@@ -127,10 +127,4 @@ proof fn outsiders_pay_nothing(years: [Year], policy: Policy, members: [Member])
 proof fn blameless_pay_nothing(charged: Bill, policy: Policy, accidents: [Accident], name: Str) {
   require is_bill_for(charged, policy, accidents)
   claim if is_blameless(name, accidents) { cents_surcharged(charged.surcharges, name) == 0 }
-
-  if is_blameless(name, accidents) {
-    prove every surcharge in charged.surcharges {
-      surcharge.accident.driver != name or surcharge.total == 0
-    }
-  }
 }

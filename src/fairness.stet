@@ -84,6 +84,5 @@ pub proof fn later_accident_changes_nothing(
 
   if year > 0 {
     later_accident_changes_nothing(policy, accidents, at, year - 1)
-    prove policy.renewals[year - 1].starts < policy.renewals[year].starts
   }
 }

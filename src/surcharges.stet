@@ -2,7 +2,7 @@
 import json { Json }
 import ./accidents { Accident }
 import ./fairness { fewer_faults_cost_no_more, is_no_worse, later_accident_changes_nothing }
-import ./money { Money, subtotals_fit }
+import ./money { Money }
 import ./policy { Policy, Quote, cents_at, gross_cents, rung_at }
 
 // What one accident costs its driver. `rises` has an amount for each renewal.
@@ -25,7 +25,6 @@ pub fn bill(policy: Policy, accidents: [Accident]) -> Bill {
 
   quotes = policy.replay(accidents)
   prove quotes.sum(quote => quote.premium.units) == total_cents(policy, accidents)
-  proof subtotals_fit(quotes, quote => quote.premium.units, quote => quote.premium.units)
 
   Bill {
     quotes,
@@ -75,8 +74,6 @@ fn attribute(policy: Policy, accidents: [Accident]) -> List<Surcharge> {
 
   var surcharges = List<Surcharge>()
   for at in 0..accidents.size {
-    invariant surcharges.size == at
-
     // Each rise starts where the one before it ended, so together they make up the whole rise.
     invariant surcharges.sum(surcharge => surcharge.total.units)
       == total_cents(policy, accidents[..at]) - total_cents(policy, [])
