@@ -6,6 +6,7 @@ SPEC.md leaves these open. Each says what the program does until the owner decid
 1. **Who pays when two accidents interact?** Accidents are added in date order, and each costs the rise from the replay without it to the replay with it. So a later accident never changes what an earlier driver owes. But if protection forgives the first accident and not the second, the second driver pays for the whole fall. And clearing one driver can move a later driver's surcharge, up or down.
 2. **What if the payments don't add up to what the insurer charged?** The history is refused, since the adjustments couldn't then both square everyone and match the insurer's. For a year that's paid in installments, list those still to come as well.
 3. **Does a driver who has left go on paying for their accident?** Yes, at every renewal that it made dearer. Otherwise the others would.
+4. **Should odd cents take turns?** They always go to those listed first. So of two members with the same dates, the first can pay a cent more for each change of members. That's a few cents in a usual year, and 3.66 if the members change every day.
 
 ## Rules that must always hold
 1. Each renewal lands on exactly one rung of the discount ladder.
@@ -26,7 +27,8 @@ SPEC.md leaves these open. Each says what the program does until the owner decid
 - Fees are ordinary premium. They're owed even if the replay puts the car too low on the ladder for its protection to apply.
 - An accident moves only the discount, and never the base premium. Fault is all or nothing.
 - A ladder is refused if a claim could lead upward, or if a higher rung has a lower discount or drops to a lower rung.
-- A discounted premium is rounded to the nearest cent, with a half going up. Between one change of members and the next, odd cents go to those listed first.
+- A discounted premium is rounded to the nearest cent, with a half going up.
+- A premium is spread evenly over its days, with the running total rounded down to a cent. Between one change of members and the next, odd cents go to those listed first.
 - A day of cover with no members is refused.
 - Any listed member may answer for an accident, even on a day when they didn't belong.
 - Names and ids must be unique, and match exactly. Someone who leaves and comes back is listed again under another name.

@@ -67,14 +67,28 @@ pub fn print_adjustments(history_json: Str) {
 ```
 
 ## What's proved
-These hold for every settlement that `settle` returns.
+The proofs are about `settle`, from the `History` that it's given to the `Settlement` or `Problem` that comes back. They assume that memory doesn't run out, and that Stet's standard library does what it claims.
+
+For every history and set of decisions:
+- `settle` ends, and never overflows or panics.
+- It settles the history if and only if it's sound. That means that names and ids are unique, each driver and payer is a member, each accident is in one of the policy's years, each decision names an accident, each day of cover has a member, the payments add up to the premiums so far, and the amounts together fit in 64 bits of cents.
+- A refusal names a problem that's really there, with the right name, day or amounts.
+
+For every settlement:
 - Each renewal lands on exactly one rung of the ladder, the one that the insurer's rules give, and is priced at that rung.
-- A driver cleared of fault bears no surcharge for that accident.
+- A driver cleared of fault bears no surcharge for that accident, at any renewal. Someone who is at fault for no accident has no surcharge at all.
+- A surcharge has one rise for each renewal, which is what the accident added to it, and they add up to its total. No rise is negative, or falls on a renewal from before the accident. Each premium is the ordinary premium plus its rises.
+- Accidents are added in date order, and those on one day in the order that they're listed.
 - The neighbors' adjustments add up exactly to the insurer's, which is the new premiums less the old ones.
-- Nobody shares ordinary premiums from before joining or after leaving. A member pays at most an equal share of each of their own days, rounded up to a cent a day, and each premium is shared out in full.
-- After settling, each member has paid their ordinary shares and the rises from their own accidents, and nothing else.
-- No surcharge is negative, and if the only new decisions clear drivers, the insurer's total doesn't go up.
+- Nobody shares ordinary premiums from before joining or after leaving, and each premium is shared out in full. A *stretch* is a run of days in one policy year with the same members. A member pays an equal part of each of their own stretches, rounded down or up to a cent. So two members with the same dates pay at most a cent apart for each stretch.
+- After settling, each member has paid their ordinary shares and the rises from their own accidents, and nothing else. An account's `surcharge_before` is what their own accidents cost under the earlier decisions.
+- If the only new decisions clear drivers, the insurer's total doesn't go up.
 
-These are only tested: that a sound history is accepted and its sums don't overflow, who gets an odd cent, a surcharge's breakdown by renewal, an account's `surcharge_before`, reading the JSON and the options, and printing the report. The tests include a day-by-day model, and a run with 100 renewals, 500 members, 1,000 accidents and 100,000 payments.
+## What's only tested or checked
+These are only tested: who gets a stretch's odd cents, which problem is named when there are several, the wording of refusals, reading the JSON and the options, and printing the report and the JSON.
 
-The history's own rules, such as that the ladder rises and the payments add up, are checked on every run. [NOTES.md](NOTES.md) has the open questions and the smaller rules.
+The tests include a day-by-day model. Its drawn histories have six years of 1 to 366 days, odd cents, protection that changes at renewals, and six members with two full handovers. There's also a run of the built command with 100 renewals, 500 members, 1,000 accidents and 100,000 payments.
+
+The rules in the history's types are checked at run time, as each value is read or built, and the proofs rely on them. They include that the ladder rises, that the renewals are in order, and that a member leaves after joining.
+
+[NOTES.md](NOTES.md) has the open questions and the smaller rules.
