@@ -1,0 +1,51 @@
+#!/bin/sh
+# Uses the library as a neighbor's own program would: from another project, after `stet add`.
+set -eu
+
+library=$(cd "$(dirname "$0")/.." && pwd)
+scratch=$(mktemp -d)
+trap 'rm -rf "$scratch"' EXIT
+cd "$scratch"
+
+stet new . tool empty > /dev/null
+stet add "$library" neighbors/resettle
+
+# Ann's accident added 500 to the second renewal, and she's now cleared.
+cat > src/main.stet <<'END'
+import time { Date }
+import neighbors/resettle { Accident, Decisions, History, Member, Payment, Policy, Renewal, Rung }
+
+fn new_year(year: Int) -> Date { Date.of(year, 1, 1) else panic("that's a date") }
+
+fn main() {
+  history = History {
+    policy: Policy {
+      ladder: [Rung { discount: 0, after_claim: 0 }, Rung { discount: 50, after_claim: 0 }],
+      first_rung: 1,
+      renewals: [2020, 2021].map(year => Renewal { starts: new_year(year), base_premium: 1000 }),
+      next_renewal: new_year(2022),
+    },
+    members: ["Ann", "Bo"].map(name => Member { name, joined: new_year(2020) }),
+    accidents: [Accident { id: "dent", date: new_year(2020), driver: "Ann", fault: :at_fault }],
+    payments: [Payment { member: "Ann", amount: 1000 }, Payment { member: "Bo", amount: 500 }],
+  }
+
+  for id in ["dent", "scrape"] {
+    var decisions = Decisions()
+    decisions[id] = :cleared
+    settled = resettle.settle(history, decisions) catch problem {
+      Console.print("{problem}")
+      continue
+    }
+
+    for account in settled.accounts { Console.print("{account.member}: {account.adjustment}") }
+  }
+}
+END
+
+stet run src/main.stet > printed
+diff - printed <<'END'
+Ann: -500.00
+Bo: 0.00
+no accident has the id "scrape"
+END
