@@ -8,8 +8,8 @@ Neighbors share a car, and agree that whoever causes an accident pays the rise i
 
 ## The command
 
-    stet build
-    tmp/main demo/street.json --cleared roundabout
+    stet build src/resettle/main.stet
+    tmp/resettle demo/street.json --cleared roundabout
 
 Ann has left, and gets back the rise that she paid. So does Bo, since the car would have been high enough on the ladder for protection to forgive the car park.
 
@@ -54,9 +54,7 @@ Everything in src/ but main.stet is the library, and touches no file, clock or n
 
 ```stet
 import json
-import ./accidents { Decisions }
-import ./history { History }
-import ./settlement { settle }
+import neighbors/resettle { Decisions, History, settle }
 
 pub fn print_adjustments(history_json: Str) {
   var decisions = Decisions()

@@ -49,3 +49,21 @@ Ann: -500.00
 Bo: 0.00
 no accident has the id "scrape"
 END
+
+# The README's example works just as it's printed.
+sed -n '/^```stet$/,/^```$/{/^```/!p;}' "$library/README.md" > src/example.stet
+cp "$library/demo/street.json" src/
+cat > src/main.stet <<'END'
+import ./example
+
+const street: Str = embed "street.json"
+
+fn main() { example.print_adjustments(street) }
+END
+
+stet run src/main.stet > printed
+diff - printed <<'END'
+Ann: -610.00
+Bo: -500.00
+Cy: 0.00
+END

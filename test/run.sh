@@ -1,7 +1,11 @@
 #!/bin/sh
 # Runs the built program, $PROGRAM, on a history far larger than a real car's: 100 renewals, 500
-# members, 1,000 accidents and 100,000 payments. It starts in an empty folder.
+# members, 1,000 accidents and 100,000 payments.
 set -eu
+
+scratch=$(mktemp -d)
+trap 'rm -rf "$scratch"' EXIT
+cd "$scratch"
 
 # Only the last accident is at fault. It drops the last renewal by a rung, which costs 500.
 awk 'BEGIN {

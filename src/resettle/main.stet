@@ -1,12 +1,10 @@
 // The `resettle` command. It reads a history as JSON, settles it, and prints the result.
+// It imports the library by name, so it can use only what any other caller can.
 import cli
 import io
 import json
+import resettle { Decisions, History, render, settle }
 import system
-import ./accidents { Decisions }
-import ./history { History }
-import ./report
-import ./settlement { settle }
 
 // Recalculates a shared car's premiums when fault for an accident changes, and says what each
 // neighbor pays or gets back.
@@ -51,12 +49,7 @@ fn main() -> u8 {
   history = json.decode_strict<History>(input) catch e { return report_error(1, "{e}") }
   settled = settle(history, options.decisions()) catch e { return report_error(1, "{e}") }
 
-  output = if options.as_json {
-    json.pretty(json.encode(settled)) + "\n"
-  } else {
-    report.render(settled)
-  }
-
+  output = if options.as_json { json.pretty(json.encode(settled)) + "\n" } else { render(settled) }
   io.with_stdout(add => add(output)) catch e {
     return report_error(3, "the output is incomplete: {e}")
   }

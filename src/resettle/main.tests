@@ -1,8 +1,8 @@
 // These tests run the real main on a simulated machine.
 import server/scenarios { CommandResult, run_command, start_command }
 
-const street: Str = embed "../demo/street.json"
-const street_cleared: Str = embed "../demo/street-cleared.txt"
+const street: Str = embed "../../demo/street.json"
+const street_cleared: Str = embed "../../demo/street-cleared.txt"
 
 with scenarios
 
@@ -36,7 +36,7 @@ test "several decisions can change at once" {
 test "--json prints the whole settlement" {
   with_tool(() => {
     printed = run_command("street.json --cleared roundabout --json").stdout
-    settled = json.decode<settlement.Settlement>(printed)
+    settled = json.decode<resettle.Settlement>(printed)
     expect settled.before.surcharges[0].rises == [0, 0, 360, 250]
     expect settled.years[1].shares == [229.17, 229.17, 91.66]
     expect settled.accounts.map(account => account.adjustment) == [-610, -500, 0]
@@ -103,5 +103,5 @@ test "a damaged history is refused, or else still balances" (position: u16, new_
   history = json.decode_strict<History>(input) catch _ { return }
   settled = settle(history, Map()) catch _ { return }
   expect settled.accounts.sum(account => account.adjustment) == 0
-  expect report.render(settled).ends_with("The insurer's total doesn't change.\n")
+  expect render(settled).ends_with("The insurer's total doesn't change.\n")
 }
