@@ -50,7 +50,7 @@ Ann has left, and gets back the rise that she paid. So does Bo, since the car wo
 Once a settlement has been paid, add its adjustments to `payments` and update each `fault`. The history is then ready for the next renewal or reversal.
 
 ## The library
-Everything in src/ but main.stet is the library, and touches no file, clock or network. Build a `History` or decode one, and call `settle`. It returns a `Settlement` (src/settlement.stet), or fails with a `Problem` (src/history.stet).
+Add it to your project with `stet add FOLDER neighbors/resettle`. [resettle.stet](resettle.stet) lists all that it offers, and it touches no file, clock or network. Build a `History` or decode one, and call `settle`. It returns a `Settlement` (src/settlement.stet), or fails with a `Problem` (src/history.stet). `render` writes a settlement as the report above.
 
 ```stet
 import json

@@ -100,7 +100,7 @@ pub spec fn is_mistake_in(problem: Problem, history: History) -> Bool {
 }
 
 // Fails with the first mistake that it finds.
-pub fn History.check(self) fails Problem {
+internal fn History.check(self) fails Problem {
   claim succeeds == fits_together(self)
   claim if fails problem { is_mistake_in(problem, self) }
 

@@ -43,11 +43,11 @@ fn is_earlier(first: Date, second: Date) -> Bool { first.day_number() < second.d
 pub data Quote is Json { rung: Size, premium: Money }
 
 // Returns the day after a policy year's cover ends.
-pub fn Policy.end_of(self, year: Size) -> Date {
+internal fn Policy.end_of(self, year: Size) -> Date {
   if year + 1 < @renewals.size { @renewals[year + 1].starts } else { @next_renewal }
 }
 
-pub fn Policy.covers(self, day: Date) -> Bool { @renewals[0].starts <= day < @next_renewal }
+internal fn Policy.covers(self, day: Date) -> Bool { @renewals[0].starts <= day < @next_renewal }
 
 // How many of a year's at-fault claims its protection would forgive.
 pub spec fn allowance(policy: Policy, accidents: [Accident], year: Int, rung: Int) -> Int {
@@ -96,7 +96,7 @@ pub spec fn gross_cents(policy: Policy) -> Int {
 }
 
 // Returns a quote for each renewal, as if these were the only accidents.
-pub fn Policy.replay(self, accidents: [Accident]) -> List<Quote> {
+internal fn Policy.replay(self, accidents: [Accident]) -> List<Quote> {
   proved require gross_cents(self) < 1 << 63
   claim never panics
   claim result.size == @renewals.size

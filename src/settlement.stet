@@ -1,4 +1,4 @@
-// The library's entry point: `settle` says who pays or gets what when the insurer changes its mind.
+// The heart of the library: `settle` says who pays or gets what when the insurer changes its mind.
 part balance, refusals
 
 import json { Json }

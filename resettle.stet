@@ -1,0 +1,52 @@
+// Recalculates a shared car's premiums when fault for an old accident changes, and says what each
+// present or former member pays or gets back. Build or decode a `History`, and call `settle`.
+pub module
+
+import ./src/accidents
+import ./src/history
+import ./src/ladder
+import ./src/members
+import ./src/money
+import ./src/policy
+import ./src/report
+import ./src/settlement
+import ./src/surcharges
+
+// What goes in.
+pub type History = history.History
+pub type Policy = policy.Policy
+pub type Ladder = ladder.Ladder
+pub type Rung = ladder.Rung
+pub type Renewal = policy.Renewal
+pub type Protection = policy.Protection
+pub type Years = policy.Years
+pub type Member = members.Member
+pub type Accident = accidents.Accident
+pub type Fault = accidents.Fault
+pub type Payment = history.Payment
+pub type Decisions = accidents.Decisions
+
+// What comes back.
+pub type Settlement = settlement.Settlement
+pub type Bill = surcharges.Bill
+pub type Quote = policy.Quote
+pub type Surcharge = surcharges.Surcharge
+pub type Year = settlement.Year
+pub type Account = settlement.Account
+pub type Problem = history.Problem
+
+pub type Money = money.Money
+pub type Price = money.Price
+pub type Percent = money.Percent
+
+// Says what each member pays or gets back under the insurer's new decisions. Years and accounts are
+// in the history's order, and surcharges are in date order.
+pub fn settle(history: History, decisions: Decisions) -> Settlement fails Problem {
+  // All that's proved in src/settlement.stet holds here too.
+  claim same as settlement.settle
+
+  settlement.settle(history, decisions)
+}
+
+// Writes what `settle` returned for people to read.
+pub fn render(settled: Settlement) -> Text { report.render(settled) }
