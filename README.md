@@ -74,18 +74,18 @@ For every history and set of decisions:
 
 For every settlement:
 - Each renewal lands on exactly one rung of the ladder, the one that the insurer's rules give, and is priced at that rung.
-- A driver cleared of fault bears no surcharge for that accident, at any renewal. Someone who is at fault for no accident has no surcharge at all.
+- A driver cleared of fault bears no surcharge for that accident, at any renewal. Someone who is at fault for no accident has no surcharge at all. But a cleared driver's later accidents can become dearer, so their total can go up (NOTES.md, question 1).
 - A surcharge has one rise for each renewal, which is what the accident added to it, and they add up to its total. No rise is negative, or falls on a renewal from before the accident. Each premium is the ordinary premium plus its rises.
 - Accidents are added in date order, and those on one day in the order that they're listed.
 - The neighbors' adjustments add up exactly to the insurer's, which is the new premiums less the old ones.
-- Nobody shares ordinary premiums from before joining or after leaving, and each premium is shared out in full. A *stretch* is a run of days in one policy year with the same members. A member pays an equal part of each of their own stretches, rounded down or up to a cent. So two members with the same dates pay at most a cent apart for each stretch.
+- Nobody shares ordinary premiums from before joining or after leaving, and each premium is shared out in full. A *stretch* is a run of days in one policy year with the same members, and its cost is rounded to a cent. A member's share is the sum of an equal part of each of their own stretches, rounded down or up to a cent. So two members with the same dates pay at most a cent apart for each stretch.
 - After settling, each member has paid their ordinary shares and the rises from their own accidents, and nothing else. An account's `surcharge_before` is what their own accidents cost under the earlier decisions.
 - If the only new decisions clear drivers, the insurer's total doesn't go up.
 
 ## What's only tested or checked
 These are only tested: who gets a stretch's odd cents, which problem is named when there are several, the wording of refusals, reading the JSON and the options, and printing the report and the JSON.
 
-The tests include a day-by-day model. Its drawn histories have six years of 1 to 366 days, odd cents, protection that changes at renewals, and six members with two full handovers. There's also a run of the built command with 100 renewals, 500 members, 1,000 accidents and 100,000 payments.
+The tests include a day-by-day model. Its drawn histories have six years of 1 to 366 days, odd cents, protection that changes at renewals, and six members with two full handovers. There's also a run of the built command with 100 renewals, 500 members, 1,000 accidents and 100,000 payments, and another project adds the library and runs the example above.
 
 The rules in the history's types are checked at run time, as each value is read or built, and the proofs rely on them. They include that the ladder rises, that the renewals are in order, and that a member leaves after joining.
 

@@ -66,6 +66,33 @@ test "clearing one driver can pass the fall to another" {
   expect settlement.insurer_adjustment == 0 and adjustments(settlement) == [-900, 900]
 }
 
+// This and the next follow from adding accidents in date order. See question 1 in NOTES.md.
+test "blaming one driver can use up the protection, so that only another pays" {
+  history = History {
+    policy: five_years(5, Protection { claims_forgiven: 1, within_years: 3 }),
+    members: [member("Ann", "2020-01-01"), member("Bo", "2020-01-01")],
+    accidents: [crash("2020-06-01", "Ann", :cleared), crash("2021-06-01", "Bo")],
+    payments: [paid("Ann", 1000), paid("Bo", 1000)],
+  }
+
+  settlement = settle(history, decide("2020-06-01", :at_fault))
+  expect settlement.insurer_adjustment == 300 and adjustments(settlement) == [0, 300]
+}
+
+test "a driver who is cleared of one accident can pay more for another" {
+  history = History {
+    policy: five_years(2, Protection { claims_forgiven: 1, within_years: 3 }),
+    members: [member("Ann", "2020-01-01"), member("Bo", "2020-01-01")],
+    accidents: [crash("2020-02-01", "Ann"), crash("2020-06-01", "Bo"), crash("2020-10-01", "Ann")],
+    payments: [paid("Ann", 1600), paid("Bo", 2200)],
+  }
+
+  settlement = settle(history, decide("2020-02-01", :cleared))
+  expect settlement.before.surcharges.map(surcharge => surcharge.total) == [300, 900, 0]
+  expect settlement.after.surcharges.map(surcharge => surcharge.total) == [0, 300, 900]
+  expect settlement.insurer_adjustment == 0 and adjustments(settlement) == [600, -600]
+}
+
 test "a settlement that has been paid can be reversed again" {
   history = History {
     ..street(),
