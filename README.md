@@ -74,7 +74,7 @@ For every history and set of decisions:
 
 For every settlement:
 - Each renewal lands on exactly one rung of the ladder, the one that the insurer's rules give, and is priced at that rung.
-- A driver cleared of fault bears no surcharge for that accident, at any renewal. Someone who is at fault for no accident has no surcharge at all. But a cleared driver's later accidents can become dearer, so their total can go up (NOTES.md, question 1).
+- A driver cleared of fault bears no surcharge for that accident, at any renewal. Someone who is at fault for no accident has no surcharge at all. But a cleared driver's later accidents can become dearer, so their total can go up.
 - A surcharge has one rise for each renewal, which is what the accident added to it, and they add up to its total. No rise is negative, or falls on a renewal from before the accident. Each premium is the ordinary premium plus its rises.
 - Accidents are added in date order, and those on one day in the order that they're listed.
 - The neighbors' adjustments add up exactly to the insurer's, which is the new premiums less the old ones.
@@ -89,4 +89,4 @@ The tests include a day-by-day model. Its drawn histories have six years of 1 to
 
 The rules in the history's types are checked at run time, as each value is read or built, and the proofs rely on them. They include that the ladder rises, that the renewals are in order, and that a member leaves after joining.
 
-[NOTES.md](NOTES.md) has the open questions and the smaller rules.
+[NOTES.md](NOTES.md) has the rules that must always hold, and the smaller ones.

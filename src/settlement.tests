@@ -66,7 +66,7 @@ test "clearing one driver can pass the fall to another" {
   expect settlement.insurer_adjustment == 0 and adjustments(settlement) == [-900, 900]
 }
 
-// This and the next follow from adding accidents in date order. See question 1 in NOTES.md.
+// This and the next follow from adding accidents in date order.
 test "blaming one driver can use up the protection, so that only another pays" {
   history = History {
     policy: five_years(5, Protection { claims_forgiven: 1, within_years: 3 }),
