@@ -79,6 +79,50 @@ test "each reason for not settling is put in words" {
   })
 }
 
+fn refused_with(message: Str) -> CommandResult {
+  CommandResult { exit_code: 1, stderr: "resettle: {message}\n" }
+}
+
+test "a driver who had left is refused, whatever the options" {
+  history = street.replace(`"driver": "Bo"`, `"driver": "Ann"`)
+  options = each("", "--cleared car-park", "--json")
+  with_tool(() => {
+    expect run_command(options, input: history)
+      == refused_with(`"Ann" wasn't a member on 2025-03-08, the day of accident "car-park"`)
+  })
+}
+
+// The report's last column, for each member.
+fn to_settle(history: Str) -> List<Text> {
+  outcome = run_command("", input: history)
+  expect outcome.exit_code == 0
+  rows = outcome.stdout.lines().last_items(5).first_items(3)
+  rows.map(row => row.words().list()[4..].join(" "))
+}
+
+test "a driver is a member on the day of joining, and not before" {
+  by_cy = street.replace(`"driver": "Ann"`, `"driver": "Cy"`)
+  with_tool(() => {
+    expect run_command("", input: by_cy.replace("2024-10-14", "2024-07-01"))
+      == refused_with(`"Cy" wasn't a member on 2024-07-01, the day of accident "roundabout"`)
+    expect to_settle(by_cy.replace("2024-10-14", "2024-07-02"))
+      == ["gets 610.00", "nothing", "pays 610.00"]
+  })
+}
+
+fn with_scrape(date: Str) -> Text {
+  scrape = `{ "id": "scrape", "date": "DATE", "driver": "Ann", "fault": "cleared" },`
+  street.replace(`"accidents": [`, `"accidents": [` + scrape.replace("DATE", date))
+}
+
+test "a driver is no member on the day of leaving, even for a cleared accident" {
+  with_tool(() => {
+    expect run_command("", input: with_scrape("2025-01-01"))
+      == refused_with(`"Ann" wasn't a member on 2025-01-01, the day of accident "scrape"`)
+    expect to_settle(with_scrape("2024-12-31")) == ["nothing", "nothing", "nothing"]
+  })
+}
+
 test "a mistake on the command line is named" {
   with_tool(() => {
     expect run_command("street.json --cleared dent")
