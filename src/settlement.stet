@@ -10,7 +10,7 @@ import ./history {
   names_one_member,
 }
 import ./members {
-  Member, Period, are_equal_shares, has_members_throughout, is_gap, misses, most_due,
+  Member, Period, are_equal_shares, has_members_throughout, is_gap, is_member_on, misses, most_due,
   nothing_due_if_missed, share, treats_alike,
 }
 import ./money { Money, subtotals_fit }
@@ -91,6 +91,17 @@ pub fn settle(history: History, decisions: Decisions) -> Settlement fails Proble
     }
   } by {
     blameless_pay_nothing(result.after, history.policy, revised, account.member)
+  }
+
+  // Nobody is charged for an accident from before they joined, or after they left.
+  claim if succeeds {
+    every surcharge in result.before.surcharges + result.after.surcharges {
+      every member in history.members {
+        if member.name == surcharge.accident.driver {
+          is_member_on(member, surcharge.accident.date.day_number())
+        }
+      }
+    }
   }
 
   // Each member ends up having paid for those shares and their own accidents, and nothing else.
