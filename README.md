@@ -44,7 +44,7 @@ Ann has left, and gets back the rise that she paid. So does Bo, since the car wo
 | `protection` | Forgives the first `claims_forgiven` claims in any `within_years` policy years, if the year began on `from_rung`? or higher. |
 | `policy.next_renewal` | The day after the last renewal's cover ends. |
 | `members` | `name`, `joined`, and `left`?, the first day as a former member. |
-| `accidents`? | `id`, `date`, `driver`, and the `fault` that's been billed so far: `at_fault` or `cleared`. |
+| `accidents`? | `id`, `date`, `driver`, and the `fault` that's been billed so far: `at_fault` or `cleared`. The driver must have been a member on that date, whatever the fault. If a guest drove, name the member who lent them the car. |
 | `payments` | `member`, `amount` and `note`? Money that a member got back is negative. They must add up to the premiums billed so far. |
 
 Once a settlement has been paid, add its adjustments to `payments` and update each `fault`. The history is then ready for the next renewal or reversal.

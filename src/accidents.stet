@@ -5,7 +5,7 @@ import time { Date }
 // Shared fault counts as `at_fault` if the insurer takes the discount away for it.
 pub type Fault = at_fault | cleared
 
-// `driver` is the name of the member who answers for the accident.
+// `driver` is the name of the member who drove, or who lent the car to a guest.
 pub data Accident is Json { id: Text, date: Date, driver: Text, fault: Fault }
 
 // The insurer's new decisions, by accident id. An accident that isn't named keeps its fault.

@@ -128,3 +128,33 @@ proof fn blameless_pay_nothing(charged: Bill, policy: Policy, accidents: [Accide
   require is_bill_for(charged, policy, accidents)
   claim if is_blameless(name, accidents) { cents_surcharged(charged.surcharges, name) == 0 }
 }
+
+// Sorting the accidents and deciding them again changes no driver and no date.
+proof fn drivers_were_members(
+  history: History,
+  earlier: [Accident],
+  revised: [Accident],
+  before: Bill,
+  after: Bill,
+) {
+  require fits_together(history), is_permutation(earlier, history.accidents)
+  require revised.size == earlier.size
+  require every at, accident in revised {
+    accident.driver == earlier[at].driver and accident.date == earlier[at].date
+  }
+
+  require is_bill_for(before, history.policy, earlier), is_bill_for(after, history.policy, revised)
+  claim every surcharge in before.surcharges + after.surcharges {
+    not has_absent_driver(surcharge.accident, history.members)
+  }
+
+  prove every accident in earlier { not has_absent_driver(accident, history.members) }
+  prove every accident in revised { not has_absent_driver(accident, history.members) }
+  prove every surcharge in before.surcharges {
+    not has_absent_driver(surcharge.accident, history.members)
+  }
+
+  prove every surcharge in after.surcharges {
+    not has_absent_driver(surcharge.accident, history.members)
+  }
+}

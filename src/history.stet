@@ -2,7 +2,7 @@
 import json { Json }
 import time { Date }
 import ./accidents { Accident }
-import ./members { Member }
+import ./members { Member, is_member_on }
 import ./money { Money }
 import ./policy { Policy, gross_cents }
 
@@ -24,6 +24,7 @@ pub type Problem =
   | repeated_accident(id: Text)
   | unknown_member(name: Text)
   | not_covered(id: Text)
+  | driver_not_member(name: Text, day: Date, id: Text)
   | too_much_money
   | unknown_accident(id: Text)
   | nobody_to_pay(day: Date)
@@ -36,6 +37,9 @@ Problem is Shown {
       :repeated_accident(id) => "two accidents have the id \"{id}\""
       :unknown_member(name) => "no member is named \"{name}\""
       :not_covered(id) => "accident \"{id}\" isn't in any of the policy's years"
+      :driver_not_member(name, day, id) => {
+        "\"{name}\" wasn't a member on {day}, the day of accident \"{id}\""
+      }
       :too_much_money => "the premiums, fees and payments are too large to add up"
       :unknown_accident(id) => "no accident has the id \"{id}\""
       :nobody_to_pay(day) => "the car was insured on {day}, but had no members"
@@ -55,6 +59,19 @@ pub spec fn is_covered(policy: Policy, day: Date) -> Bool {
   policy.renewals[0].starts <= day and day < policy.next_renewal
 }
 
+// The accident's driver hadn't yet joined on its day, or had already left.
+pub spec fn has_absent_driver(accident: Accident, members: [Member]) -> Bool {
+  any member in members {
+    member.name == accident.driver and not is_member_on(member, accident.date.day_number())
+  }
+}
+
+spec fn is_acceptable(accident: Accident, history: History) -> Bool {
+  names_one_member(history.members, accident.driver)
+    and is_covered(history.policy, accident.date)
+    and not has_absent_driver(accident, history.members)
+}
+
 // A payment's size, whichever way it went.
 pub spec fn cents_moved(payment: Payment) -> Int {
   max(payment.amount.units, -payment.amount.units)
@@ -65,15 +82,13 @@ pub spec fn fits_in_64_bits(history: History) -> Bool {
 }
 
 // Names and ids are unique, each driver and payer is a member, each accident is in one of the
-// policy's years, and the money can be added up.
+// policy's years and its driver's membership, and the money can be added up.
 pub spec fn fits_together(history: History) -> Bool {
   members = history.members
   accidents = history.accidents
   every member in members { names_one_member(members, member.name) }
     and every payment in history.payments { names_one_member(members, payment.member) }
-    and every accident in accidents {
-      names_one_member(members, accident.driver) and is_covered(history.policy, accident.date)
-    }
+    and every accident in accidents { is_acceptable(accident, history) }
     and every later in 0..accidents.size {
       every at in 0..later { accidents[at].id != accidents[later].id }
     }
@@ -93,6 +108,12 @@ pub spec fn is_mistake_in(problem: Problem, history: History) -> Bool {
         or any accident in accidents { accident.driver == name })
     :not_covered(id) => any accident in accidents {
       accident.id == id and not is_covered(history.policy, accident.date)
+    }
+    :driver_not_member(name, day, id) => any accident in accidents {
+      accident.id == id
+        and accident.date == day
+        and accident.driver == name
+        and has_absent_driver(accident, history.members)
     }
     :too_much_money => not fits_in_64_bits(history)
     :unknown_accident(_) | :nobody_to_pay(_) | :payments_differ(_, _) => false
@@ -117,9 +138,12 @@ internal fn History.check(self) fails Problem {
       every done in 0..later { @accidents[done].id != @accidents[later].id }
     }
 
+    invariant every done in 0..at { is_acceptable(@accidents[done], self) }
+
     @check_name(accident.driver)
     if not ids.add(accident.id) { fail :repeated_accident(accident.id) }
     if not @policy.covers(accident.date) { fail :not_covered(accident.id) }
+    @check_driver(accident)
   }
 
   if @turnover() > Int.max_value() { fail :too_much_money }
@@ -131,6 +155,15 @@ fn History.check_name(self, name: Str) fails Problem {
   matches = @members.count(member => member.name == name)
   if matches == 0 { fail :unknown_member(name) }
   if matches > 1 { fail :repeated_member(name) }
+}
+
+fn History.check_driver(self, accident: Accident) fails Problem {
+  claim fails == has_absent_driver(accident, @members)
+
+  day = accident.date.day_number()
+  if @members.any(member => member.name == accident.driver and not member.is_present(day)) {
+    fail :driver_not_member(accident.driver, accident.date, accident.id)
+  }
 }
 
 // All of the history's money in cents, whichever way it went. No sum in a settlement is larger.

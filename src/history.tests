@@ -1,4 +1,5 @@
-import ./samples { crash, member, paid, street }
+import ./accidents { Fault }
+import ./samples { crash, day, member, paid, street }
 
 fn with_accident(take accident: Accident) -> History {
   var history = street()
@@ -13,13 +14,25 @@ test "names and ids can't be repeated" {
 }
 
 test "every driver and payer is a member, present or former" {
-  with_accident(crash("2023-06-01", "Ann")).check()
+  with_accident(crash("2021-06-01", "Ann")).check()
   expect with_accident(crash("2023-06-01", "Di")).check() fails :unknown_member("Di")
   expect History { ..street(), payments: [paid("ann", 1)] }.check() fails :unknown_member("ann")
 }
 
+test "a driver was a member on the day, whatever the fault" {
+  fault = each(Fault.all)
+  with_accident(crash("2021-12-31", "Ann", fault)).check()
+  with_accident(crash("2022-01-01", "Cy", fault)).check()
+
+  (date, driver) = each(("2022-01-01", "Ann"), ("2023-06-01", "Ann"), ("2021-12-31", "Cy"))
+  expect with_accident(crash(date, driver, fault)).check() fails :driver_not_member(name, on, id)
+    and name == driver
+    and on == day(date)
+    and id == date
+}
+
 test "an accident is in one of the policy's years" {
-  with_accident(crash(each("2020-01-01", "2024-12-31"))).check()
+  with_accident(crash(each("2020-01-01", "2024-12-31"), "Bo")).check()
   outside = each("2019-12-31", "2025-01-01")
   expect with_accident(crash(outside)).check() fails :not_covered(id) and id == outside
 }

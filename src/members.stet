@@ -236,7 +236,7 @@ fn split_equally(cost: Money, members: [Member], day: DayNumber) -> List<Money>?
   cost.split_by_weights(weights)
 }
 
-fn Member.is_present(self, day: DayNumber) -> Bool {
+internal fn Member.is_present(self, day: DayNumber) -> Bool {
   claim result == is_member_on(self, day)
 
   if @left is some(left) and left.day_number() <= day { return false }

@@ -107,13 +107,15 @@ fn World.premiums(self, fault_years: [Int]) -> List<Int> {
   premiums
 }
 
+fn roll_on(spans: [Span], day: Int) -> List<Int> {
+  [0, 1, 2, 3, 4, 5].filter(who => spans[who].first <= day <= (spans[who].last else 9999))
+}
+
 // Who is a member on each day of a year.
 fn World.rolls(self, year: Int) -> List<List<Int>> {
   spans = @spans()
   start = @start_of(year)
-  List.filled_by(@terms[year].days, day => {
-    [0, 1, 2, 3, 4, 5].filter(who => spans[who].first <= start + day <= (spans[who].last else 9999))
-  })
+  List.filled_by(@terms[year].days, day => roll_on(spans, start + day))
 }
 
 // Each day's cost goes into a pot, which is dealt out whenever the members are about to change.
@@ -226,7 +228,27 @@ fn expect_near_exact(shares: [Int], premium: Int, rolls: [List<Int>]) {
   }
 }
 
-fn expect_same_as_model(world: World) {
+// Expects each driver who wasn't a member on the day to be refused, and names one who was instead.
+fn with_drivers_corrected(take world: World) -> World {
+  var corrected = world
+  for at in 0..corrected.crashes.size {
+    driver = corrected.crashes[at].driver
+    day = corrected.crash_day(corrected.crashes[at])
+    present = roll_on(corrected.spans(), day)
+    if present.has(driver) { continue }
+
+    expect settle(corrected.history([0; 6]), Map()) fails :driver_not_member(name, when, id)
+      and name == names[driver]
+      and when == date(day)
+      and id == "{at}"
+    corrected.crashes[at].driver = present[driver % present.size]
+  }
+
+  corrected
+}
+
+fn expect_same_as_model(drawn: World) {
+  world = with_drivers_corrected(drawn)
   before = world.outcome(crash => crash.was_at_fault)
   after = world.outcome(crash => crash.is_at_fault)
   others_paid = world.others_paid.map(amount => Int(amount))

@@ -6,8 +6,8 @@ import time { Date }
 import ./accidents { Accident, Decisions, in_date_order, redecide }
 import ./fairness { fewer_faults_cost_no_more, is_no_worse }
 import ./history {
-  History, Payment, Problem, cents_moved, fits_together, fits_in_64_bits, is_mistake_in,
-  names_one_member,
+  History, Payment, Problem, cents_moved, fits_together, fits_in_64_bits, has_absent_driver,
+  is_mistake_in, names_one_member,
 }
 import ./members {
   Member, Period, are_equal_shares, has_members_throughout, is_gap, is_member_on, misses, most_due,
@@ -102,6 +102,8 @@ pub fn settle(history: History, decisions: Decisions) -> Settlement fails Proble
         }
       }
     }
+  } by {
+    drivers_were_members(history, earlier, revised, result.before, result.after)
   }
 
   // Each member ends up having paid for those shares and their own accidents, and nothing else.

@@ -8,6 +8,7 @@ trap 'rm -rf "$scratch"' EXIT
 cd "$scratch"
 
 # Only the last accident is at fault. It drops the last renewal by a rung, which costs 500.
+# The last five members join in 2099, after the accidents, so they drive in none.
 awk 'BEGIN {
   printf "{\"policy\": {\"first_rung\": 1, \"next_renewal\": \"2100-01-01\", \"ladder\": ["
   printf "{\"discount\": 0, \"after_claim\": 0}, {\"discount\": 50, \"after_claim\": 0}],"
@@ -20,7 +21,7 @@ awk 'BEGIN {
   printf "], \"accidents\": ["
   for (i = 0; i < 1000; i++)
     printf "%s{\"id\": \"a%d\", \"date\": \"2098-06-01\", \"driver\": \"m%d\", \"fault\": \"%s\"}",
-      i ? "," : "", i, i % 500, i < 999 ? "cleared" : "at_fault"
+      i ? "," : "", i, i % 495, i < 999 ? "cleared" : "at_fault"
   printf "], \"payments\": [{\"member\": \"m499\", \"amount\": 500}"
   for (i = 0; i < 100000; i++) printf ",{\"member\": \"m%d\", \"amount\": 0.50}", i % 500
   print "]}"
