@@ -48,3 +48,10 @@ if test -w /dev/full; then
   test "$code" = 3
   grep -qF 'the output is incomplete' err
 fi
+
+# Nor is the help.
+if test -w /dev/full; then
+  code=0
+  "$PROGRAM" --help > /dev/full 2> err || code=$?
+  test "$code" = 3
+fi

@@ -133,6 +133,24 @@ test "a mistake on the command line is named" {
   })
 }
 
+test "--help prints the usage" {
+  usage = """
+    usage: resettle [options] [HISTORY]
+    Recalculates a shared car's premiums when fault for an accident changes, and says what each
+    neighbor pays or gets back.
+      HISTORY        the policy, members, accidents and payments, as JSON
+      --cleared ID   the insurer now clears the driver of this accident (can be repeated)
+      --at-fault ID  the insurer now finds the driver of this accident at fault (can be repeated)
+      --json         print every detail, as JSON
+      -h, --help
+
+    """
+  option = each("--help", "-h")
+  with_tool(() => {
+    expect run_command(option) == CommandResult { stdout: usage }
+  })
+}
+
 test "a reader that goes away ends the tool with 141" {
   with_tool(() => {
     process = start_command("street.json")
