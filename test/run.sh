@@ -41,16 +41,20 @@ test "$code" = 1
 test ! -s out
 grep -qF 'no accident has the id "nothing"' err
 
-# A report that can't be written isn't passed off as a success.
+# Output that can't be written isn't passed off as a success, whatever the options. This tries each
+# one that the help lists, so it covers those that are added later.
 if test -w /dev/full; then
-  code=0
-  "$PROGRAM" large.json > /dev/full 2> err || code=$?
-  test "$code" = 3
-  grep -qF 'the output is incomplete' err
-fi
+  "$PROGRAM" --help > help
+  for option in '' $(grep -oE -- ' --?[a-z-]+( ID)?' help | sed 's/ ID/=a999/'); do
+    "$PROGRAM" large.json $option > out
+    test -s out
 
-# Nor is the help.
-if test -w /dev/full; then
+    code=0
+    "$PROGRAM" large.json $option > /dev/full 2> err || code=$?
+    test "$code" = 3 || { echo "lost output exits with $code, given $option"; exit 1; }
+    grep -qF 'the output is incomplete' err
+  done
+
   code=0
   "$PROGRAM" --help > /dev/full 2> err || code=$?
   test "$code" = 3
