@@ -41,8 +41,22 @@ fn report_error(exit_code: u8, message: Str) -> u8 {
   io.report(exit_code, "resettle: {system.unquoted_line(message)}")
 }
 
+// Prints to standard output, and returns the exit code.
+fn print_output(output: Str) -> u8 {
+  io.with_stdout(add => add(output)) catch e {
+    return report_error(3, "the output is incomplete: {e}")
+  }
+
+  0
+}
+
 fn main() -> u8 {
-  options = cli.read<Options>("resettle") catch e { return cli.report(e) }
+  // If cli.read printed the help itself, losing it would end the program with 101.
+  options = cli.read<Options>("resettle", prints_help: false) catch e {
+    if e.reason is not :help { return cli.report(e) }
+    return print_output(e.help.map(line => "{line}\n").join(""))
+  }
+
   input = read_input(options.history) catch e { return report_error(2, "{e}") }
 
   // A misspelled field, such as "protecton", would otherwise be skipped and change who pays.
@@ -50,9 +64,5 @@ fn main() -> u8 {
   settled = settle(history, options.decisions()) catch e { return report_error(1, "{e}") }
 
   output = if options.as_json { json.pretty(json.encode(settled)) + "\n" } else { render(settled) }
-  io.with_stdout(add => add(output)) catch e {
-    return report_error(3, "the output is incomplete: {e}")
-  }
-
-  0
+  print_output(output)
 }
