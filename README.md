@@ -24,12 +24,16 @@ Ann has left, and gets back the rise that she paid. So does Bo, since the car wo
     roundabout  2024-10-14  Ann     now cleared         610.00           0.00
     car-park    2025-03-08  Bo      at fault            500.00           0.00
 
+    car-park costs Bo 500.00 less, since the decision on an earlier accident changed.
+
     Member  Ordinary  Surcharge     Paid  To settle
     Ann       529.17       0.00  1139.17  gets 610.00
     Bo       1039.17       0.00  1539.17  gets 500.00
     Cy        601.66       0.00   601.66  nothing
 
     The insurer refunds 1110.00.
+
+A line below the accidents explains each surcharge that changed though its accident was at fault both before and after.
 
 `--cleared ID` and `--at-fault ID` give the insurer's new decisions, and can be repeated. `--json` adds each member's share and each accident's rise at every renewal. With no file, it reads standard input. It exits with 1 if the history can't be settled, 2 for a wrong option or an unreadable file, and 3 if output was lost.
 

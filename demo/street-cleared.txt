@@ -9,6 +9,8 @@ Accident    Date        Driver  Decision     Surcharge was  Surcharge now
 roundabout  2024-10-14  Ann     now cleared         610.00           0.00
 car-park    2025-03-08  Bo      at fault            500.00           0.00
 
+car-park costs Bo 500.00 less, since the decision on an earlier accident changed.
+
 Member  Ordinary  Surcharge     Paid  To settle
 Ann       529.17       0.00  1139.17  gets 610.00
 Bo       1039.17       0.00  1539.17  gets 500.00

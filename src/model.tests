@@ -7,6 +7,7 @@ import ./ladder { Rung }
 import ./members { Member }
 import ./money { Money, Percent }
 import ./policy { Policy, Protection, Renewal }
+import ./report { render }
 import ./settlement { settle }
 import ./surcharges { Bill }
 
@@ -228,6 +229,21 @@ fn expect_near_exact(shares: [Int], premium: Int, rolls: [List<Int>]) {
   }
 }
 
+fn World.explanations(self, before: Outcome, after: Outcome) -> List<Text> {
+  var lines = List<Text>()
+  for at, charge in after.charges {
+    crash = @crashes[charge.id.to_int() else panic("an id is its crash's position")]
+    change = charge.rises.sum() - before.charges[at].rises.sum()
+    if crash.was_at_fault and crash.is_at_fault and change != 0 {
+      amount = "{change.abs() / 100}.{(change.abs() % 100).zero_pad(2)}"
+      direction = if change < 0 { "less" } else { "more" }
+      lines.push("{charge.id} costs {names[charge.driver]} {amount} {direction}")
+    }
+  }
+
+  lines.map(line => "{line}, since the decision on an earlier accident changed.")
+}
+
 // Expects each driver who wasn't a member on the day to be refused, and names one who was instead.
 fn with_drivers_corrected(take world: World) -> World {
   var corrected = world
@@ -263,6 +279,9 @@ fn expect_same_as_model(drawn: World) {
   expect_same_bill(settlement.before, before)
   expect_same_bill(settlement.after, after)
   expect settlement.insurer_adjustment.units == after.premiums.sum() - before.premiums.sum()
+  report = render(settlement)
+  expect report.lines().filter(line => line.contains("costs")).join("\n")
+    == world.explanations(before, after).join("\n")
 
   var ordinary = List.filled(6, 0)
   for year, premium in world.premiums([]) {

@@ -7,6 +7,8 @@ import ./settlement { Settlement }
 pub fn render(settlement: Settlement) -> Text {
   var sections: List<Text> = [renewal_table(settlement)]
   if not settlement.after.surcharges.is_empty() { sections.push(accident_table(settlement)) }
+  explanations = explain_changes(settlement)
+  if not explanations.is_empty() { sections.push(explanations) }
   sections.push(account_table(settlement))
   sections.push(conclusion(settlement.insurer_adjustment))
   sections.join("\n")
@@ -67,6 +69,25 @@ table describe(before: Fault, after: Fault) -> Str {
   :at_fault | :cleared  => "now cleared"
   :cleared  | :at_fault => "now at fault"
   :cleared  | :cleared  => "cleared"
+}
+
+// Has a line for each surcharge that changed though the accident was at fault both times.
+fn explain_changes(settlement: Settlement) -> Text {
+  var rows = List<List<Text>>()
+  for at, after in settlement.after.surcharges {
+    before = settlement.before.surcharges[at]
+    accident = after.accident
+    if before.accident.fault is :cleared or accident.fault is :cleared { continue }
+    if after.total == before.total { continue }
+
+    change = after.total - before.total
+    amount = if change > 0 { "{change} more" } else { "{-change} less" }
+    reason = "the decision on an earlier accident changed"
+    rows.push(["{accident.id} costs {accident.driver} {amount}, since {reason}."])
+  }
+
+  // As a table of one column, it shows control characters in ids and names as the others do.
+  unicode.format_table(rows, [:left])
 }
 
 fn account_table(settlement: Settlement) -> Text {

@@ -1,4 +1,6 @@
+import ./accidents { Accident }
 import ./history { History }
+import ./policy { Protection }
 import ./samples { crash, five_years, member, paid, street }
 import ./settlement { settle }
 
@@ -31,6 +33,8 @@ test "each amount is printed in its own row and column" {
     2022-06-01  2022-06-01  Cy      cleared                0.00           0.00
     2023-06-01  2023-06-01  Cy      at fault             200.00         300.00
 
+    2023-06-01 costs Cy 100.00 more, since the decision on an earlier accident changed.
+
     Member  Ordinary  Surcharge     Paid  To settle
     Ann       400.00       0.00   700.00  gets 300.00
     Bo       1000.00     300.00  1000.00  pays 300.00
@@ -39,6 +43,78 @@ test "each amount is printed in its own row and column" {
     The insurer charges 100.00 more.
 
     """
+}
+
+fn named(id: Str, accident: Accident) -> Accident { Accident { ..accident, id } }
+
+// Ann and Bo share a car whose protection forgives one claim in three years.
+fn protected(first_rung: Size, take accidents: List<Accident>, payments: [Money; 2]) -> History {
+  History {
+    policy: five_years(first_rung, Protection { claims_forgiven: 1, within_years: 3 }),
+    members: [member("Ann", "2020-01-01"), member("Bo", "2020-01-01")],
+    accidents,
+    payments: [paid("Ann", payments[0]), paid("Bo", payments[1])],
+  }
+}
+
+fn paragraphs(history: History, id: Str, fault: Fault) -> List<Text> {
+  report = render(settle(history, Map<Text, Fault>.of_pairs([(id, fault)])))
+  report.split_text("\n\n").map(paragraph => "{paragraph}")
+}
+
+fn gate_and_wall() -> History {
+  gate = named("gate", crash("2020-06-01", "Ann", :cleared))
+  protected(5, [gate, named("wall", crash("2021-06-01", "Bo"))], [1000, 1000])
+}
+
+test "a neighbor is told why their surcharge rose" {
+  expect paragraphs(gate_and_wall(), "gate", :at_fault)[2..4] == [
+    "wall costs Bo 300.00 more, since the decision on an earlier accident changed.",
+    """
+      Member  Ordinary  Surcharge     Paid  To settle
+      Ann      1000.00       0.00  1000.00  nothing
+      Bo       1000.00     300.00  1000.00  pays 300.00
+      """,
+  ]
+}
+
+test "the explanations are one paragraph, in the accident table's order" {
+  accidents: List<Accident> = [
+    named("post", crash("2020-10-01", "Ann")),
+    named("wall", crash("2020-06-01", "Bo")),
+    named("gate", crash("2020-02-01", "Ann")),
+  ]
+
+  expect paragraphs(protected(2, accidents, [1600, 2200]), "gate", :cleared)[2..4] == [
+    """
+      wall costs Bo 600.00 less, since the decision on an earlier accident changed.
+      post costs Ann 900.00 more, since the decision on an earlier accident changed.
+      """,
+    """
+      Member  Ordinary  Surcharge     Paid  To settle
+      Ann      1300.00     900.00  1600.00  pays 600.00
+      Bo       1300.00     300.00  2200.00  gets 600.00
+      """,
+  ]
+}
+
+test "an explanation shows an id and a name as the accident table does" {
+  (written, shown) = each(
+    ("a\nb\t\u{1b}\u{202e}", "a\u{fffd}b\u{fffd}\u{fffd}\u{fffd}"),
+    ("a\u{200f}b", "ab"),
+    (` "Zoë" \ `, ` "Zoë" \ `),
+  )
+
+  var history = gate_and_wall()
+  history.accidents[1].id = written
+  history.accidents[1].driver = written
+  history.members[1].name = written
+  history.payments[1].member = written
+
+  report = paragraphs(history, "gate", :at_fault)
+  expect report[1].lines()[2].count(shown) == 2
+  expect report[2]
+    == "{shown} costs {shown} 300.00 more, since the decision on an earlier accident changed."
 }
 
 test instruction {

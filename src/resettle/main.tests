@@ -18,6 +18,15 @@ test "the demo prints its report, from a file or from standard input" {
   })
 }
 
+test "with no surcharge to explain, the accidents are followed by the members" {
+  decisions = each("", "--cleared car-park", "--cleared car-park --cleared roundabout")
+  with_tool(() => {
+    report = run_command("street.json {decisions}").stdout
+    expect report.split_text("\n\n").map(paragraph => paragraph.cut(' ').0)
+      == ["Renewal", "Accident", "Member", "The"]
+  })
+}
+
 test "several decisions can change at once" {
   history = street
     .replace(`"Bo", "fault": "at_fault"`, `"Bo", "fault": "cleared"`)
