@@ -15,7 +15,7 @@ import ./members {
 }
 import ./money { Money, subtotals_fit }
 import ./policy { Policy, cents_at, gross_cents }
-import ./surcharges { Bill, Surcharge, bill, is_bill_for, total_cents }
+import ./surcharges { Bill, Surcharge, bill, is_bill_for, same_start_same_surcharge, total_cents }
 
 // The premium that a renewal would have had with no at-fault accidents. `shares` has an amount for
 // each member.
@@ -104,6 +104,17 @@ pub fn settle(history: History, decisions: Decisions) -> Settlement fails Proble
     }
   } by {
     drivers_were_members(history, earlier, revised, result.before, result.after)
+  }
+
+  // A surcharge changes only if the decision changed on its own accident, or on an earlier one.
+  claim if succeeds {
+    every at, surcharge in result.after.surcharges {
+      if every done in 0..=at { revised[done].fault == earlier[done].fault } {
+        surcharge == result.before.surcharges[at]
+      }
+    }
+  } by {
+    same_start_same_surcharge(history.policy, result.after, revised, result.before, earlier, at)
   }
 
   // Each member ends up having paid for those shares and their own accidents, and nothing else.

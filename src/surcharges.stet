@@ -155,3 +155,27 @@ fn surcharge_for(policy: Policy, accidents: [Accident], at: Size) -> Surcharge {
 
   Surcharge { accident: accidents[at], rises, total }
 }
+
+// A surcharge depends only on its own accident and those before it.
+pub proof fn same_start_same_surcharge(
+  policy: Policy,
+  one: Bill,
+  ones: [Accident],
+  other: Bill,
+  others: [Accident],
+  at: Int,
+) {
+  require is_bill_for(one, policy, ones), is_bill_for(other, policy, others)
+  require 0 <= at < min(ones.size, others.size)
+  claim if every done in 0..=at { ones[done] == others[done] } {
+    one.surcharges[at] == other.surcharges[at]
+  } by {
+    prove identical(ones[..at], others[..at])
+    prove identical(ones[..at + 1], others[..at + 1])
+    prove is_surcharge_for(one.surcharges[at], policy, ones, at)
+    prove is_surcharge_for(other.surcharges[at], policy, others, at)
+    prove every year in 0..policy.renewals.size {
+      one.surcharges[at].rises[year] == other.surcharges[at].rises[year]
+    }
+  }
+}
