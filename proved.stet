@@ -1,9 +1,10 @@
 // Proves the rules that compare two settlements. Callers can't import this file.
-import ./src/accidents { Decisions, in_date_order, redecide }
+import ./src/accidents { Accident, Decisions, in_date_order, redecide }
 import ./src/ordering { comes_before, sorted_lists_start_alike }
+import ./src/policy { Policy }
 import ./src/history { History }
-import ./src/settlement { settle }
-import ./src/surcharges { same_start_same_surcharge }
+import ./src/settlement { cents_surcharged, is_blameless, settle }
+import ./src/surcharges { Bill, is_bill_for, same_start_same_surcharge }
 
 // Whatever is decided about later accidents, this one's surcharge is the same at every renewal.
 pub proof fn later_decisions_change_no_surcharge(
@@ -67,4 +68,68 @@ pub proof fn later_accident_changes_no_surcharge(
     redecide(ordered, one),
     at,
   )
+}
+
+// Nobody gains from their own last accident. If a driver has no later accident at fault, clearing
+// them of this one never raises what they owe, and blaming them never lowers it.
+pub proof fn last_accident_is_no_gain(history: History, decisions: Decisions, at: Int, who: Int) {
+  spec ordered = in_date_order(history.accidents)
+
+  require settle(history, Decisions()) succeeds, settle(history, decisions) succeeds
+  require 0 <= at < ordered.size, 0 <= who < history.members.size
+
+  spec accident = ordered[at]
+
+  require accident.driver == history.members[who].name
+  require is_blameless(accident.driver, ordered[at + 1..])
+  require every id, _ in decisions { id == accident.id }
+
+  spec owed_before = settle(history, Decisions()).accounts[who].adjustment
+  spec owed_after = settle(history, decisions).accounts[who].adjustment
+  claim if decisions.get(accident.id) is some(:cleared) { owed_after <= owed_before }
+  claim if decisions.get(accident.id) is some(:at_fault) { owed_after >= owed_before }
+
+  spec undecided = settle(history, Decisions())
+  spec decided = settle(history, decisions)
+  spec revised = redecide(ordered, decisions)
+  prove identical(redecide(ordered, Decisions()), ordered)
+  permutation_distinct(ordered, history.accidents, each => each.id)
+  prove every other in 0..ordered.size { other == at or ordered[other].id != accident.id }
+  only_own_surcharge_moves(history.policy, undecided.after, ordered, decided.after, revised, at)
+  prove identical(undecided.years, decided.years)
+  prove owed_after.units - owed_before.units
+    == decided.after.surcharges[at].total.units - undecided.after.surcharges[at].total.units
+  if revised[at] == accident {
+    same_start_same_surcharge(history.policy, undecided.after, ordered, decided.after, revised, at)
+  }
+}
+
+// Earlier surcharges can't change, and the later ones that can aren't this driver's.
+proof fn only_own_surcharge_moves(
+  policy: Policy,
+  before: Bill,
+  earlier: [Accident],
+  after: Bill,
+  revised: [Accident],
+  at: Int,
+) {
+  require is_bill_for(before, policy, earlier), is_bill_for(after, policy, revised)
+  require 0 <= at < earlier.size, revised.size == earlier.size
+
+  spec driver = earlier[at].driver
+
+  require revised[at].driver == driver, is_blameless(driver, earlier[at + 1..])
+  require every other in 0..earlier.size { other == at or revised[other] == earlier[other] }
+
+  claim cents_surcharged(after.surcharges, driver) - cents_surcharged(before.surcharges, driver)
+    == after.surcharges[at].total.units - before.surcharges[at].total.units
+
+  prove every done in 0..at { after.surcharges[done] == before.surcharges[done] } by {
+    same_start_same_surcharge(policy, before, earlier, after, revised, done)
+  }
+
+  prove cents_surcharged(after.surcharges[..at], driver)
+    == cents_surcharged(before.surcharges[..at], driver)
+  prove cents_surcharged(after.surcharges[at + 1..], driver) == 0
+  prove cents_surcharged(before.surcharges[at + 1..], driver) == 0
 }

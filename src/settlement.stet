@@ -73,6 +73,11 @@ pub fn settle(history: History, decisions: Decisions) -> Settlement fails Proble
     are_shared_fairly(result.years, history.policy, history.members)
   }
 
+  // No accident or decision has any bearing on those shares.
+  claim if succeeds {
+    identical(result.years, share_ordinary_premiums(history.policy, history.members))
+  }
+
   // Not even an odd cent falls on someone who was no member at any time in that year.
   claim if succeeds {
     every at, year in result.years {
