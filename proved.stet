@@ -92,11 +92,7 @@ pub proof fn last_accident_is_no_gain(history: History, decisions: Decisions, at
   spec undecided = settle(history, Decisions())
   spec decided = settle(history, decisions)
   spec revised = redecide(ordered, decisions)
-  prove identical(redecide(ordered, Decisions()), ordered)
-  permutation_distinct(ordered, history.accidents, each => each.id)
-  prove every other in 0..ordered.size { other == at or ordered[other].id != accident.id }
   only_own_surcharge_moves(history.policy, undecided.after, ordered, decided.after, revised, at)
-  prove identical(undecided.years, decided.years)
   prove owed_after.units - owed_before.units
     == decided.after.surcharges[at].total.units - undecided.after.surcharges[at].total.units
   if revised[at] == accident {
@@ -104,7 +100,7 @@ pub proof fn last_accident_is_no_gain(history: History, decisions: Decisions, at
   }
 }
 
-// Earlier surcharges can't change, and the later ones that can aren't this driver's.
+// The driver's total changes by just as much as this one surcharge does.
 proof fn only_own_surcharge_moves(
   policy: Policy,
   before: Bill,
@@ -124,6 +120,7 @@ proof fn only_own_surcharge_moves(
   claim cents_surcharged(after.surcharges, driver) - cents_surcharged(before.surcharges, driver)
     == after.surcharges[at].total.units - before.surcharges[at].total.units
 
+  // Earlier surcharges can't change, and the later ones that can aren't this driver's.
   prove every done in 0..at { after.surcharges[done] == before.surcharges[done] } by {
     same_start_same_surcharge(policy, before, earlier, after, revised, done)
   }

@@ -150,11 +150,4 @@ proof fn drivers_were_members(
 
   prove every accident in earlier { not has_absent_driver(accident, history.members) }
   prove every accident in revised { not has_absent_driver(accident, history.members) }
-  prove every surcharge in before.surcharges {
-    not has_absent_driver(surcharge.accident, history.members)
-  }
-
-  prove every surcharge in after.surcharges {
-    not has_absent_driver(surcharge.accident, history.members)
-  }
 }

@@ -38,16 +38,9 @@ pub proof fn sorted_lists_start_alike(
   require 0 <= at < fewer_sorted.size, comes_before(listed, fewer_sorted[at], listed[added_at])
   claim at < sorted.size and every done in 0..=at { sorted[done] == fewer_sorted[done] }
 
+  // Both lists ascend in the same strict order, and differ only in the added accident.
   sorting_ascends(sorted, listed)
   sorting_ascends(fewer_sorted, fewer)
-  prove ascends(fewer_sorted, listed) by {
-    adding_keeps_order(fewer, listed, added_at, fewer_sorted)
-  }
-
-  prove every accident in fewer { listed.has(accident) }
-  prove every accident in listed { accident == listed[added_at] or fewer.has(accident) }
-  prove every accident in fewer_sorted { sorted.has(accident) }
-  prove every accident in sorted { accident == listed[added_at] or fewer_sorted.has(accident) }
   ascending_lists_start_alike(listed, listed[added_at], fewer_sorted, sorted, at)
 }
 
@@ -68,25 +61,6 @@ proof fn dates_ascend(sorted: [Accident], from: Int, to: Int) {
   decreases to - from
 
   if from < to { dates_ascend(sorted, from, to - 1) }
-}
-
-proof fn adding_keeps_order(
-  fewer: [Accident],
-  listed: [Accident],
-  added_at: Int,
-  sorted: [Accident],
-) {
-  require 0 <= added_at < listed.size, fewer == listed[..added_at] + listed[added_at + 1..]
-  require ascends(sorted, fewer)
-  claim every later in 0..sorted.size {
-    every at in 0..later { comes_before(listed, sorted[at], sorted[later]) }
-  } by {
-    prove every index in 0..fewer.size {
-      fewer[index] == listed[if index < added_at { index } else { index + 1 }]
-    }
-
-    prove comes_before(fewer, sorted[at], sorted[later])
-  }
 }
 
 proof fn order_is_strict(listed: [Accident], one: Accident, two: Accident, three: Accident) {
@@ -116,11 +90,6 @@ proof fn ascending_lists_start_alike(
     ascending_lists_start_alike(listed, added, fewer, more, at - 1)
   }
 
+  // If they first differed here, each of these two would have to come before the other.
   order_is_strict(listed, fewer[at], more[at], added)
-  order_is_strict(listed, fewer[at], fewer[at], added)
-  order_is_strict(listed, more[at], more[at], added)
-  order_is_strict(listed, fewer[at], added, added)
-  prove more.has(fewer[at])
-  prove more[at] == fewer[at] or comes_before(listed, more[at], fewer[at])
-  prove more[at] == fewer[at] or comes_before(listed, fewer[at], more[at])
 }

@@ -170,12 +170,7 @@ pub proof fn same_start_same_surcharge(
   claim if every done in 0..=at { ones[done] == others[done] } {
     one.surcharges[at] == other.surcharges[at]
   } by {
-    prove identical(ones[..at], others[..at])
-    prove identical(ones[..at + 1], others[..at + 1])
     prove is_surcharge_for(one.surcharges[at], policy, ones, at)
     prove is_surcharge_for(other.surcharges[at], policy, others, at)
-    prove every year in 0..policy.renewals.size {
-      one.surcharges[at].rises[year] == other.surcharges[at].rises[year]
-    }
   }
 }
