@@ -3,7 +3,7 @@
 Neighbors share a car, and agree that whoever causes an accident pays the rise in the insurance. When the insurer later changes its mind about who was at fault, this library replays the no-claims discount and says what each present or former member pays or gets back. A small command drives it.
 
 - The **ordinary premium** is what a renewal would have cost with no at-fault accidents. Each day of it is shared equally by that day's members.
-- An accident's **surcharge** is the rise from replaying without it to replaying with it, on top of the accidents before it. Its driver pays that.
+- An accident's **surcharge** is the rise from replaying without it to replaying with it, on top of the accidents before it. Its driver pays that. Accidents are taken in date order, and in the listed order within a day.
 - A member's **adjustment** is their ordinary shares and surcharges, less what they've already paid.
 
 ## The command
@@ -51,6 +51,11 @@ A line below the accidents explains each surcharge that changed though its accid
 | `accidents`? | `id`, `date`, `driver`, and the `fault` that's been billed so far: `at_fault` or `cleared`. The driver must have been a member on that date, whatever the fault. If a guest drove, name the member who lent them the car. |
 | `payments` | `member`, `amount` and `note`? Money that a member got back is negative. They must add up to the premiums billed so far. |
 
+A history has three limits:
+- A rise in the base premium is ordinary premium, whatever caused it. So everyone shares it, and clearing a driver doesn't refund it.
+- A claim from before the first renewal is refused, so start the history early enough to include it.
+- Each listed renewal is one year on the ladder, however long. A change of price in mid-year belongs in that year's amounts.
+
 Once a settlement has been paid, add its adjustments to `payments` and update each `fault`. The history is then ready for the next renewal or reversal.
 
 ## The library
@@ -73,23 +78,29 @@ The proofs are about `settle`, from the `History` that it's given to the `Settle
 
 For every history and set of decisions:
 - `settle` ends, and never overflows or panics.
-- It settles the history if and only if it's sound. That means that names and ids are unique, each driver and payer is a member, each accident is in one of the policy's years, each decision names an accident, each day of cover has a member, the payments add up to the premiums so far, and the amounts together fit in 64 bits of cents.
+- It settles the history if and only if it's sound. That means that names and ids are unique, each driver and payer is a member, each accident is in one of the policy's years, its driver was a member on its date, each decision names an accident, each day of cover has a member, the payments add up to the premiums so far, and the amounts together fit in 64 bits of cents.
 - A refusal names a problem that's really there, with the right name, day or amounts.
 
 For every settlement:
 - Each renewal lands on exactly one rung of the ladder, the one that the insurer's rules give, and is priced at that rung.
 - A driver cleared of fault bears no surcharge for that accident, at any renewal. Someone who is at fault for no accident has no surcharge at all. But a cleared driver's later accidents can become dearer, so their total can go up.
+- Nobody has a surcharge for an accident that happened before they joined or after they left.
 - A surcharge has one rise for each renewal, which is what the accident added to it, and they add up to its total. No rise is negative, or falls on a renewal from before the accident. Each premium is the ordinary premium plus its rises.
 - Accidents are added in date order, and those on one day in the order that they're listed.
 - The neighbors' adjustments add up exactly to the insurer's, which is the new premiums less the old ones.
 - Nobody shares ordinary premiums from before joining or after leaving, and each premium is shared out in full. A *stretch* is a run of days in one policy year with the same members, and its cost is rounded to a cent. A member's share is the sum of an equal part of each of their own stretches, rounded down or up to a cent. So two members with the same dates pay at most a cent apart for each stretch.
 - After settling, each member has paid their ordinary shares and the rises from their own accidents, and nothing else. An account's `surcharge_before` is what their own accidents cost under the earlier decisions.
 - If the only new decisions clear drivers, the insurer's total doesn't go up.
+- A surcharge changes only if the decision changed on its own accident or on an earlier one. So the reason that the report gives is true.
+
+For any two settlements ([proved.stet](proved.stet)):
+- Adding an accident, or deciding it differently, never changes the surcharge of an accident before it, at any renewal.
+- Nobody gains from their own last accident. If a driver has no later accident at fault, then clearing them of this one, with no other new decision, never raises their adjustment, and blaming them never lowers it.
 
 ## What's only tested or checked
-These are only tested: who gets a stretch's odd cents, which problem is named when there are several, the wording of refusals, reading the JSON and the options, and printing the report and the JSON.
+These are only tested: who gets a stretch's odd cents, which problem is named when there are several, the wording of refusals, reading the JSON and the options, printing the report and the JSON, which surcharges the report explains, and the exit codes.
 
-The tests include a day-by-day model. Its drawn histories have six years of 1 to 366 days, odd cents, protection that changes at renewals, and six members with two full handovers. There's also a run of the built command with 100 renewals, 500 members, 1,000 accidents and 100,000 payments, and another project adds the library and runs the example above.
+The tests include a day-by-day model. Its drawn histories have six years of 1 to 366 days, odd cents, protection that changes at renewals, and six members with two full handovers. A drawn driver who wasn't a member must be refused, and is then replaced by one who was. There's also a run of the built command with 100 renewals, 500 members, 1,000 accidents and 100,000 payments, and another project adds the library and runs the example above.
 
 The rules in the history's types are checked at run time, as each value is read or built, and the proofs rely on them. They include that the ladder rises, that the renewals are in order, and that a member leaves after joining.
 
