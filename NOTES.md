@@ -13,6 +13,9 @@ None.
 7. Nobody is charged for an accident that happened before they joined or after they left.
 8. An accident, or a new decision on it, never changes the surcharge of an accident before it.
 9. Nobody gains from their own last accident. If a driver has no later accident at fault, then clearing them of this one, with no other new decision, never raises what they owe, and blaming them never lowers it.
+10. The estimate comes true. If the coming renewals arrive as assumed and are listed, each accident's surcharge grows by exactly what was to come, and later claim-free renewals add nothing to it.
+11. No estimate or deposit changes anyone's adjustment.
+12. The members' amounts to come add up exactly to the coming premiums less their ordinary part. None is negative, and a cleared accident has nothing to come.
 
 ## Other rules
 - A history is refused if an accident's driver wasn't a member on its date, whatever its fault. The day of joining counts, and the day in `left` doesn't.
@@ -23,7 +26,7 @@ None.
 - A rise in the base premium is ordinary premium, whatever caused it.
 - A claim from before the first renewal is refused, so protection always starts unused.
 - Each listed renewal is one year on the ladder, however long. A change of price in mid-year belongs in that year's amounts.
-- A new decision is backdated in full, with no interest. Only the listed renewals count, so an accident in the last year has cost nothing yet.
+- A new decision is backdated in full, with no interest. Only the listed renewals count toward an adjustment, so an accident in the last year has cost nothing yet, and shows only in the estimate.
 - An accident on a renewal's date belongs to the new year. One outside the policy's years is refused.
 - There are no gaps in cover.
 - Several claims in one year each drop from where the last one landed.
@@ -36,4 +39,10 @@ None.
 - A premium is spread evenly over its days, with the running total rounded down to a cent. Between one change of members and the next, odd cents go to those listed first.
 - A day of cover with no members is refused.
 - Names and ids must be unique, and match exactly. Someone who leaves and comes back is listed again under another name.
-- An amount with a fraction of a cent is refused, and so is a history whose amounts together don't fit in 64 bits of cents.
+- An amount with a fraction of a cent is refused, and so is a history whose amounts together don't fit in 64 bits of cents. Deposits count toward that, whichever way they went. In an estimate, so do the base premiums and fees of the included coming renewals, and of no others.
+- Only the total of a member's deposits has to be zero or more, so their order doesn't matter. If several members are below zero, the one who's listed first is named.
+- A coming renewal is included for its lower rung, even if that rung has the same discount and so nothing rises.
+- Claims in the last listed year move the first coming rung as any year's do, protection included.
+- Each coming base premium grows from the rounded one before it, to the nearest cent, with a half going up.
+- A coming renewal's year is only a label, and can be past 9999.
+- The estimate has a "will cost" line for each accident that's at fault both before and after, and whose amount to come changed.
