@@ -24,6 +24,7 @@ pub type Member = members.Member
 pub type Accident = accidents.Accident
 pub type Fault = accidents.Fault
 pub type Payment = history.Payment
+pub type Deposit = history.Deposit
 pub type Decisions = accidents.Decisions
 
 // What comes back.

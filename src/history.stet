@@ -3,12 +3,16 @@ import json { Json }
 import time { Date }
 import ./accidents { Accident }
 import ./members { Member, is_member_on }
-import ./money { Money }
+import ./money { Money, subtotals_fit }
 import ./policy { Policy, gross_cents }
 
 // Money that a member put toward the insurance. It's negative for money that they got back, from
 // the insurer or from a neighbor. `note` is only for people to read.
 pub data Payment is Json { member: Text, amount: Money, note: Text = "" }
+
+// Money that the neighbors hold for a present or former member. It's negative for money that was
+// given back, or drawn to pay a premium. It's no payment, so what's drawn is listed as one too.
+pub data Deposit is Json { member: Text, amount: Money, note: Text = "" }
 
 // Each accident has the fault that the insurer has billed by so far.
 pub data History is Json {
@@ -16,6 +20,7 @@ pub data History is Json {
   members: List<Member>,
   accidents: List<Accident> = [],
   payments: List<Payment>,
+  deposits: List<Deposit> = [],
 }
 
 // The reasons why a history can't be settled.
@@ -29,6 +34,7 @@ pub type Problem =
   | unknown_accident(id: Text)
   | nobody_to_pay(day: Date)
   | payments_differ(paid: Money, premiums: List<Money>)
+  | negative_deposits(name: Text, total: Money)
 
 Problem is Shown {
   fn text(self) -> Text {
@@ -47,6 +53,7 @@ Problem is Shown {
         terms = premiums.map(premium => "{premium}").join(" + ")
         "the payments come to {paid}, but the premiums so far come to {premiums.sum()} ({terms})"
       }
+      :negative_deposits(name, total) => "the deposits of \"{name}\" come to {total}"
     }
   }
 }
@@ -77,22 +84,39 @@ pub spec fn cents_moved(payment: Payment) -> Int {
   max(payment.amount.units, -payment.amount.units)
 }
 
-pub spec fn fits_in_64_bits(history: History) -> Bool {
-  gross_cents(history.policy) + history.payments.sum(payment => cents_moved(payment)) < 1 << 63
+// The same for a deposit.
+spec fn cents_deposited(deposit: Deposit) -> Int {
+  max(deposit.amount.units, -deposit.amount.units)
 }
 
-// Names and ids are unique, each driver and payer is a member, each accident is in one of the
-// policy's years and its driver's membership, and the money can be added up.
+// What the neighbors hold for one member.
+pub spec fn cents_held(deposits: [Deposit], name: Str) -> Int {
+  deposits.sum(deposit => if deposit.member == name { deposit.amount.units } else { 0 })
+}
+
+pub spec fn turnover_cents(history: History) -> Int {
+  gross_cents(history.policy)
+    + history.payments.sum(payment => cents_moved(payment))
+    + history.deposits.sum(deposit => cents_deposited(deposit))
+}
+
+pub spec fn fits_in_64_bits(history: History) -> Bool { turnover_cents(history) < 1 << 63 }
+
+// Names and ids are unique, each driver, payer and depositor is a member, each accident is in one
+// of the policy's years and its driver's membership, the money can be added up, and nobody's
+// deposits come to less than zero.
 pub spec fn fits_together(history: History) -> Bool {
   members = history.members
   accidents = history.accidents
   every member in members { names_one_member(members, member.name) }
     and every payment in history.payments { names_one_member(members, payment.member) }
+    and every deposit in history.deposits { names_one_member(members, deposit.member) }
     and every accident in accidents { is_acceptable(accident, history) }
     and every later in 0..accidents.size {
       every at in 0..later { accidents[at].id != accidents[later].id }
     }
     and fits_in_64_bits(history)
+    and every member in members { cents_held(history.deposits, member.name) >= 0 }
 }
 
 // The history really has this mistake. `settle` finds the other kinds of problem.
@@ -105,6 +129,7 @@ pub spec fn is_mistake_in(problem: Problem, history: History) -> Bool {
     }
     :unknown_member(name) => every member in history.members { member.name != name }
       and (any payment in history.payments { payment.member == name }
+        or any deposit in history.deposits { deposit.member == name }
         or any accident in accidents { accident.driver == name })
     :not_covered(id) => any accident in accidents {
       accident.id == id and not is_covered(history.policy, accident.date)
@@ -116,6 +141,8 @@ pub spec fn is_mistake_in(problem: Problem, history: History) -> Bool {
         and has_absent_driver(accident, history.members)
     }
     :too_much_money => not fits_in_64_bits(history)
+    :negative_deposits(name, total) =>
+      total < 0 and total.units == cents_held(history.deposits, name)
     :unknown_accident(_) | :nobody_to_pay(_) | :payments_differ(_, _) => false
   }
 }
@@ -127,6 +154,7 @@ internal fn History.check(self) fails Problem {
 
   for member in @members { @check_name(member.name) }
   for payment in @payments { @check_name(payment.member) }
+  for deposit in @deposits { @check_name(deposit.member) }
 
   var ids = Set<Text>()
   for at, accident in @accidents {
@@ -147,6 +175,25 @@ internal fn History.check(self) fails Problem {
   }
 
   if @turnover() > Int.max_value() { fail :too_much_money }
+
+  for member in @members {
+    total = @held_for(member.name)
+    if total < 0 { fail :negative_deposits(member.name, total) }
+  }
+}
+
+internal fn History.held_for(self, name: Str) -> Money {
+  proved require fits_in_64_bits(self)
+  claim never panics
+  claim result.units == cents_held(@deposits, name)
+
+  proof subtotals_fit(
+    @deposits,
+    deposit => if deposit.member == name { deposit.amount.units } else { 0 },
+    cents_deposited,
+  )
+
+  @deposits.sum(deposit => if deposit.member == name { deposit.amount } else { 0 })
 }
 
 fn History.check_name(self, name: Str) fails Problem {
@@ -168,7 +215,7 @@ fn History.check_driver(self, accident: Accident) fails Problem {
 
 // All of the history's money in cents, whichever way it went. No sum in a settlement is larger.
 fn History.turnover(self) -> i128 {
-  claim result == gross_cents(@policy) + @payments.sum(payment => cents_moved(payment))
+  claim result == turnover_cents(self)
 
   var cents: i128 = 0
   for renewal in @policy.renewals {
@@ -177,6 +224,10 @@ fn History.turnover(self) -> i128 {
 
   for payment in @payments {
     cents += max(i128(payment.amount.units), -i128(payment.amount.units))
+  }
+
+  for deposit in @deposits {
+    cents += max(i128(deposit.amount.units), -i128(deposit.amount.units))
   }
 
   cents

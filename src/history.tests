@@ -1,5 +1,5 @@
 import ./accidents { Fault }
-import ./samples { crash, day, member, paid, street }
+import ./samples { crash, day, held, member, paid, street }
 
 fn with_accident(take accident: Accident) -> History {
   var history = street()
@@ -42,4 +42,28 @@ test "money that could overflow a sum is refused" {
   History { ..street(), payments: [paid("Ann", room)] }.check()
   amount = each(room + 0.01, -room - 0.01, Money.units(Int.min_value()))
   expect History { ..street(), payments: [paid("Ann", amount)] }.check() fails :too_much_money
+}
+
+fn with_deposits(take deposits: List<Deposit>) -> History { History { ..street(), deposits } }
+
+test "a deposit is for a member, present or former" {
+  with_deposits([held("Ann", 1), held("Cy", 1)]).check()
+  expect with_deposits([held("Di", each(1, 0, -1))]).check() fails :unknown_member("Di")
+}
+
+test "only the total of each member's deposits has to be zero or more" {
+  with_deposits([held("Ann", -25), held("Ann", 25)]).check()
+  overdrawn = with_deposits([held("Cy", -7), held("Bo", 25), held("Ann", 500), held("Bo", -25.01)])
+  expect overdrawn.check() fails :negative_deposits("Bo", -0.01)
+}
+
+test "deposits count toward the limit, whichever way they went" {
+  room = Money.units(Int.max_value()) - 5000 - 2300
+  with_deposits([held("Ann", room)]).check()
+  with_deposits([held("Ann", room - 1), held("Ann", -1)]).check()
+  expect with_deposits([held("Ann", room + 0.01)]).check() fails :too_much_money
+  expect with_deposits([held("Ann", room), held("Ann", -0.01)]).check() fails :too_much_money
+
+  least = held("Ann", Money.units(Int.min_value()))
+  expect with_deposits([least, least]).check() fails :too_much_money
 }

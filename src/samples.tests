@@ -1,7 +1,7 @@
 // Samples that the tests of several modules share.
 import time { Date }
 import ./accidents { Accident, Fault }
-import ./history { History, Payment }
+import ./history { Deposit, History, Payment }
 import ./ladder { Ladder, Rung }
 import ./members { Member }
 import ./money { Money }
@@ -40,6 +40,8 @@ pub fn member(name: Str, joined: Str, left: Str? = none) -> Member {
 }
 
 pub fn paid(name: Str, amount: Money) -> Payment { Payment { member: name, amount } }
+
+pub fn held(name: Str, amount: Money) -> Deposit { Deposit { member: name, amount } }
 
 // Ann crashed in 2020 and left as 2022 began, when Cy joined. The ordinary premium is 400 a year,
 // and her accident added 300. Everyone has paid what they owed.

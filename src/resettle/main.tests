@@ -132,6 +132,34 @@ test "a driver is no member on the day of leaving, even for a cleared accident" 
   })
 }
 
+fn with_deposits(deposits: [(Str, Str)], history: Str = street) -> Text {
+  listed =
+    deposits.map(((name, amount)) => `{ "member": "` + name + `", "amount": ` + amount + " }")
+  history.replace(`"payments": [`, `"deposits": [` + listed.join(", ") + `], "payments": [`)
+}
+
+test "a deposit changes neither the report nor the JSON" {
+  history = with_deposits([("Ann", `125, "note": "until 2027"`)])
+  options = each("--cleared roundabout", "--cleared roundabout --json")
+  with_tool(() => {
+    expect run_command(options, input: history)
+      == CommandResult { stdout: run_command(options, input: street).stdout }
+  })
+}
+
+test "deposits below zero, or for a stranger, are refused" {
+  overdrawn = with_deposits([("Ann", "125"), ("Ann", "-150"), ("Bo", "500")])
+  options = each("", "--json")
+  with_tool(() => {
+    expect run_command(options, input: with_deposits([("Ann", "-25"), ("Ann", "125")])).exit_code
+      == 0
+    expect run_command(options, input: overdrawn)
+      == refused_with(`the deposits of "Ann" come to -25.00`)
+    expect run_command(options, input: with_deposits([("Di", "125")]))
+      == refused_with(`no member is named "Di"`)
+  })
+}
+
 test "a mistake on the command line is named" {
   with_tool(() => {
     expect run_command("street.json --cleared dent")
