@@ -214,7 +214,7 @@ fn History.check_driver(self, accident: Accident) fails Problem {
 }
 
 // All of the history's money in cents, whichever way it went. No sum in a settlement is larger.
-fn History.turnover(self) -> i128 {
+internal fn History.turnover(self) -> i128 {
   claim result == turnover_cents(self)
 
   var cents: i128 = 0

@@ -17,6 +17,16 @@ expect discounted(800, 0) == 800 and discounted(800, 100) == 0
 expect discounted(999.99, 62.5) == 375.00
 expect discounted(0.01, 50) == 0.01
 
+// Adds a percentage to a price, rounded in the same way. It's none if that's too large to hold.
+pub fn raised(price: Price, growth: Percent) -> Price? {
+  Price.of(try price.mul_div(10_000 + growth.units, 10_000, :half_up))
+}
+
+expect raised(1250, 2.5) == 1281.25 and raised(1281.25, 2.5) == 1313.28
+expect raised(800, 0) == 800 and raised(800, 100) == 1600
+expect raised(1300.10, 5) == 1365.11
+expect raised(50_000_000_000_000_000, 100) is none
+
 // If each amount is within its limit, either way, then each running total is within their sum.
 pub proof fn subtotals_fit<T: Exact>(items: [T], cents: fn(T) -> Int, limit: fn(T) -> Int) {
   require every item in items { -limit(item) <= cents(item) <= limit(item) }

@@ -112,13 +112,27 @@ internal fn Policy.replay(self, accidents: [Accident]) -> List<Quote> {
   for year, renewal in @renewals {
     invariant if year < @renewals.size { rung == rung_at(self, accidents, year) }
 
-    premium = discounted(renewal.base_premium, @ladder[rung].discount) + renewal.fees
-    quotes.push(Quote { rung, premium })
+    quotes.push(@quote(rung, renewal.base_premium, renewal.fees))
     rung = @next_rung(accidents, year, rung)
   }
 
   quotes
 }
+
+// Returns the rung of the first renewal that isn't listed yet.
+internal fn Policy.first_coming_rung(self, accidents: [Accident]) -> Size {
+  var rung = @first_rung
+  for year in 0..@renewals.size { rung = @next_rung(accidents, year, rung) }
+  rung
+}
+
+internal fn Policy.quote(self, rung: Size, base_premium: Price, fees: Price) -> Quote {
+  require rung < @ladder.size
+
+  Quote { rung, premium: discounted(base_premium, @ladder[rung].discount) + fees }
+}
+
+internal fn Policy.last_renewal(self) -> Renewal { @renewals[@renewals.size - 1] }
 
 // A year whose claims are all forgiven keeps its rung, but doesn't climb.
 fn Policy.next_rung(self, accidents: [Accident], year: Size, rung: Size) -> Size {
