@@ -5,6 +5,7 @@ import ./history { History, Problem }
 import ./ladder { climb }
 import ./money { Percent, Price, raised }
 import ./policy { Policy, Quote }
+import ./surcharges { Bill, Surcharge, surcharge_between }
 
 // Each coming base premium is the one before it, raised by `growth`. `next_base` gives the first
 // one outright, as from the insurer's quote.
@@ -48,4 +49,18 @@ pub fn replay_coming(policy: Policy, bases: [Price], accidents: [Accident]) -> L
   }
 
   quotes
+}
+
+// Returns the bill for the coming renewals alone. As in `bill`, each accident is replayed on top of
+// those listed before it.
+pub fn coming_bill(policy: Policy, bases: [Price], accidents: [Accident]) -> Bill {
+  var quotes = replay_coming(policy, bases, []), surcharges = List<Surcharge>()
+  for at, accident in accidents {
+    with_it = replay_coming(policy, bases, accidents[..at + 1])
+    surcharges.push(surcharge_between(accident, quotes, with_it))
+    quotes = with_it
+  }
+
+  total = quotes.sum(quote => quote.premium)
+  Bill { quotes, surcharges, total }
 }

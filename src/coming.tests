@@ -61,3 +61,12 @@ test "the included renewals, with their fees, count toward the limit" {
     2,
   ) fails :too_much_money
 }
+
+test "the coming rises go to each accident on top of those before it" {
+  accidents = [crash("2023-06-01"), crash("2024-02-01", fault: :cleared), crash("2024-06-01")]
+  charged = coming_bill(five_years(5), [1000, 1000, 1000, 2000], accidents)
+  expect charged.quotes.map(quote => quote.rung) == [1, 2, 3, 4] and charged.total == 3100
+  expect charged.surcharges.map(surcharge => surcharge.rises)
+    == [[100, 0, 0, 0], [0, 0, 0, 0], [300, 300, 200, 200]]
+  expect charged.surcharges.map(surcharge => surcharge.total) == [100, 0, 1000]
+}

@@ -134,26 +134,28 @@ fn surcharge_for(policy: Policy, accidents: [Accident], at: Size) -> Surcharge {
   with_it = policy.replay(accidents[..at + 1])
   prove if accidents[at].fault is :cleared { is_no_worse(accidents[..at + 1], accidents[..at]) }
 
+  prove every year in 0..policy.renewals.size {
+    is_rise_for(with_it[year].premium - without_it[year].premium, policy, accidents, at, year)
+  } by {
+    fewer_faults_cost_no_more(policy, accidents[..at], accidents[..at + 1], year)
+    later_accident_changes_nothing(policy, accidents, at, year)
+  }
+
+  surcharge_between(accidents[at], without_it, with_it)
+}
+
+// Returns the rises from the quotes without an accident to those with it.
+pub fn surcharge_between(accident: Accident, without_it: [Quote], with_it: [Quote]) -> Surcharge {
+  require without_it.size == with_it.size
+
   var rises = List<Money>(), total: Money = 0
-  for year in 0..policy.renewals.size {
-    invariant total.units
-      == range_list(0, year).sum(done => cents_at(policy, accidents[..at + 1], done))
-        - range_list(0, year).sum(done => cents_at(policy, accidents[..at], done))
-    invariant total >= 0 and (accidents[at].fault is :at_fault or total == 0)
-    invariant total.units
-      <= policy.renewals[..year].sum(renewal => renewal.base_premium.units + renewal.fees.units)
-    invariant rises.size == year and rises.sum(rise => rise.units) == total.units
-    invariant every done, rise in rises { is_rise_for(rise, policy, accidents, at, done) }
-
-    rise = with_it[year].premium - without_it[year].premium
-    proof fewer_faults_cost_no_more(policy, accidents[..at], accidents[..at + 1], year)
-    proof later_accident_changes_nothing(policy, accidents, at, year)
-
+  for year, quote in with_it {
+    rise = quote.premium - without_it[year].premium
     rises.push(rise)
     total += rise
   }
 
-  Surcharge { accident: accidents[at], rises, total }
+  Surcharge { accident, rises, total }
 }
 
 // A surcharge depends only on its own accident and those before it.
