@@ -1,12 +1,15 @@
 // Recalculates a shared car's premiums when fault for an old accident changes, and says what each
-// present or former member pays or gets back. Build or decode a `History`, and call `settle`.
+// present or former member pays or gets back. Build or decode a `History`, and call `settle`, or
+// `estimate` to see the rises still to come as well.
 pub module
 
 import ./src/accidents
+import ./src/coming
 import ./src/history
 import ./src/ladder
 import ./src/members
 import ./src/money
+import ./src/outlook
 import ./src/policy
 import ./src/report
 import ./src/settlement
@@ -26,6 +29,7 @@ pub type Fault = accidents.Fault
 pub type Payment = history.Payment
 pub type Deposit = history.Deposit
 pub type Decisions = accidents.Decisions
+pub type Assumptions = coming.Assumptions
 
 // What comes back.
 pub type Settlement = settlement.Settlement
@@ -34,6 +38,10 @@ pub type Quote = policy.Quote
 pub type Surcharge = surcharges.Surcharge
 pub type Year = settlement.Year
 pub type Account = settlement.Account
+pub type Estimate = outlook.Estimate
+pub type Outlook = outlook.Outlook
+pub type ComingYear = outlook.ComingYear
+pub type ClosingAccount = outlook.ClosingAccount
 pub type Problem = history.Problem
 
 pub type Money = money.Money
@@ -47,6 +55,16 @@ pub fn settle(history: History, decisions: Decisions) -> Settlement fails Proble
   claim same as settlement.settle
 
   settlement.settle(history, decisions)
+}
+
+// Settles as `settle` does, and then carries the replay on past the last renewal, with no more
+// claims, to say what each member has still to come and would pay or get to close.
+pub fn estimate(
+  history: History,
+  decisions: Decisions,
+  assumptions: Assumptions = Assumptions {},
+) -> Estimate fails Problem {
+  outlook.estimate(history, decisions, assumptions)
 }
 
 // Writes what `settle` returned for people to read.

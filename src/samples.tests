@@ -57,3 +57,19 @@ pub fn street() -> History {
     payments: [paid("Ann", 700), paid("Bo", 1000), paid("Cy", 600)],
   }
 }
+
+// Ann is the only member, and has paid for the only renewal. She's been cleared of "gate".
+pub fn one_year(first_rung: Size, premium: Money, protection: Protection? = none) -> History {
+  renewal = Renewal { starts: day("2024-01-01"), base_premium: 1000, fees: 40, protection }
+  History {
+    policy: Policy {
+      ladder: six_rungs,
+      first_rung,
+      renewals: [renewal],
+      next_renewal: day("2025-01-01"),
+    },
+    members: [member("Ann", "2024-01-01")],
+    accidents: [Accident { ..crash("2024-06-01", "Ann", :cleared), id: "gate" }],
+    payments: [paid("Ann", premium)],
+  }
+}

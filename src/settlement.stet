@@ -312,7 +312,7 @@ fn account_for(history: History, at: Size, years: [Year], before: Bill, after: B
   }
 }
 
-fn surcharge_on(charged: Bill, name: Str) -> Money {
+pub fn surcharge_on(charged: Bill, name: Str) -> Money {
   proved require every surcharge in charged.surcharges { surcharge.total >= 0 }
   proved require charged.surcharges.sum(surcharge => surcharge.total.units) < 1 << 63
   claim never panics

@@ -1,0 +1,80 @@
+import ./accidents { Fault }
+import ./ladder { Rung }
+import ./policy { Protection }
+import ./samples { crash, day, held, one_year, paid, street }
+
+fn blaming(id: Str) -> Decisions { Map<Text, Fault>.of_pairs([(id, :at_fault)]) }
+
+test "an accident in the last listed year has all its rises still to come" {
+  estimated = estimate(one_year(3, 640), blaming("gate"))
+  expect estimated.settlement.accounts[0].adjustment == 0
+
+  outlook = estimated.outlook
+  expect outlook.years.map(year => year.year) == [2025, 2026, 2027, 2028]
+  expect outlook.before.quotes.map(quote => quote.rung) == [4, 5, 5, 5]
+  expect outlook.after.quotes.map(quote => quote.rung) == [1, 2, 3, 4]
+  expect outlook.before.quotes.map(quote => quote.premium) == [540, 440, 440, 440]
+  expect outlook.after.quotes.map(quote => quote.premium) == [840, 740, 640, 540]
+  expect outlook.accounts
+    == [ClosingAccount { member: "Ann", to_come: 900, deposit: 0, to_close: 900 }]
+}
+
+const one_in_three = Protection { claims_forgiven: 1, within_years: 3 }
+
+test "a forgiven accident has only its lost climb to come" {
+  estimated = estimate(one_year(3, 640, one_in_three), blaming("gate"))
+  expect estimated.settlement.accounts[0].adjustment == 0
+  expect estimated.outlook.years.map(year => year.year) == [2025, 2026]
+  expect estimated.outlook.after.quotes.map(quote => quote.rung) == [3, 4]
+  expect estimated.outlook.accounts[0].to_close == 200
+}
+
+test "to close is the adjustment and what's to come, less the member's own deposits" {
+  history = History {
+    ..street(),
+    accidents: street().accidents + [crash("2024-06-01", "Bo")],
+    payments: [paid("Ann", 650), paid("Bo", 1050), paid("Cy", 600)],
+    deposits: [held("Bo", -25), held("Cy", 10), held("Bo", 125)],
+  }
+
+  estimated = estimate(history, Map())
+  expect estimated.settlement == settle(History { ..history, deposits: [] }, Map())
+  expect estimated.outlook.accounts == [
+    ClosingAccount { member: "Ann", to_come: 0, deposit: 0, to_close: 50 },
+    ClosingAccount { member: "Bo", to_come: 300, deposit: 100, to_close: 150 },
+    ClosingAccount { member: "Cy", to_come: 0, deposit: 10, to_close: -10 },
+  ]
+}
+
+test "a lower rung is included even if it costs no more" {
+  var history = one_year(5, 440)
+  history.policy.ladder = [0, 0, 0, 1, 2, 3].map(after_claim => Rung { discount: 60, after_claim })
+  outlook = estimate(history, blaming("gate")).outlook
+  expect outlook.years.size == 2 and outlook.accounts[0].to_come == 0
+}
+
+test "the years count on from the next renewal's, whatever its day" {
+  var history = one_year(5, 440)
+  history.policy.next_renewal = day(each("2024-06-02", "2028-02-29", "9999-12-31"))
+  first = Int(history.policy.next_renewal.year)
+  expect estimate(history, blaming("gate")).outlook.years.map(year => year.year)
+    == [first, first + 1]
+}
+
+test "an estimate is refused for whatever a settlement is" {
+  expect estimate(street(), blaming("dent")) fails :unknown_accident("dent")
+}
+
+test "the largest estimate that's accepted doesn't overflow" {
+  room = Money.units(Int.max_value()) - 1040 - 540 - 40
+  var history = one_year(0, 540)
+  history.policy.ladder = [
+    Rung { discount: 50, after_claim: 0 },
+    Rung { discount: 100, after_claim: 0 },
+  ]
+  outlook = estimate(history, blaming("gate"), Assumptions { next_base: room }).outlook
+  expect outlook.accounts[0].to_close == room.div(2, :half_up)
+  expect estimate(history, blaming("gate"), Assumptions {
+    next_base: room + 0.01,
+  }) fails :too_much_money
+}
