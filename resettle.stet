@@ -69,3 +69,6 @@ pub fn estimate(
 
 // Writes what `settle` returned for people to read.
 pub fn render(settled: Settlement) -> Text { report.render(settled) }
+
+// Does the same for an estimate's outlook.
+pub fn render_outlook(coming: Outlook) -> Text { report.render_outlook(coming) }

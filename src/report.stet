@@ -1,45 +1,52 @@
-// Writes a settlement for people to read.
+// Writes a settlement, or an estimate of what's to come, for people to read.
 import unicode
 import ./accidents { Fault }
 import ./money { Money }
+import ./outlook { Outlook }
 import ./settlement { Settlement }
+import ./surcharges { Bill }
 
 pub fn render(settlement: Settlement) -> Text {
-  var sections: List<Text> = [renewal_table(settlement)]
+  years = settlement.years.map(year => ("{year.starts}", year.ordinary_premium))
+  var sections: List<Text> = [renewal_table("Renewal", years, settlement.before, settlement.after)]
   if not settlement.after.surcharges.is_empty() { sections.push(accident_table(settlement)) }
-  explanations = explain_changes(settlement)
+  explanations = explain_changes(settlement.before, settlement.after, "costs")
   if not explanations.is_empty() { sections.push(explanations) }
   sections.push(account_table(settlement))
   sections.push(conclusion(settlement.insurer_adjustment))
   sections.join("\n")
 }
 
-fn renewal_table(settlement: Settlement) -> Text {
-  var rows: List<List<Text>> = [
-    ["Renewal", "Rung was", "Rung now", "Ordinary", "Premium was", "Premium now"],
-  ]
-  for at, year in settlement.years {
-    before = settlement.before.quotes[at]
-    after = settlement.after.quotes[at]
-    rows.push([
-      "{year.starts}",
-      "{before.rung}",
-      "{after.rung}",
-      "{year.ordinary_premium}",
-      "{before.premium}",
-      "{after.premium}",
-    ])
+pub fn render_outlook(outlook: Outlook) -> Text {
+  if outlook.years.is_empty() {
+    return "No rise is still to come.\n\n" + closing_table(outlook)
   }
 
-  ordinary = settlement.years.sum(year => year.ordinary_premium)
-  rows.push([
-    "Total",
-    "",
-    "",
-    "{ordinary}",
-    "{settlement.before.total}",
-    "{settlement.after.total}",
-  ])
+  years = outlook.years.map(year => ("{year.year}", year.ordinary_premium))
+  var sections: List<Text> = [
+    "An estimate of what's still to come, with no more claims:\n",
+    renewal_table("Year", years, outlook.before, outlook.after),
+    coming_accident_table(outlook),
+  ]
+  explanations = explain_changes(outlook.before, outlook.after, "will cost")
+  if not explanations.is_empty() { sections.push(explanations) }
+  sections.push(closing_table(outlook))
+  sections.join("\n")
+}
+
+// `years` has each renewal's label and ordinary premium.
+fn renewal_table(heading: Str, years: [(Text, Money)], before: Bill, after: Bill) -> Text {
+  var rows: List<List<Text>> = [
+    [heading, "Rung was", "Rung now", "Ordinary", "Premium was", "Premium now"],
+  ]
+  for at, (label, ordinary) in years {
+    was = before.quotes[at]
+    now = after.quotes[at]
+    rows.push([label, "{was.rung}", "{now.rung}", "{ordinary}", "{was.premium}", "{now.premium}"])
+  }
+
+  all_ordinary = years.sum(((_, ordinary)) => ordinary)
+  rows.push(["Total", "", "", "{all_ordinary}", "{before.total}", "{after.total}"])
   unicode.format_table(rows, [:left, :right, :right, :right, :right, :right])
 }
 
@@ -64,6 +71,16 @@ fn accident_table(settlement: Settlement) -> Text {
   unicode.format_table(rows, [:left, :left, :left, :left, :right, :right])
 }
 
+fn coming_accident_table(outlook: Outlook) -> Text {
+  var rows: List<List<Text>> = [["Accident", "Driver", "To come was", "To come now"]]
+  for at, after in outlook.after.surcharges {
+    before = outlook.before.surcharges[at]
+    rows.push([after.accident.id, after.accident.driver, "{before.total}", "{after.total}"])
+  }
+
+  unicode.format_table(rows, [:left, :left, :right, :right])
+}
+
 table describe(before: Fault, after: Fault) -> Str {
   :at_fault | :at_fault => "at fault"
   :at_fault | :cleared  => "now cleared"
@@ -72,10 +89,10 @@ table describe(before: Fault, after: Fault) -> Str {
 }
 
 // Has a line for each surcharge that changed though the accident was at fault both times.
-fn explain_changes(settlement: Settlement) -> Text {
+fn explain_changes(earlier: Bill, revised: Bill, verb: Str) -> Text {
   var rows = List<List<Text>>()
-  for at, after in settlement.after.surcharges {
-    before = settlement.before.surcharges[at]
+  for at, after in revised.surcharges {
+    before = earlier.surcharges[at]
     accident = after.accident
     if before.accident.fault is :cleared or accident.fault is :cleared { continue }
     if after.total == before.total { continue }
@@ -83,7 +100,7 @@ fn explain_changes(settlement: Settlement) -> Text {
     change = after.total - before.total
     amount = if change > 0 { "{change} more" } else { "{-change} less" }
     reason = "the decision on an earlier accident changed"
-    rows.push(["{accident.id} costs {accident.driver} {amount}, since {reason}."])
+    rows.push(["{accident.id} {verb} {accident.driver} {amount}, since {reason}."])
   }
 
   // As a table of one column, it shows control characters in ids and names as the others do.
@@ -103,6 +120,20 @@ fn account_table(settlement: Settlement) -> Text {
   }
 
   unicode.format_table(rows, [:left, :right, :right, :right, :left])
+}
+
+fn closing_table(outlook: Outlook) -> Text {
+  var rows: List<List<Text>> = [["Member", "To come", "Deposit", "To close"]]
+  for account in outlook.accounts {
+    rows.push([
+      account.member,
+      "{account.to_come}",
+      "{account.deposit}",
+      instruction(account.to_close),
+    ])
+  }
+
+  unicode.format_table(rows, [:left, :right, :right, :left])
 }
 
 fn instruction(adjustment: Money) -> Text {

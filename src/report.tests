@@ -1,7 +1,8 @@
 import ./accidents { Accident }
 import ./history { History }
+import ./outlook { estimate }
 import ./policy { Protection }
-import ./samples { crash, five_years, member, paid, street }
+import ./samples { crash, five_years, held, member, one_year, paid, street }
 import ./settlement { settle }
 
 // Unlike the demo, this has every kind of decision, and surcharges that remain afterward.
@@ -145,4 +146,55 @@ test "with no accidents, their table is left out" {
 
 test "a name can't add a line to the report" {
   expect report_for_one("Ann\nBo  gets 900.00").lines().size == report_for_one("Ann").lines().size
+}
+
+test "each amount to come is printed in its own row and column" {
+  history = History {
+    ..street(),
+    accidents: [
+      named("post", crash("2024-06-01", "Cy")),
+      named("gate", crash("2020-06-01", "Ann")),
+      named("wall", crash("2024-02-01", "Bo", :cleared)),
+    ],
+    deposits: [held("Ann", 50), held("Cy", 300)],
+  }
+
+  outlook = estimate(history, Map<Text, Fault>.of_pairs([("wall", :at_fault)])).outlook
+  expect render_outlook(outlook) == """
+    An estimate of what's still to come, with no more claims:
+
+    Year   Rung was  Rung now  Ordinary  Premium was  Premium now
+    2025          3         1    400.00       600.00       800.00
+    2026          4         2    400.00       500.00       700.00
+    2027          5         3    400.00       400.00       600.00
+    2028          5         4    400.00       400.00       500.00
+    Total                       1600.00      1900.00      2600.00
+
+    Accident  Driver  To come was  To come now
+    gate      Ann            0.00         0.00
+    wall      Bo             0.00       300.00
+    post      Cy           300.00       700.00
+
+    post will cost Cy 400.00 more, since the decision on an earlier accident changed.
+
+    Member  To come  Deposit  To close
+    Ann        0.00    50.00  gets 50.00
+    Bo       300.00     0.00  pays 300.00
+    Cy       700.00   300.00  pays 400.00
+
+    """
+}
+
+test "with no coming renewal, only the members' table is left" {
+  protection = Protection { claims_forgiven: 1, within_years: 3 }
+  history = History { ..one_year(5, 440, protection), deposits: [held("Ann", 300)] }
+  estimated = estimate(history, Map<Text, Fault>.of_pairs([("gate", :at_fault)]))
+  expect estimated.settlement.accounts[0].adjustment == 0
+  expect render_outlook(estimated.outlook) == """
+    No rise is still to come.
+
+    Member  To come  Deposit  To close
+    Ann        0.00   300.00  gets 300.00
+
+    """
 }
