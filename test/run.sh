@@ -35,6 +35,25 @@ cents=$(awk '$5 == "pays" || $5 == "gets" { sub(/\./, "", $6); sum += ($5 == "pa
   END { print sum }' out)
 test "$cents" = -50000
 
+# With 1,000 rungs, the last accident is still being paid for 999 years later. It's moved into the
+# last listed year, so that no premium so far changes, and there's a deposit for each payment.
+awk '{
+  for (i = 0; i < 998; i++) rungs = rungs "{\"discount\": 0, \"after_claim\": 0},"
+  sub(/"first_rung": 1,/, "\"first_rung\": 999,")
+  sub(/"ladder": \[/, "&" rungs)
+  sub(/"a999", "date": "2098/, "\"a999\", \"date\": \"2099")
+  sub(/"amount": 500/, "\"amount\": 0")
+  sub(/}$/, "")
+  printf "%s, \"deposits\": [", $0
+  for (i = 0; i < 100000; i++) printf "%s{\"member\": \"m%d\", \"amount\": 1}", i ? "," : "", i % 500
+  print "]}"
+}' large.json > tall.json
+
+"$PROGRAM" tall.json --outlook > out
+grep -qE '^3098 +998 +998 +500.00 +1000.00 +1000.00$' out
+grep -qE '^Total +499500.00 +999000.00 +999000.00$' out
+grep -qE '^m9 +499500.00 +200.00 ' out
+
 code=0
 "$PROGRAM" large.json --cleared nothing > out 2> err || code=$?
 test "$code" = 1
@@ -45,7 +64,8 @@ grep -qF 'no accident has the id "nothing"' err
 # one that the help lists, so it covers those that are added later.
 if test -w /dev/full; then
   "$PROGRAM" --help > help
-  for option in '' $(grep -oE -- ' --?[a-z-]+( ID)?' help | sed 's/ ID/=a999/'); do
+  for listed in '' $(grep -oE -- ' --?[a-z-]+( [A-Z]+)?' help | sed 's/ \([A-Z]\)/=\1/'); do
+    option=$(echo "$listed" | sed -E 's/=ID/=a999/; s/=(PERCENT|AMOUNT)/=1 --outlook/')
     "$PROGRAM" large.json $option > out
     test -s out
 

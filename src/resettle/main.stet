@@ -1,9 +1,13 @@
 // The `resettle` command. It reads a history as JSON, settles it, and prints the result.
 // It imports the library by name, so it can use only what any other caller can.
 import cli
+import format { Flat }
 import io
-import json
-import resettle { Decisions, History, render, settle }
+import json { Json }
+import resettle {
+  Assumptions, Decisions, Estimate, History, Outlook, Percent, Price, Settlement, estimate, render,
+  render_outlook, settle,
+}
 import system
 
 // Recalculates a shared car's premiums when fault for an accident changes, and says what each
@@ -12,15 +16,22 @@ data Options {
   history: cli.File?,    // the policy, members, accidents and payments, as JSON
   cleared: List<Text>,   // the insurer now clears the driver of this accident
   at_fault: List<Text>,  // the insurer now finds the driver of this accident at fault
+  outlook: Bool,         // also estimate the rises still to come
+  growth: Percent?,      // the estimate raises the base premium by this much each year
+  next_base: Price?,     // the estimate starts from this base premium
   as_json: Bool,         // print every detail, as JSON
 }
   where not cleared.any(id => at_fault.has(id)),
-    "an accident can't be both --cleared and --at-fault"
+    "an accident can't be both --cleared and --at-fault",
+    outlook or growth is none, "--growth needs --outlook",
+    outlook or next_base is none, "--next-base needs --outlook"
 
 Options is cli.Cli {
   history as "HISTORY"
   cleared as "--cleared ID"
   at_fault as "--at-fault ID"
+  growth as "--growth PERCENT"
+  next_base as "--next-base AMOUNT"
   as_json as "--json"
 }
 
@@ -29,6 +40,21 @@ fn Options.decisions(self) -> Decisions {
   for id in @cleared { decisions[id] = :cleared }
   for id in @at_fault { decisions[id] = :at_fault }
   decisions
+}
+
+// In JSON, this is the settlement's own fields and one more.
+data WithOutlook is Json { settlement: Flat<Settlement>, outlook: Outlook }
+
+fn settlement_output(history: History, options: Options) -> Text {
+  settled = settle(history, options.decisions())
+  if options.as_json { json.pretty(json.encode(settled)) + "\n" } else { render(settled) }
+}
+
+fn estimate_output(history: History, options: Options) -> Text {
+  assumptions = Assumptions { growth: options.growth else 0, next_base: options.next_base }
+  Estimate { settlement, outlook } = estimate(history, options.decisions(), assumptions)
+  if not options.as_json { return render(settlement) + "\n" + render_outlook(outlook) }
+  json.pretty(json.encode(WithOutlook { settlement: Flat(settlement), outlook })) + "\n"
 }
 
 fn read_input(file: cli.File?) -> List<u8> {
@@ -61,8 +87,15 @@ fn main() -> u8 {
 
   // A misspelled field, such as "protecton", would otherwise be skipped and change who pays.
   history = json.decode_strict<History>(input) catch e { return report_error(1, "{e}") }
-  settled = settle(history, options.decisions()) catch e { return report_error(1, "{e}") }
+  output = {
+    if options.outlook {
+      estimate_output(history, options)
+    } else {
+      settlement_output(history, options)
+    }
+  } catch e {
+    return report_error(1, "{e}")
+  }
 
-  output = if options.as_json { json.pretty(json.encode(settled)) + "\n" } else { render(settled) }
   print_output(output)
 }

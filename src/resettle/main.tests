@@ -149,7 +149,7 @@ test "a deposit changes neither the report nor the JSON" {
 
 test "deposits below zero, or for a stranger, are refused" {
   overdrawn = with_deposits([("Ann", "125"), ("Ann", "-150"), ("Bo", "500")])
-  options = each("", "--json")
+  options = each("", "--json", "--outlook")
   with_tool(() => {
     expect run_command(options, input: with_deposits([("Ann", "-25"), ("Ann", "125")])).exit_code
       == 0
@@ -157,6 +157,142 @@ test "deposits below zero, or for a stranger, are refused" {
       == refused_with(`the deposits of "Ann" come to -25.00`)
     expect run_command(options, input: with_deposits([("Di", "125")]))
       == refused_with(`no member is named "Di"`)
+  })
+}
+
+test "--outlook prints the report, a blank line and the estimate" {
+  estimated = """
+    An estimate of what's still to come, with no more claims:
+
+    Year   Rung was  Rung now  Ordinary  Premium was  Premium now
+    2027          1         5    500.00      1000.00       500.00
+    2028          2         5    500.00       875.00       500.00
+    2029          3         5    500.00       750.00       500.00
+    2030          4         5    500.00       625.00       500.00
+    Total                       2000.00      3250.00      2000.00
+
+    Accident    Driver  To come was  To come now
+    roundabout  Ann          125.00         0.00
+    car-park    Bo          1125.00         0.00
+
+    car-park will cost Bo 1125.00 less, since the decision on an earlier accident changed.
+
+    Member  To come  Deposit  To close
+    Ann        0.00   125.00  gets 735.00
+    Bo         0.00     0.00  gets 500.00
+    Cy         0.00     0.00  nothing
+
+    """
+  with_tool(() => {
+    expect run_command("--cleared roundabout --outlook", input: with_deposits([("Ann", "125")]))
+      == CommandResult { stdout: street_cleared + "\n" + estimated }
+  })
+}
+
+fn estimate_for(history: Str, options: Str = "") -> WithOutlook {
+  json.decode<WithOutlook>(run_command("--outlook --json {options}", input: history).stdout)
+}
+
+test "a deposit that covers what's to come leaves nothing to close" {
+  history = with_deposits([("Ann", "125")])
+  with_tool(() => {
+    report = run_command("--outlook", input: history).stdout
+    expect not report.contains("will cost")
+    expect report.lines().last_items(3) == [
+      "Ann      125.00   125.00  nothing",
+      "Bo      1125.00     0.00  pays 1125.00",
+      "Cy         0.00     0.00  nothing",
+    ]
+
+    outlook = estimate_for(history).outlook
+    expect outlook.years.map(year => year.year) == [2027, 2028, 2029, 2030]
+    expect outlook.after.surcharges.map(surcharge => surcharge.rises)
+      == [[125, 0, 0, 0], [375, 375, 250, 125]]
+  })
+}
+
+fn compact_json(history: Str, options: Str) -> Text {
+  run_command("--json {options}", input: history).stdout.words().list().join("")
+}
+
+test "--outlook adds one field to the JSON" {
+  history = with_deposits([("Ann", "-25"), ("Ann", "125")])
+  with_tool(() => {
+    (settled, added) = compact_json(history, "--outlook").cut_text(`,"outlook":`)
+    expect settled + "}" == compact_json(history, "")
+
+    outlook = added else panic("there's no outlook")
+    expect outlook.starts_with(`{"before":{"quotes":[{"rung":1,"premium":1000.00},`)
+    expect outlook.contains(`"total":3250.00},"after":{"quotes":`)
+    expect outlook.contains(
+      `"years":[{"year":2027,"base_premium":1250.00,"ordinary_premium":500.00},`
+    )
+    expect outlook.contains(
+      `"accounts":[{"member":"Ann","to_come":125.00,"deposit":100.00,"to_close":25.00},`
+    )
+    expect outlook.ends_with(`{"member":"Cy","to_come":0.00,"deposit":0.00,"to_close":0.00}]}}`)
+  })
+}
+
+test "a year later, the deposit has paid the leaver's last rise" {
+  payments = """
+    "payments": [
+      \{ "member": "Ann", "amount": 125 },
+      \{ "member": "Bo", "amount": 625 },
+      \{ "member": "Cy", "amount": 250 },
+    """
+  history = with_deposits([("Ann", "125"), ("Ann", "-125")])
+    .replace(`"next_renewal": "2027`, `"next_renewal": "2028`)
+    .replace(`1250 }`, `1250 }, { "starts": "2027-01-01", "base_premium": 1250 }`)
+    .replace(`"payments": [`, payments)
+  with_tool(() => {
+    expect to_settle(history) == ["nothing", "nothing", "nothing"]
+    expect estimate_for(history).outlook.years.map(year => year.year) == [2028, 2029, 2030]
+    expect run_command("--outlook", input: history).stdout.lines().last_items(3) == [
+      "Ann        0.00     0.00  nothing",
+      "Bo       750.00     0.00  pays 750.00",
+      "Cy         0.00     0.00  nothing",
+    ]
+  })
+}
+
+test "--growth and --next-base set the coming base premiums" {
+  with_tool(() => {
+    grown = estimate_for(street, "--growth 2.5").outlook
+    expect grown.years.map(year => year.base_premium) == [1281.25, 1313.28, 1346.11, 1379.76]
+    expect grown.accounts.map(account => account.to_come) == [128.13, 1185.57, 0]
+
+    quoted = estimate_for(street, "--next-base 1300.10 --growth 5").outlook
+    expect quoted.years.map(year => year.base_premium) == [1300.10, 1365.11, 1433.37, 1505.04]
+    expect quoted.accounts.map(account => account.to_come) == [130.01, 1236.74, 0]
+
+    expect estimate_for(street, "--growth 100").outlook.years[3].base_premium == 20_000
+    expect estimate_for(street, "--growth 0 --next-base 0").outlook.after.total == 0
+  })
+}
+
+test "coming renewals that are too large to add up are refused" {
+  with_tool(() => {
+    expect run_command("street.json --outlook --next-base 30000000000000000")
+      == refused_with("the premiums, fees and payments are too large to add up")
+  })
+}
+
+test "a bad assumption, or one without --outlook, exits with 2" {
+  (options, named) = each(
+    ("--growth 5", "--growth"),
+    ("--growth 0", "--growth"),
+    ("--next-base 1300", "--next-base"),
+    ("--outlook --growth -1", "--growth"),
+    ("--outlook --growth 100.01", "--growth"),
+    ("--outlook --growth 2.555", "--growth"),
+    ("--outlook --next-base -1", "--next-base"),
+    ("--outlook --next-base 1300.005", "--next-base"),
+  )
+  with_tool(() => {
+    outcome = run_command("street.json {options}")
+    expect outcome.exit_code == 2 and outcome.stdout == ""
+    expect outcome.stderr.lines()[0].contains(named)
   })
 }
 
@@ -175,10 +311,13 @@ test "--help prints the usage" {
     usage: resettle [options] [HISTORY]
     Recalculates a shared car's premiums when fault for an accident changes, and says what each
     neighbor pays or gets back.
-      HISTORY        the policy, members, accidents and payments, as JSON
-      --cleared ID   the insurer now clears the driver of this accident (can be repeated)
-      --at-fault ID  the insurer now finds the driver of this accident at fault (can be repeated)
-      --json         print every detail, as JSON
+      HISTORY             the policy, members, accidents and payments, as JSON
+      --cleared ID        the insurer now clears the driver of this accident (can be repeated)
+      --at-fault ID       the insurer now finds the driver of this accident at fault (can be repeated)
+      --outlook           also estimate the rises still to come
+      --growth PERCENT    the estimate raises the base premium by this much each year
+      --next-base AMOUNT  the estimate starts from this base premium
+      --json              print every detail, as JSON
       -h, --help
 
     """
