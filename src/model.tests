@@ -1,13 +1,15 @@
-// Compares `settle` with a slow model that goes a day at a time, and calls none of its code.
-// The model counts days from the first renewal, and money in cents.
+// Compares `settle` and `estimate` with a slow model that goes a day at a time, and calls none of
+// their code. The model counts days from the first renewal, and money in cents.
 import time { Date }
 import ./accidents { Accident, Fault }
-import ./history { History, Payment }
+import ./coming { Assumptions }
+import ./history { Deposit, History, Payment }
 import ./ladder { Rung }
 import ./members { Member }
-import ./money { Money, Percent }
+import ./money { Money, Percent, Price }
+import ./outlook { ComingYear, Outlook, estimate }
 import ./policy { Policy, Protection, Renewal }
-import ./report { render }
+import ./report { render, render_outlook }
 import ./settlement { settle }
 import ./surcharges { Bill }
 
@@ -16,6 +18,8 @@ type Who = Int where 0 <= it < 6
 type PolicyYear = Int where 0 <= it < 6
 type AnyYear = Int where -1 <= it <= 6
 type YearLength = Int where 1 <= it <= 366
+
+type Growth = Int where 0 <= it <= 10_000  // In hundredths of a percent.
 
 // A day that's past the end of its year stands for the year's last day, so edges are drawn often.
 type DayOfYear = Int where 0 <= it < 366
@@ -36,11 +40,17 @@ data World {
   is_listed_backward: Bool,
   crashes: List<Crash>,
   others_paid: [i16; 5],
+  deposits: [u16; 6],
+  growth: Growth,
+  next_base_cents: u32?,
 }
 
 data Span { first: Int, last: Int? }
 
 const discounts = [0, 2000, 3250, 3250, 6667]  // In hundredths of a percent.
+
+// Six renewals are listed. The model goes on for six more, well past the top of its ladder.
+const all_years = 12
 const names: List<Text> = ["Ann", "Bo", "Cy", "Di", "Ed", "Flo"]
 
 fn World.start_of(self, year: Int) -> Int { @terms[..year].sum(terms => terms.days) }
@@ -78,7 +88,7 @@ fn World.after_claim(self, rung: Int) -> Int {
 
 fn World.rungs(self, fault_years: [Int]) -> List<Int> {
   var rungs: List<Int> = [@first_rung]
-  for year in 0..5 {
+  for year in 0..all_years - 1 {
     began_on = rungs[year]
     var rung = began_on
     this_year = fault_years.count(other => other == year)
@@ -98,11 +108,25 @@ fn World.rungs(self, fault_years: [Int]) -> List<Int> {
 
 fn Terms.base_cents(self) -> Int { @price * 12_000 + @odd_cents }
 
+fn to_nearest_cent(exact: Int) -> Int { exact / 10_000 + Int(exact % 10_000 >= 5_000) }
+
+fn World.bases(self) -> List<Int> {
+  var bases = List.filled_by(6, year => @terms[year].base_cents())
+  if @next_base_cents is some(quoted) { bases.push(quoted) }
+  while bases.size < all_years {
+    previous = bases[bases.size - 1]
+    bases.push(previous + to_nearest_cent(previous * @growth))
+  }
+
+  bases
+}
+
 fn World.premiums(self, fault_years: [Int]) -> List<Int> {
+  bases = @bases()
   var premiums = List<Int>()
   for year, rung in @rungs(fault_years) {
-    exact = @terms[year].base_cents() * (10_000 - discounts[rung])
-    premiums.push(exact / 10_000 + Int(exact % 10_000 >= 5_000) + @terms[year].fee_cents)
+    fees = @terms[min(year, 5)].fee_cents
+    premiums.push(to_nearest_cent(bases[year] * (10_000 - discounts[rung])) + fees)
   }
 
   premiums
@@ -148,11 +172,22 @@ fn World.outcome(self, is_at_fault: fn(Crash) -> Bool) -> Outcome {
     without = @premiums(fault_years)
     if is_at_fault(@crashes[at]) { fault_years.push(@crashes[at].year) }
     with_it = @premiums(fault_years)
-    rises = List.filled_by(6, year => with_it[year] - without[year])
+    rises = List.filled_by(all_years, year => with_it[year] - without[year])
     charges.push(Charge { id: "{at}", driver: @crashes[at].driver, rises })
   }
 
   Outcome { rungs: @rungs(fault_years), premiums: @premiums(fault_years), charges }
+}
+
+fn Outcome.only(self, years: [Int]) -> Outcome {
+  Outcome {
+    rungs: years.map(year => @rungs[year]),
+    premiums: years.map(year => @premiums[year]),
+    charges: @charges.map(charge => Charge {
+      ..charge,
+      rises: years.map(year => charge.rises[year]),
+    }),
+  }
 }
 
 fn Outcome.charged_to(self, who: Int) -> Int {
@@ -203,6 +238,10 @@ fn World.history(self, payments: [Int]) -> History {
       member: names[who],
       amount: Money.units(payments[who]),
     }),
+    deposits: List.filled_by(6, who => Deposit {
+      member: names[who],
+      amount: Money.units(@deposits[who]),
+    }),
   }
 }
 
@@ -229,7 +268,7 @@ fn expect_near_exact(shares: [Int], premium: Int, rolls: [List<Int>]) {
   }
 }
 
-fn World.explanations(self, before: Outcome, after: Outcome) -> List<Text> {
+fn World.explanations(self, before: Outcome, after: Outcome, verb: Str) -> List<Text> {
   var lines = List<Text>()
   for at, charge in after.charges {
     crash = @crashes[charge.id.to_int() else panic("an id is its crash's position")]
@@ -237,7 +276,7 @@ fn World.explanations(self, before: Outcome, after: Outcome) -> List<Text> {
     if crash.was_at_fault and crash.is_at_fault and change != 0 {
       amount = "{change.abs() / 100}.{(change.abs() % 100).zero_pad(2)}"
       direction = if change < 0 { "less" } else { "more" }
-      lines.push("{charge.id} costs {names[charge.driver]} {amount} {direction}")
+      lines.push("{charge.id} {verb} {names[charge.driver]} {amount} {direction}")
     }
   }
 
@@ -265,8 +304,8 @@ fn with_drivers_corrected(take world: World) -> World {
 
 fn expect_same_as_model(drawn: World) {
   world = with_drivers_corrected(drawn)
-  before = world.outcome(crash => crash.was_at_fault)
-  after = world.outcome(crash => crash.is_at_fault)
+  before = world.outcome(crash => crash.was_at_fault).only([0, 1, 2, 3, 4, 5])
+  after = world.outcome(crash => crash.is_at_fault).only([0, 1, 2, 3, 4, 5])
   others_paid = world.others_paid.map(amount => Int(amount))
   payments = [before.premiums.sum() - others_paid.sum()] + others_paid
 
@@ -281,10 +320,10 @@ fn expect_same_as_model(drawn: World) {
   expect settlement.insurer_adjustment.units == after.premiums.sum() - before.premiums.sum()
   report = render(settlement)
   expect report.lines().filter(line => line.contains("costs")).join("\n")
-    == world.explanations(before, after).join("\n")
+    == world.explanations(before, after, "costs").join("\n")
 
   var ordinary = List.filled(6, 0)
-  for year, premium in world.premiums([]) {
+  for year, premium in world.premiums([]).first_items(6) {
     rolls = world.rolls(year)
     shares = shares_of(premium, rolls)
     expect cents(settlement.years[year].shares) == shares
@@ -297,6 +336,49 @@ fn expect_same_as_model(drawn: World) {
     expect account.surcharge_before.units == before.charged_to(who)
     expect account.adjustment.units == ordinary[who] + after.charged_to(who) - payments[who]
   }
+
+  assumptions = Assumptions {
+    growth: Percent.units(world.growth),
+    next_base: world.next_base_cents.map(quoted => Price.units(quoted)),
+  }
+
+  estimated = estimate(world.history(payments), decisions, assumptions)
+  expect estimated.settlement == settlement
+  expect_same_outlook(
+    world,
+    estimated.outlook,
+    settlement.accounts.map(account => account.adjustment),
+  )
+}
+
+fn expect_same_outlook(world: World, outlook: Outlook, adjustments: [Money]) {
+  earlier = world.outcome(crash => crash.was_at_fault)
+  revised = world.outcome(crash => crash.is_at_fault)
+  ordinary = world.outcome(_ => false)
+  included = [6, 7, 8, 9, 10, 11].filter(year => {
+    earlier.rungs[year] < ordinary.rungs[year] or revised.rungs[year] < ordinary.rungs[year]
+  })
+
+  before = earlier.only(included)
+  after = revised.only(included)
+  expect_same_bill(outlook.before, before)
+  expect_same_bill(outlook.after, after)
+  expect outlook.years == included.map(year => ComingYear {
+    year: date(world.start_of(6)).year + year - 6,
+    base_premium: Money.units(world.bases()[year]),
+    ordinary_premium: Money.units(ordinary.premiums[year]),
+  })
+
+  expect outlook.accounts.size == 6
+  for who, account in outlook.accounts {
+    expect account.to_come.units == after.charged_to(who)
+    expect account.to_close.units
+      == adjustments[who].units + after.charged_to(who) - world.deposits[who]
+  }
+
+  report = render_outlook(outlook)
+  expect report.lines().filter(line => line.contains("will cost")).join("\n")
+    == world.explanations(before, after, "will cost").join("\n")
 }
 
 test "a generated history matches the model" (world: World) { expect_same_as_model(world) }
@@ -319,6 +401,9 @@ fn small_world(covers: [Cover?], take crashes: List<Crash>) -> World {
     is_listed_backward: false,
     crashes,
     others_paid: [1000, 0, -1, 0, 0],
+    deposits: [0, 5000, 0, 1, 0, 0],
+    growth: 250,
+    next_base_cents: none,
   }
 }
 
@@ -352,4 +437,10 @@ test "every change of protection at a renewal matches the model" {
   later = some_covers[each(0..5)]
   crashes = three_crashes(each(9, 19, 20), each(19, 20), each(10, 20, 30))
   expect_same_as_model(small_world([earlier, earlier, later, later, later, later], crashes))
+}
+
+test "every placing of three crashes in the last listed years matches the model" {
+  cover = some_covers[each(0..5)]
+  crashes = three_crashes(each(39, 40, 50), each(49, 50, 59), each(30, 49, 59))
+  expect_same_as_model(small_world([cover; 6], crashes))
 }
