@@ -64,6 +64,8 @@ pub fn estimate(
   decisions: Decisions,
   assumptions: Assumptions = Assumptions {},
 ) -> Estimate fails Problem {
+  claim same as outlook.estimate
+
   outlook.estimate(history, decisions, assumptions)
 }
 

@@ -51,7 +51,7 @@ proof fn shares_add_up(years: [Year], policy: Policy, members: [Member]) {
   )
 }
 
-proof fn surcharges_add_up(surcharges: [Surcharge], members: [Member]) {
+pub proof fn surcharges_add_up(surcharges: [Surcharge], members: [Member]) {
   require every surcharge in surcharges { names_one_member(members, surcharge.accident.driver) }
   claim members.sum(member => cents_surcharged(surcharges, member.name))
     == surcharges.sum(surcharge => surcharge.total.units)

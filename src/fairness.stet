@@ -3,7 +3,8 @@
 import time { Date }
 import ./accidents { Accident, faults_between }
 import ./ladder { Ladder, rung_after_claims }
-import ./policy { Policy, allowance, cents_at, cents_on_rung, rung_at }
+import ./money { Price }
+import ./policy { Policy, allowance, cents_at, cents_quoted, faults_in, rung_at }
 
 // No stretch of time has more at-fault accidents in `better` than in `worse`.
 pub spec fn is_no_worse(better: [Accident], worse: [Accident]) -> Bool {
@@ -25,36 +26,41 @@ pub proof fn fewer_faults_cost_no_more(
 
   fewer_faults_land_no_lower(policy, better, worse, year)
   higher_rung_costs_no_more(
-    policy,
-    year,
+    policy.ladder,
+    policy.renewals[year].base_premium,
+    policy.renewals[year].fees,
     rung_at(policy, better, year),
     rung_at(policy, worse, year),
   )
 }
 
-proof fn higher_rung_costs_no_more(policy: Policy, year: Int, high: Int, low: Int) {
-  require 0 <= year < policy.renewals.size, 0 <= low <= high < policy.ladder.size
-  claim cents_on_rung(policy, year, high) <= cents_on_rung(policy, year, low)
+pub proof fn higher_rung_costs_no_more(
+  ladder: Ladder,
+  base: Price,
+  fees: Price,
+  high: Int,
+  low: Int,
+) {
+  require 0 <= low <= high < ladder.size
+  claim cents_quoted(ladder, high, base, fees) <= cents_quoted(ladder, low, base, fees)
 }
 
-proof fn fewer_faults_land_no_lower(
+pub proof fn fewer_faults_land_no_lower(
   policy: Policy,
   better: [Accident],
   worse: [Accident],
   year: Int,
 ) {
-  require 0 <= year < policy.renewals.size, is_no_worse(better, worse)
+  require 0 <= year, is_no_worse(better, worse)
   claim rung_at(policy, better, year) >= rung_at(policy, worse, year)
   decreases year
 
-  if year > 0 {
-    fewer_faults_land_no_lower(policy, better, worse, year - 1)
+  if year > 0 { fewer_faults_land_no_lower(policy, better, worse, year - 1) }
+  if 0 < year <= policy.renewals.size {
     high = rung_at(policy, better, year - 1)
     low = rung_at(policy, worse, year - 1)
-    from = policy.renewals[year - 1].starts
-    until = policy.renewals[year].starts
-    fewer = faults_between(better, from, until) - allowance(policy, better, year - 1, high)
-    more = faults_between(worse, from, until) - allowance(policy, worse, year - 1, low)
+    fewer = faults_in(policy, better, year - 1) - allowance(policy, better, year - 1, high)
+    more = faults_in(policy, worse, year - 1) - allowance(policy, worse, year - 1, low)
     fewer_claims_fall_no_lower(policy.ladder, high, low, fewer, more)
   }
 }

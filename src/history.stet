@@ -94,10 +94,15 @@ pub spec fn cents_held(deposits: [Deposit], name: Str) -> Int {
   deposits.sum(deposit => if deposit.member == name { deposit.amount.units } else { 0 })
 }
 
+// The premiums and payments, which are all that an adjustment is made of.
+pub spec fn cents_to_settle(history: History) -> Int {
+  gross_cents(history.policy) + history.payments.sum(payment => cents_moved(payment))
+}
+
 pub spec fn turnover_cents(history: History) -> Int {
-  gross_cents(history.policy)
-    + history.payments.sum(payment => cents_moved(payment))
-    + history.deposits.sum(deposit => cents_deposited(deposit))
+  claim 0 <= cents_to_settle(history) <= result
+
+  cents_to_settle(history) + history.deposits.sum(deposit => cents_deposited(deposit))
 }
 
 pub spec fn fits_in_64_bits(history: History) -> Bool { turnover_cents(history) < 1 << 63 }
@@ -186,6 +191,7 @@ internal fn History.held_for(self, name: Str) -> Money {
   proved require fits_in_64_bits(self)
   claim never panics
   claim result.units == cents_held(@deposits, name)
+  claim max(result.units, -result.units) <= @deposits.sum(deposit => cents_deposited(deposit))
 
   proof subtotals_fit(
     @deposits,

@@ -19,6 +19,10 @@ expect discounted(0.01, 50) == 0.01
 
 // Adds a percentage to a price, rounded in the same way. It's none if that's too large to hold.
 pub fn raised(price: Price, growth: Percent) -> Price? {
+  spec cents = (price.units * (10_000 + growth.units) + 5_000) / 10_000
+
+  claim if result is some(grown) { grown.units == cents } else { cents >= 1 << 63 }
+
   Price.of(try price.mul_div(10_000 + growth.units, 10_000, :half_up))
 }
 

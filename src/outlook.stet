@@ -1,14 +1,21 @@
 // Estimates the rises still to come, and says what each member would pay or get to close.
 import json { Json }
 import ./accidents { Decisions, in_date_order, redecide }
-import ./coming { Assumptions, base_premiums, coming_bill, replay_coming, years_behind }
-import ./history { History, Problem }
-import ./money { Money }
-import ./settlement { Account, Settlement, settle, surcharge_on }
+import ./coming {
+  Assumptions, base_cents, base_premiums, coming_bill, coming_cents, coming_gross_cents,
+  coming_total_cents, has_room_for, is_behind, is_coming_bill, replay_coming, years_behind,
+}
+import ./history { History, Problem, cents_held, fits_in_64_bits, names_one_member, turnover_cents }
+import ./money { Money, Price }
+import ./policy { Policy }
+import ./settlement {
+  Account, Settlement, cents_surcharged, is_problem_with, is_sound, is_within_turnover, settle,
+  surcharge_on, surcharges_add_up,
+}
 import ./surcharges { Bill }
 
 // The ordinary premium of a coming renewal is shared with nobody yet.
-pub data ComingYear is Json { year: Int, base_premium: Money, ordinary_premium: Money }
+pub data ComingYear is Json { year: Int, base_premium: Price, ordinary_premium: Money }
 
 // `to_close` is the member's adjustment, plus what's to come, less their deposits. If it's positive
 // it's for them to pay, and if it's negative it's their refund.
@@ -26,17 +33,122 @@ pub data Outlook is Json {
 pub data Estimate { settlement: Settlement, outlook: Outlook }
 
 // Accounts are in the history's order, and surcharges are in date order.
-pub fn estimate(
-  history: History,
-  decisions: Decisions,
-  assumptions: Assumptions = Assumptions {},
-) -> Estimate fails Problem {
+pub fn estimate(history: History, decisions: Decisions, assumptions: Assumptions) -> Estimate
+    fails Problem {
+  spec ordered = in_date_order(history.accidents)
+  spec decided = redecide(ordered, decisions)
+  spec included = max(years_behind(history.policy, ordered), years_behind(history.policy, decided))
+
+  claim never panics
+  claim terminates
+
+  // A sound history is refused only if the included renewals make it too large to add up.
+  claim succeeds == (is_sound(history, decisions) and has_room_for(history, assumptions, included))
+  claim if fails problem {
+    is_problem_with(problem, history, decisions)
+      or (problem is :too_much_money and not has_room_for(history, assumptions, included))
+  }
+
+  // No estimate changes anyone's adjustment, or anything else in the settlement.
+  claim if succeeds { result.settlement == settle(history, decisions) }
+
+  // A renewal is included if the car is behind then, under either set of decisions.
+  claim if succeeds {
+    result.outlook.years.size == included and every ahead: Int {
+      if ahead >= 0 {
+        (ahead < included)
+          == (is_behind(history.policy, ordered, ahead)
+            or is_behind(history.policy, decided, ahead))
+      }
+    }
+  }
+
+  claim if succeeds {
+    are_as_assumed(result.outlook.years, history.policy, assumptions)
+  }
+
+  // Each is on exactly one rung, and each accident has the rises that it causes still to come.
+  claim if succeeds {
+    is_coming_bill(result.outlook.before, history.policy, bases_of(result.outlook.years), ordered)
+  }
+
+  claim if succeeds {
+    is_coming_bill(result.outlook.after, history.policy, bases_of(result.outlook.years), decided)
+  }
+
+  // A cleared accident has nothing to come.
+  claim if succeeds {
+    every surcharge in result.outlook.after.surcharges {
+      if decisions.get(surcharge.accident.id) is some(:cleared) { surcharge.total == 0 }
+    }
+  }
+
+  claim if succeeds {
+    result.outlook.accounts.size == history.members.size
+      and every at, closing in result.outlook.accounts {
+        is_closing_for(closing, history, result.settlement.accounts[at], result.outlook.after)
+      }
+  }
+
+  // The members' amounts to come add up exactly to the coming premiums less their ordinary part.
+  claim if succeeds {
+    result.outlook.accounts.sum(closing => closing.to_come.units)
+      == result.outlook.after.total.units
+        - result.outlook.years.sum(year => year.ordinary_premium.units)
+  }
+
   settlement = settle(history, decisions)
   policy = history.policy
   earlier = in_date_order(history.accidents)
   revised = redecide(earlier, decisions)
   count = max(years_behind(policy, earlier), years_behind(policy, revised))
   bases = base_premiums(history, assumptions, count)
+
+  years = coming_years(policy, bases)
+  before = coming_bill(policy, bases, earlier)
+  after = coming_bill(policy, bases, revised)
+
+  var accounts = List<ClosingAccount>()
+  for at, account in settlement.accounts {
+    invariant accounts.size == at
+    invariant every done, closing in accounts {
+      is_closing_for(closing, history, settlement.accounts[done], after)
+    }
+
+    accounts.push(closing_account(history, account, after))
+  }
+
+  prove every surcharge in after.surcharges {
+    names_one_member(history.members, surcharge.accident.driver)
+  }
+
+  proof surcharges_add_up(after.surcharges, history.members)
+  prove accounts.sum(closing => closing.to_come.units)
+    == history.members.sum(member => cents_surcharged(after.surcharges, member.name))
+  Estimate { settlement, outlook: Outlook { before, after, years, accounts } }
+}
+
+pub spec fn bases_of(years: [ComingYear]) -> [Price] { years.map(year => year.base_premium) }
+
+// Each year has its label, the assumed base premium, and its premium with no accidents.
+pub spec fn are_as_assumed(years: [ComingYear], policy: Policy, assumptions: Assumptions) -> Bool {
+  every ahead, year in years {
+    year.year == policy.next_renewal.year + ahead
+      and year.base_premium.units == base_cents(policy, assumptions, ahead)
+      and year.ordinary_premium.units == coming_cents(policy, bases_of(years), [], ahead)
+  }
+}
+
+fn coming_years(policy: Policy, bases: [Price]) -> List<ComingYear> {
+  proved require coming_gross_cents(policy, bases) < 1 << 63
+  claim never panics
+  claim bases_of(result) == bases
+  claim every ahead, year in result {
+    year.year == policy.next_renewal.year + ahead
+      and year.ordinary_premium.units == coming_cents(policy, bases, [], ahead)
+  }
+
+  claim result.sum(year => year.ordinary_premium.units) == coming_total_cents(policy, bases, [])
 
   var years = List<ComingYear>()
   for ahead, quote in replay_coming(policy, bases, []) {
@@ -47,13 +159,32 @@ pub fn estimate(
     })
   }
 
-  before = coming_bill(policy, bases, earlier)
-  after = coming_bill(policy, bases, revised)
-  accounts = settlement.accounts.map(account => closing_account(history, account, after))
-  Estimate { settlement, outlook: Outlook { before, after, years, accounts } }
+  years
+}
+
+// The member has the rises of their own accidents to come, which is never a gain.
+pub spec fn is_closing_for(
+  closing: ClosingAccount,
+  history: History,
+  account: Account,
+  coming: Bill,
+) -> Bool {
+  closing.member == account.member
+    and closing.to_come >= 0
+    and closing.to_come.units == cents_surcharged(coming.surcharges, account.member)
+    and closing.deposit.units == cents_held(history.deposits, account.member)
+    and closing.to_close.units
+      == account.adjustment.units + closing.to_come.units - closing.deposit.units
 }
 
 fn closing_account(history: History, account: Account, coming: Bill) -> ClosingAccount {
+  proved require fits_in_64_bits(history), is_within_turnover(account, history)
+  proved require every surcharge in coming.surcharges { surcharge.total >= 0 }
+  proved require turnover_cents(history) + coming.surcharges.sum(surcharge => surcharge.total.units)
+    < 1 << 63
+  claim never panics
+  claim is_closing_for(result, history, account, coming)
+
   to_come = surcharge_on(coming, account.member)
   deposit = history.held_for(account.member)
   ClosingAccount {

@@ -6,7 +6,7 @@ import ./samples { crash, day, held, one_year, paid, street }
 fn blaming(id: Str) -> Decisions { Map<Text, Fault>.of_pairs([(id, :at_fault)]) }
 
 test "an accident in the last listed year has all its rises still to come" {
-  estimated = estimate(one_year(3, 640), blaming("gate"))
+  estimated = estimate(one_year(3, 640), blaming("gate"), Assumptions {})
   expect estimated.settlement.accounts[0].adjustment == 0
 
   outlook = estimated.outlook
@@ -22,7 +22,7 @@ test "an accident in the last listed year has all its rises still to come" {
 const one_in_three = Protection { claims_forgiven: 1, within_years: 3 }
 
 test "a forgiven accident has only its lost climb to come" {
-  estimated = estimate(one_year(3, 640, one_in_three), blaming("gate"))
+  estimated = estimate(one_year(3, 640, one_in_three), blaming("gate"), Assumptions {})
   expect estimated.settlement.accounts[0].adjustment == 0
   expect estimated.outlook.years.map(year => year.year) == [2025, 2026]
   expect estimated.outlook.after.quotes.map(quote => quote.rung) == [3, 4]
@@ -37,7 +37,7 @@ test "to close is the adjustment and what's to come, less the member's own depos
     deposits: [held("Bo", -25), held("Cy", 10), held("Bo", 125)],
   }
 
-  estimated = estimate(history, Map())
+  estimated = estimate(history, Map(), Assumptions {})
   expect estimated.settlement == settle(History { ..history, deposits: [] }, Map())
   expect estimated.outlook.accounts == [
     ClosingAccount { member: "Ann", to_come: 0, deposit: 0, to_close: 50 },
@@ -49,7 +49,7 @@ test "to close is the adjustment and what's to come, less the member's own depos
 test "a lower rung is included even if it costs no more" {
   var history = one_year(5, 440)
   history.policy.ladder = [0, 0, 0, 1, 2, 3].map(after_claim => Rung { discount: 60, after_claim })
-  outlook = estimate(history, blaming("gate")).outlook
+  outlook = estimate(history, blaming("gate"), Assumptions {}).outlook
   expect outlook.years.size == 2 and outlook.accounts[0].to_come == 0
 }
 
@@ -57,12 +57,12 @@ test "the years count on from the next renewal's, whatever its day" {
   var history = one_year(5, 440)
   history.policy.next_renewal = day(each("2024-06-02", "2028-02-29", "9999-12-31"))
   first = Int(history.policy.next_renewal.year)
-  expect estimate(history, blaming("gate")).outlook.years.map(year => year.year)
+  expect estimate(history, blaming("gate"), Assumptions {}).outlook.years.map(year => year.year)
     == [first, first + 1]
 }
 
 test "an estimate is refused for whatever a settlement is" {
-  expect estimate(street(), blaming("dent")) fails :unknown_accident("dent")
+  expect estimate(street(), blaming("dent"), Assumptions {}) fails :unknown_accident("dent")
 }
 
 test "the largest estimate that's accepted doesn't overflow" {

@@ -60,26 +60,42 @@ pub spec fn allowance(policy: Policy, accidents: [Accident], year: Int, rung: In
   max(0, protection.claims_forgiven - used)
 }
 
-// The one rung that a renewal lands on, by the insurer's rules.
+// The at-fault claims of one policy year. The years that aren't listed yet have none.
+pub spec fn faults_in(policy: Policy, accidents: [Accident], year: Int) -> Int {
+  require 0 <= year
+
+  if year >= policy.renewals.size { return 0 }
+  next = policy.renewals.get(year + 1)?.starts else policy.next_renewal
+  faults_between(accidents, policy.renewals[year].starts, next)
+}
+
+// The one rung that a renewal lands on by the insurer's rules, whether it's listed or still to
+// come.
 pub spec fn rung_at(policy: Policy, accidents: [Accident], year: Int) -> Int {
-  require 0 <= year < policy.renewals.size
+  require 0 <= year
   claim 0 <= result < policy.ladder.size
   decreases year
 
   if year == 0 { return policy.first_rung }
   last = rung_at(policy, accidents, year - 1)
-  faults = faults_between(accidents, policy.renewals[year - 1].starts, policy.renewals[year].starts)
+  faults = faults_in(policy, accidents, year - 1)
   if faults == 0 { return min(last + 1, policy.ladder.size - 1) }
   rung_after_claims(policy.ladder, last, faults - allowance(policy, accidents, year - 1, last))
 }
 
-// A renewal's premium on a rung, in cents.
+// What a renewal with these terms costs on a rung, in cents.
+pub spec fn cents_quoted(ladder: Ladder, rung: Int, base_premium: Price, fees: Price) -> Int {
+  require 0 <= rung < ladder.size
+
+  (base_premium.units * (10_000 - ladder[rung].discount.units) + 5_000) / 10_000 + fees.units
+}
+
+// A listed renewal's premium on a rung, in cents.
 pub spec fn cents_on_rung(policy: Policy, year: Int, rung: Int) -> Int {
   require 0 <= year < policy.renewals.size, 0 <= rung < policy.ladder.size
 
   renewal = policy.renewals[year]
-  (renewal.base_premium.units * (10_000 - policy.ladder[rung].discount.units) + 5_000) / 10_000
-    + renewal.fees.units
+  cents_quoted(policy.ladder, rung, renewal.base_premium, renewal.fees)
 }
 
 // A renewal's premium after these accidents, in cents.
@@ -121,8 +137,16 @@ internal fn Policy.replay(self, accidents: [Accident]) -> List<Quote> {
 
 // Returns the rung of the first renewal that isn't listed yet.
 internal fn Policy.first_coming_rung(self, accidents: [Accident]) -> Size {
+  claim never panics
+  claim result == rung_at(self, accidents, @renewals.size)
+
   var rung = @first_rung
-  for year in 0..@renewals.size { rung = @next_rung(accidents, year, rung) }
+  for year in 0..@renewals.size {
+    invariant rung == rung_at(self, accidents, year)
+
+    rung = @next_rung(accidents, year, rung)
+  }
+
   rung
 }
 

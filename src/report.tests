@@ -1,4 +1,5 @@
 import ./accidents { Accident }
+import ./coming { Assumptions }
 import ./history { History }
 import ./outlook { estimate }
 import ./policy { Protection }
@@ -159,7 +160,8 @@ test "each amount to come is printed in its own row and column" {
     deposits: [held("Ann", 50), held("Cy", 300)],
   }
 
-  outlook = estimate(history, Map<Text, Fault>.of_pairs([("wall", :at_fault)])).outlook
+  outlook =
+    estimate(history, Map<Text, Fault>.of_pairs([("wall", :at_fault)]), Assumptions {}).outlook
   expect render_outlook(outlook) == """
     An estimate of what's still to come, with no more claims:
 
@@ -188,7 +190,7 @@ test "each amount to come is printed in its own row and column" {
 test "with no coming renewal, only the members' table is left" {
   protection = Protection { claims_forgiven: 1, within_years: 3 }
   history = History { ..one_year(5, 440, protection), deposits: [held("Ann", 300)] }
-  estimated = estimate(history, Map<Text, Fault>.of_pairs([("gate", :at_fault)]))
+  estimated = estimate(history, Map<Text, Fault>.of_pairs([("gate", :at_fault)]), Assumptions {})
   expect estimated.settlement.accounts[0].adjustment == 0
   expect render_outlook(estimated.outlook) == """
     No rise is still to come.

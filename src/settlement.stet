@@ -6,7 +6,7 @@ import time { Date }
 import ./accidents { Accident, Decisions, in_date_order, redecide }
 import ./fairness { fewer_faults_cost_no_more, is_no_worse }
 import ./history {
-  History, Payment, Problem, cents_moved, fits_together, fits_in_64_bits, has_absent_driver,
+  History, Payment, Problem, cents_moved, cents_to_settle, fits_together, has_absent_driver,
   is_mistake_in, names_one_member,
 }
 import ./members {
@@ -129,6 +129,10 @@ pub fn settle(history: History, decisions: Decisions) -> Settlement fails Proble
     }
   }
 
+  claim if succeeds {
+    every account in result.accounts { is_within_turnover(account, history) }
+  }
+
   // The neighbors' adjustments add up exactly to the insurer's.
   claim if succeeds {
     result.insurer_adjustment.units
@@ -158,6 +162,7 @@ pub fn settle(history: History, decisions: Decisions) -> Settlement fails Proble
   before = bill(history.policy, accidents)
   after = bill(history.policy, redecide(accidents, decisions))
 
+  prove cents_to_settle(history) < 1 << 63
   proof subtotals_fit(history.payments, payment => payment.amount.units, cents_moved)
 
   // Otherwise a missing payment or a mistyped rule would be passed off as the insurer's adjustment.
@@ -171,6 +176,7 @@ pub fn settle(history: History, decisions: Decisions) -> Settlement fails Proble
     invariant accounts.size == at
     invariant every done, account in accounts {
       is_account_for(account, history, done, years, before, after)
+        and is_within_turnover(account, history)
     }
 
     accounts.push(account_for(history, at, years, before, after))
@@ -273,12 +279,20 @@ pub spec fn is_account_for(
       == account.ordinary.units + account.surcharge_after.units
 }
 
+// Either way, the adjustment is no more than all the premiums and payments. So there's room to add
+// deposits and coming rises to it.
+pub spec fn is_within_turnover(account: Account, history: History) -> Bool {
+  max(account.adjustment.units, -account.adjustment.units) <= cents_to_settle(history)
+}
+
 fn account_for(history: History, at: Size, years: [Year], before: Bill, after: Bill) -> Account {
   require at < history.members.size
-  proved require fits_in_64_bits(history), are_shared_fairly(years, history.policy, history.members)
+  proved require cents_to_settle(history) < 1 << 63
+  proved require are_shared_fairly(years, history.policy, history.members)
   proved require leaves_room(before, history.policy), leaves_room(after, history.policy)
   claim never panics
   claim is_account_for(result, history, at, years, before, after)
+  claim is_within_turnover(result, history)
 
   name = history.members[at].name
   prove every year in years {

@@ -141,15 +141,35 @@ fn surcharge_for(policy: Policy, accidents: [Accident], at: Size) -> Surcharge {
     later_accident_changes_nothing(policy, accidents, at, year)
   }
 
+  prove without_it.sum(quote => quote.premium.units) == total_cents(policy, accidents[..at])
+  prove with_it.sum(quote => quote.premium.units) == total_cents(policy, accidents[..at + 1])
   surcharge_between(accidents[at], without_it, with_it)
 }
 
 // Returns the rises from the quotes without an accident to those with it.
 pub fn surcharge_between(accident: Accident, without_it: [Quote], with_it: [Quote]) -> Surcharge {
   require without_it.size == with_it.size
+  proved require every year, quote in with_it { 0 <= without_it[year].premium <= quote.premium }
+  proved require with_it.sum(quote => quote.premium.units) < 1 << 63
+  claim never panics
+  claim result.accident == accident and result.rises.size == with_it.size
+  claim every year, rise in result.rises {
+    rise == with_it[year].premium - without_it[year].premium
+  }
+
+  claim result.total >= 0 and result.total.units == result.rises.sum(rise => rise.units)
+  claim result.total.units
+    == with_it.sum(quote => quote.premium.units) - without_it.sum(quote => quote.premium.units)
 
   var rises = List<Money>(), total: Money = 0
   for year, quote in with_it {
+    invariant total.units
+      == with_it[..year].sum(done => done.premium.units)
+        - without_it[..year].sum(done => done.premium.units)
+    invariant 0 <= total.units <= with_it[..year].sum(done => done.premium.units)
+    invariant rises.size == year and rises.sum(rise => rise.units) == total.units
+    invariant every done, rise in rises { rise == with_it[done].premium - without_it[done].premium }
+
     rise = quote.premium - without_it[year].premium
     rises.push(rise)
     total += rise
