@@ -1,5 +1,9 @@
-// Proves the rules that compare two settlements. Callers can't import this file.
+// Proves the rules that compare two settlements, or an estimate with a settlement.
+// Callers can't import this file.
 import ./src/accidents { Accident, Decisions, in_date_order, redecide }
+import ./src/arrival { are_all_listed, has_arrived, has_come_true, surcharge_comes_true }
+import ./src/coming { Assumptions }
+import ./src/outlook { bases_of, estimate }
 import ./src/ordering { comes_before, sorted_lists_start_alike }
 import ./src/policy { Policy }
 import ./src/history { History }
@@ -129,4 +133,68 @@ proof fn only_own_surcharge_moves(
     == cents_surcharged(before.surcharges[..at], driver)
   prove cents_surcharged(after.surcharges[at + 1..], driver) == 0
   prove cents_surcharged(before.surcharges[at + 1..], driver) == 0
+}
+
+// The estimate comes true. `later` lists some or all of the coming renewals as they were assumed,
+// and maybe claim-free ones after them. It has the same accidents, decided in the same way, whether
+// by new decisions or by their listed faults.
+pub proof fn estimate_comes_true(
+  history: History,
+  decisions: Decisions,
+  assumptions: Assumptions,
+  later: History,
+  later_decisions: Decisions,
+  at: Int,
+) {
+  spec decided = redecide(in_date_order(history.accidents), decisions)
+
+  require estimate(history, decisions, assumptions) succeeds,
+    settle(later, later_decisions) succeeds
+
+  spec estimated = estimate(history, decisions, assumptions)
+
+  require has_arrived(later.policy, history.policy, bases_of(estimated.outlook.years))
+  require redecide(in_date_order(later.accidents), later_decisions) == decided
+  require 0 <= at < decided.size
+
+  spec actual = settle(later, later_decisions).after.surcharges[at]
+  spec settled = settle(history, decisions).after.surcharges[at]
+  spec coming = estimated.outlook.after.surcharges[at]
+  claim has_come_true(actual, settled, coming)
+
+  prove are_all_listed(in_date_order(history.accidents), history.policy)
+  surcharge_comes_true(
+    later.policy,
+    history.policy,
+    bases_of(estimated.outlook.years),
+    decided,
+    at,
+    actual,
+    settled,
+    coming,
+  )
+}
+
+// Whatever the deposits are, everyone's adjustment is the same.
+pub proof fn deposits_change_no_adjustment(
+  one: History,
+  other: History,
+  decisions: Decisions,
+  who: Int,
+) {
+  require settle(one, decisions) succeeds, settle(other, decisions) succeeds
+  require other == History { ..one, deposits: other.deposits }, 0 <= who < one.members.size
+  claim settle(one, decisions).accounts[who].adjustment
+    == settle(other, decisions).accounts[who].adjustment
+
+  spec first = settle(one, decisions)
+  spec second = settle(other, decisions)
+  spec decided = redecide(in_date_order(one.accidents), decisions)
+  prove every at in 0..decided.size {
+    first.after.surcharges[at] == second.after.surcharges[at]
+  } by {
+    same_start_same_surcharge(one.policy, first.after, decided, second.after, decided, at)
+  }
+
+  prove first.after.surcharges == second.after.surcharges
 }

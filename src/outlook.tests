@@ -1,7 +1,7 @@
 import ./accidents { Fault }
 import ./ladder { Rung }
-import ./policy { Protection }
-import ./samples { crash, day, held, one_year, paid, street }
+import ./policy { Protection, Renewal }
+import ./samples { crash, day, five_years, held, one_year, paid, street }
 
 fn blaming(id: Str) -> Decisions { Map<Text, Fault>.of_pairs([(id, :at_fault)]) }
 
@@ -77,4 +77,42 @@ test "the largest estimate that's accepted doesn't overflow" {
   expect estimate(history, blaming("gate"), Assumptions {
     next_base: room + 0.01,
   }) fails :too_much_money
+}
+
+// Lists one more renewal, on a January 1, and has Bo pay for it.
+fn renew(edit history: History, base_premium: Price) {
+  starts = history.policy.next_renewal
+  history.policy.next_renewal = day("{starts.year + 1}-01-01")
+  renewal = Renewal { ..history.policy.last_renewal(), starts, base_premium }
+  history.policy.renewals.push(renewal)
+  quotes = history.policy.replay(history.accidents)
+  history.payments.push(paid("Bo", quotes[quotes.size - 1].premium))
+}
+
+fn surcharges_now(history: History, decisions: Decisions) -> List<Money> {
+  settle(history, decisions).after.surcharges.map(surcharge => surcharge.total)
+}
+
+test "the estimate comes true, and later renewals add nothing" {
+  dates = [each("2021-06-01", "2023-12-31", "2024-01-01"), each("2023-06-01", "2024-12-31")]
+  var history = History {
+    ..street(),
+    policy: five_years(each(0, 5), if each(true, false) { one_in_three } else { none }),
+    accidents: [crash(dates[0], "Bo", :cleared), crash(dates[1], "Cy")],
+  }
+
+  history.payments = [
+    paid("Bo", history.policy.replay(history.accidents).sum(quote => quote.premium)),
+  ]
+  decisions = blaming(dates[0])
+
+  Estimate { settlement, outlook } = estimate(history, decisions, Assumptions { growth: 3.33 })
+  expected =
+    [0, 1].map(at => settlement.after.surcharges[at].total + outlook.after.surcharges[at].total)
+  for year in outlook.years { renew(edit history, year.base_premium) }
+  expect surcharges_now(history, decisions) == expected
+
+  for _ in 0..3 { renew(edit history, 7777) }
+  expect surcharges_now(history, decisions) == expected
+  expect estimate(history, decisions, Assumptions {}).outlook.years.is_empty()
 }
