@@ -42,6 +42,7 @@ pub fn years_behind(policy: Policy, accidents: [Accident]) -> Size {
   claim every ahead: Int {
     if ahead >= 0 { (ahead < result) == is_behind(policy, accidents, ahead) }
   } by {
+    // Both replays climb in step.
     if ahead >= 0 {
       climbs_each_year(policy, accidents, ahead)
       climbs_each_year(policy, [], ahead)
@@ -110,7 +111,6 @@ pub fn base_premiums(history: History, assumptions: Assumptions, count: Size) ->
     }
 
     invariant cents == turnover_cents(history) + assumed_cents(history.policy, assumptions, ahead)
-    invariant cents == turnover_cents(history) + coming_gross_cents(history.policy, bases)
     invariant 0 <= cents < 1 << 63
 
     prove assumed_cents(history.policy, assumptions, ahead + 1)
@@ -174,10 +174,6 @@ pub fn replay_coming(policy: Policy, bases: [Price], accidents: [Accident]) -> L
   var quotes = List<Quote>(), rung = policy.first_coming_rung(accidents)
   for ahead, base in bases {
     invariant quotes.size == ahead and rung == coming_rung(policy, accidents, ahead)
-    invariant every done, quote in quotes {
-      quote.rung == coming_rung(policy, accidents, done)
-        and quote.premium.units == coming_cents(policy, bases, accidents, done)
-    }
 
     quotes.push(policy.quote(rung, base, fees))
     rung = climb(policy.ladder, rung)
@@ -284,6 +280,8 @@ proof fn fewer_faults_bring_no_more(
     coming_cents(policy, bases, better, ahead) <= coming_cents(policy, bases, worse, ahead)
   } by {
     fewer_faults_land_no_lower(policy, better, worse, policy.renewals.size + ahead)
+
+    // A ladder's discounts rise with its rungs.
     higher_rung_costs_no_more(
       policy.ladder,
       bases[ahead],

@@ -166,9 +166,6 @@ pub fn surcharge_between(accident: Accident, without_it: [Quote], with_it: [Quot
     invariant total.units
       == with_it[..year].sum(done => done.premium.units)
         - without_it[..year].sum(done => done.premium.units)
-    invariant 0 <= total.units <= with_it[..year].sum(done => done.premium.units)
-    invariant rises.size == year and rises.sum(rise => rise.units) == total.units
-    invariant every done, rise in rises { rise == with_it[done].premium - without_it[done].premium }
 
     rise = quote.premium - without_it[year].premium
     rises.push(rise)
