@@ -44,5 +44,6 @@ None.
 - A coming renewal is included for its lower rung, even if that rung has the same discount and so nothing rises.
 - Claims in the last listed year move the first coming rung as any year's do, protection included.
 - Each coming base premium grows from the rounded one before it, to the nearest cent, with a half going up.
+- `--growth` and `--next-base` are read by value, as amounts in a history are, so 2.500 counts as 2.5. A next base that by itself doesn't fit in 64 bits of cents is a bad value, and exits with 2.
 - A coming renewal's year is only a label, and can be past 9999.
 - The estimate has a "will cost" line for each accident that's at fault both before and after, and whose amount to come changed.

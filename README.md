@@ -1,6 +1,6 @@
 # resettle
 
-Neighbors share a car, and agree that whoever causes an accident pays the rise in the insurance. When the insurer later changes its mind about who was at fault, this library replays the no-claims discount and says what each present or former member pays or gets back. A small command drives it.
+Neighbors share a car, and agree that whoever causes an accident pays the rise in the insurance. When the insurer later changes its mind about who was at fault, this library replays the no-claims discount and says what each present or former member pays or gets back. It also estimates the rises that are still to come. A small command drives it.
 
 - The **ordinary premium** is what a renewal would have cost with no at-fault accidents. Each day of it is shared equally by that day's members.
 - An accident's **surcharge** is the rise from replaying without it to replaying with it, on top of the accidents before it. Its driver pays that. Accidents are taken in date order, and in the listed order within a day.
@@ -37,8 +37,50 @@ A line below the accidents explains each surcharge that changed though its accid
 
 `--cleared ID` and `--at-fault ID` give the insurer's new decisions, and can be repeated. `--json` adds each member's share and each accident's rise at every renewal. With no file, it reads standard input. It exits with 1 if the history can't be settled, 2 for a wrong option or an unreadable file, and 3 if output was lost.
 
+## The estimate
+An accident keeps the premium up for years, and only listed renewals count toward an adjustment. `--outlook` carries the replay on with no more claims, and prints an estimate after the report. With a deposit of 125 for Ann, the demo's is:
+
+    An estimate of what's still to come, with no more claims:
+
+    Year   Rung was  Rung now  Ordinary  Premium was  Premium now
+    2027          1         1    500.00      1000.00      1000.00
+    2028          2         2    500.00       875.00       875.00
+    2029          3         3    500.00       750.00       750.00
+    2030          4         4    500.00       625.00       625.00
+    Total                       2000.00      3250.00      3250.00
+
+    Accident    Driver  To come was  To come now
+    roundabout  Ann          125.00       125.00
+    car-park    Bo          1125.00      1125.00
+
+    Member  To come  Deposit  To close
+    Ann      125.00   125.00  nothing
+    Bo      1125.00     0.00  pays 1125.00
+    Cy         0.00     0.00  nothing
+
+- A coming renewal is included if, under the earlier or the new decisions, the car is on a lower rung than it would be with no accidents. Its ordinary premium is shared with nobody yet.
+- A member's **to come** is the coming rises of their own accidents, under the new decisions.
+- Their **to close** is their adjustment, plus what's to come, less their deposits.
+
+Each coming renewal has the last listed fees, and the previous base premium raised by `--growth PERCENT`. That's from 0 to 100 with two decimals at most, and is 0 if not given. `--next-base AMOUNT` gives the first coming base premium outright, as from the insurer's quote, and growth then starts with the second. Both need `--outlook`.
+
+With `--json`, the estimate is one more field, `outlook`. It has `before` and `after` for the coming renewals alone, `years` and `accounts`.
+
+### Seeing a leaver out
+1. **When they leave,** fill in `left` and run with `--outlook`. Settle the adjustments as usual, under `payments`. What's left to close is then the deposit to ask for. The demo's Ann has nothing to settle and 125.00 to come, so she leaves that behind:
+
+       "deposits": [{ "member": "Ann", "amount": 125, "note": "for the roundabout" }]
+
+2. **At each renewal,** list it and move `next_renewal` on. The deposit is no payment, so the leaver owes the real rise. Draw that from the deposit, and list it in both places. For 2027, at a base premium of 1250, Bo pays 625, Cy pays 250, and Ann has:
+
+       "payments": [..., { "member": "Ann", "amount": 125, "note": "from the deposit" }],
+       "deposits": [..., { "member": "Ann", "amount": -125, "note": "drawn for 2027" }]
+
+3. **If the prices or a decision change,** run with `--outlook` again. To close says how much more to ask for, or how much to give back. Deposits can't go below zero, so the leaver pays directly for any part of a rise that theirs don't cover.
+4. **After their last rise,** they have 0.00 to come. Give back whatever is left, as a negative deposit, and they have nothing to close. For Ann, 2027 was the last. Keep them in `members`, since a new decision can still reach them.
+
 ## The history
-[demo/street.json](demo/street.json) has every field. Those marked ? are optional.
+[demo/street.json](demo/street.json) has every field but `deposits`. Those marked ? are optional.
 
 | Field | Meaning |
 |-|-|
@@ -50,6 +92,7 @@ A line below the accidents explains each surcharge that changed though its accid
 | `members` | `name`, `joined`, and `left`?, the first day as a former member. |
 | `accidents`? | `id`, `date`, `driver`, and the `fault` that's been billed so far: `at_fault` or `cleared`. The driver must have been a member on that date, whatever the fault. If a guest drove, name the member who lent them the car. |
 | `payments` | `member`, `amount` and `note`? Money that a member got back is negative. They must add up to the premiums billed so far. |
+| `deposits`? | `member`, `amount` and `note`? Money that the neighbors hold for a present or former member. What's given back or drawn is negative, and what's drawn is listed under `payments` too. No member's total can be below zero. |
 
 A history has three limits:
 - A rise in the base premium is ordinary premium, whatever caused it. So everyone shares it, and clearing a driver doesn't refund it.
@@ -61,9 +104,11 @@ Once a settlement has been paid, add its adjustments to `payments` and update ea
 ## The library
 Add it to your project with `stet add FOLDER neighbors/resettle`. [resettle.stet](resettle.stet) lists all that it offers, and it touches no file, clock or network. Build a `History` or decode one, and call `settle`. It returns a `Settlement` (src/settlement.stet), or fails with a `Problem` (src/history.stet). `render` writes a settlement as the report above.
 
+`estimate` also takes optional `Assumptions`, with `growth` and `next_base`. It returns an `Estimate` (src/outlook.stet), which has the same `settlement` and an `outlook`. `render_outlook` writes that as the estimate above.
+
 ```stet
 import json
-import neighbors/resettle { Decisions, History, settle }
+import neighbors/resettle { Assumptions, Decisions, History, estimate, settle }
 
 pub fn print_adjustments(history_json: Str) {
   var decisions = Decisions()
@@ -71,14 +116,20 @@ pub fn print_adjustments(history_json: Str) {
   settled = settle(json.decode_strict<History>(history_json), decisions)
   for account in settled.accounts { Console.print("{account.member}: {account.adjustment}") }
 }
+
+pub fn print_to_close(history_json: Str) {
+  history = json.decode_strict<History>(history_json)
+  outlook = estimate(history, Decisions(), Assumptions { growth: 2.5 }).outlook
+  for account in outlook.accounts { Console.print("{account.member}: {account.to_close}") }
+}
 ```
 
 ## What's proved
-The proofs are about `settle`, from the `History` that it's given to the `Settlement` or `Problem` that comes back. They assume that memory doesn't run out, and that Stet's standard library does what it claims.
+The proofs are about `settle` and `estimate`, from the `History` that they're given to the `Settlement`, `Estimate` or `Problem` that comes back. They assume that memory doesn't run out, and that Stet's standard library does what it claims.
 
 For every history and set of decisions:
 - `settle` ends, and never overflows or panics.
-- It settles the history if and only if it's sound. That means that names and ids are unique, each driver and payer is a member, each accident is in one of the policy's years, its driver was a member on its date, each decision names an accident, each day of cover has a member, the payments add up to the premiums so far, and the amounts together fit in 64 bits of cents.
+- It settles the history if and only if it's sound. That means that names and ids are unique, each driver, payer and depositor is a member, each accident is in one of the policy's years, its driver was a member on its date, each decision names an accident, each day of cover has a member, the payments add up to the premiums so far, nobody's deposits come to less than zero, and the amounts together fit in 64 bits of cents.
 - A refusal names a problem that's really there, with the right name, day or amounts.
 
 For every settlement:
@@ -96,11 +147,20 @@ For every settlement:
 For any two settlements ([proved.stet](proved.stet)):
 - Adding an accident, or deciding it differently, never changes the surcharge of an accident before it, at any renewal.
 - Nobody gains from their own last accident. If a driver has no later accident at fault, then clearing them of this one, with no other new decision, never raises their adjustment, and blaming them never lowers it.
+- Deposits change nobody's adjustment.
+
+For every estimate:
+- `estimate` ends, and never overflows or panics. It refuses just the histories that `settle` does, and those whose amounts no longer fit once the included coming renewals are counted. A refusal names a problem that's really there.
+- Its settlement is exactly the one that `settle` gives.
+- It includes just the coming renewals at which the car is on a lower rung than with no accidents, under either set of decisions. Each has the year, base premium and fees described above, lands on the rung that the insurer's rules give, and is priced at that rung.
+- A coming rise is what the accident adds on top of those before it. None is negative, and a cleared accident has nothing to come.
+- Each member has the coming rises of their own accidents to come. Those amounts add up exactly to the coming premiums less their ordinary part. To close is the adjustment, plus what's to come, less the member's own deposits.
+- It comes true ([proved.stet](proved.stet)). If the coming renewals are listed as assumed, with the same accidents and faults, each brings just the rises that were estimated, and the earlier rises don't change. Once all are listed, each surcharge has grown by exactly what was to come. Later claim-free renewals add nothing, whatever their price.
 
 ## What's only tested or checked
-These are only tested: who gets a stretch's odd cents, which problem is named when there are several, the wording of refusals, reading the JSON and the options, printing the report and the JSON, which surcharges the report explains, and the exit codes.
+These are only tested: who gets a stretch's odd cents, which problem is named when there are several, the wording of refusals, reading the JSON and the options, printing the report, the estimate and the JSON, which surcharges they explain, and the exit codes.
 
-The tests include a day-by-day model. Its drawn histories have six years of 1 to 366 days, odd cents, protection that changes at renewals, and six members with two full handovers. A drawn driver who wasn't a member must be refused, and is then replaced by one who was. There's also a run of the built command with 100 renewals, 500 members, 1,000 accidents and 100,000 payments, and another project adds the library and runs the example above.
+The tests include a day-by-day model. Its drawn histories have six years of 1 to 366 days, odd cents, protection that changes at renewals, and six members with two full handovers. A drawn driver who wasn't a member must be refused, and is then replaced by one who was. The model goes on for six coming years, with drawn deposits, growth and next base premium. There's also a run of the built command with 100 renewals, 500 members, 1,000 accidents and 100,000 payments, and another with 100,000 deposits and 999 coming renewals as well. A separate project adds the library and runs the example above.
 
 The rules in the history's types are checked at run time, as each value is read or built, and the proofs rely on them. They include that the ladder rises, that the renewals are in order, and that a member leaves after joining.
 

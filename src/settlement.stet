@@ -129,6 +129,7 @@ pub fn settle(history: History, decisions: Decisions) -> Settlement fails Proble
     }
   }
 
+  // An estimate relies on this bound when it adds to an adjustment.
   claim if succeeds {
     every account in result.accounts { is_within_turnover(account, history) }
   }

@@ -40,6 +40,10 @@ fn main() {
 
     for account in settled.accounts { Console.print("{account.member}: {account.adjustment}") }
   }
+
+  // The assumptions can be left out. The car is already back at the top.
+  outlook = resettle.estimate(history, Decisions()).outlook
+  Console.print(resettle.render_outlook(outlook).lines()[0])
 }
 END
 
@@ -48,6 +52,7 @@ diff - printed <<'END'
 Ann: -500.00
 Bo: 0.00
 no accident has the id "scrape"
+No rise is still to come.
 END
 
 # The README's example works just as it's printed.
@@ -58,12 +63,18 @@ import ./example
 
 const street: Str = embed "street.json"
 
-fn main() { example.print_adjustments(street) }
+fn main() {
+  example.print_adjustments(street)
+  example.print_to_close(street)
+}
 END
 
 stet run src/main.stet > printed
 diff - printed <<'END'
 Ann: -610.00
 Bo: -500.00
+Cy: 0.00
+Ann: 128.13
+Bo: 1185.57
 Cy: 0.00
 END
