@@ -4,6 +4,7 @@
 pub module
 
 import ./src/accidents
+import ./src/carrying { leave_small_sums }
 import ./src/coming
 import ./src/history
 import ./src/ladder
@@ -38,6 +39,7 @@ pub type Quote = policy.Quote
 pub type Surcharge = surcharges.Surcharge
 pub type Year = settlement.Year
 pub type Account = settlement.Account
+pub type Carried = settlement.Carried
 pub type Estimate = outlook.Estimate
 pub type Outlook = outlook.Outlook
 pub type ComingYear = outlook.ComingYear
@@ -49,24 +51,52 @@ pub type Price = money.Price
 pub type Percent = money.Percent
 
 // Says what each member pays or gets back under the insurer's new decisions. Years and accounts are
-// in the history's order, and surcharges are in date order.
-pub fn settle(history: History, decisions: Decisions) -> Settlement fails Problem {
-  // All that's proved in src/settlement.stet holds here too.
-  claim same as settlement.settle
+// in the history's order, and surcharges are in date order. Adjustments that are smaller than
+// `minimum` are left for next time, in `carried`, provided that they cancel out.
+pub fn settle(history: History, decisions: Decisions, minimum: Price? = none) -> Settlement
+    fails Problem {
+  spec in_full = settlement.settle(history, decisions)
 
-  settlement.settle(history, decisions)
+  claim never panics
+  claim terminates
+
+  // A minimum has no bearing on what's refused, or why.
+  claim succeeds == (settlement.settle(history, decisions) succeeds)
+  claim if fails problem {
+    settlement.settle(history, decisions) fails same and same == problem
+  }
+
+  // Without one, all that's proved in src/settlement.stet holds here too.
+  claim if succeeds and minimum is none { result == in_full }
+
+  leave_small_sums(settlement.settle(history, decisions), minimum)
 }
 
 // Settles as `settle` does, and then carries the replay on past the last renewal, with no more
 // claims, to say what each member has still to come and would pay or get to close.
+// Closing has no next time, so `minimum` applies to the settlement alone.
 pub fn estimate(
   history: History,
   decisions: Decisions,
   assumptions: Assumptions = Assumptions {},
+  minimum: Price? = none,
 ) -> Estimate fails Problem {
-  claim same as outlook.estimate
+  spec in_full = outlook.estimate(history, decisions, assumptions)
 
-  outlook.estimate(history, decisions, assumptions)
+  claim never panics
+  claim terminates
+
+  claim succeeds == (outlook.estimate(history, decisions, assumptions) succeeds)
+  claim if fails problem {
+    outlook.estimate(history, decisions, assumptions) fails same and same == problem
+  }
+
+  // No minimum changes what anyone pays or gets to close, or anything else in the outlook.
+  claim if succeeds { result.outlook == in_full.outlook }
+  claim if succeeds { result.settlement == settle(history, decisions, minimum) }
+
+  estimated = outlook.estimate(history, decisions, assumptions)
+  Estimate { ..estimated, settlement: leave_small_sums(estimated.settlement, minimum) }
 }
 
 // Writes what `settle` returned for people to read.

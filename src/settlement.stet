@@ -32,14 +32,20 @@ pub data Account is Json {
   adjustment: Money,
 }
 
+// A sum that's left for next time. It's positive if the member still owes it, and negative if
+// they're still owed it.
+pub data Carried is Json { member: Text, amount: Money }
+
 // `before` is the bill under the insurer's earlier decisions, and `after` under its new ones. A
 // positive `insurer_adjustment` is owed to the insurer, and a negative one is its refund.
+// `carried` is in the members' order, and is none if no minimum was given.
 pub data Settlement is Json {
   before: Bill,
   after: Bill,
   years: List<Year>,
   accounts: List<Account>,
   insurer_adjustment: Money,
+  carried: List<Carried>? = none,
 }
 
 // Years and accounts are in the history's order, and surcharges are in date order.

@@ -1,0 +1,96 @@
+import ../resettle { Account, Assumptions, Decisions, History, estimate, settle }
+import ./accidents { Fault }
+import ./samples { crash, held, paid, street }
+
+// Ann and Bo have paid this much too little, and Cy has made up the difference.
+fn short_by(ann: Money, bo: Money) -> History {
+  History {
+    ..street(),
+    payments: [paid("Ann", 700 - ann), paid("Bo", 1000 - bo), paid("Cy", 600 + ann + bo)],
+  }
+}
+
+fn clearing_ann() -> Decisions { Map<Text, Fault>.of_pairs([("2020-06-01", :cleared)]) }
+
+fn adjustments(settled: Settlement) -> List<Money> {
+  settled.accounts.map(account => account.adjustment)
+}
+
+fn left(settled: Settlement) -> List<Text> {
+  carried = settled.carried else panic("a minimum was given")
+  carried.map(sum => "{sum.member} {sum.amount}")
+}
+
+test "small sums are left, for a former member too, and nothing else changes" {
+  in_full = settle(short_by(0.17, 0.17), Map())
+  settled = settle(short_by(0.17, 0.17), Map(), each(0.35, 1))
+  expect left(settled) == ["Ann 0.17", "Bo 0.17", "Cy -0.34"]
+  expect settled == Settlement {
+    ..in_full,
+    accounts: in_full.accounts.map(account => Account { ..account, adjustment: 0 }),
+    carried: settled.carried,
+  }
+}
+
+test "with no minimum, there's no list of what's left" {
+  expect settle(short_by(0.17, 0.17), Map()).carried is none
+}
+
+test "a sum of exactly the minimum is settled, to pay or to get" {
+  expect adjustments(settle(short_by(0.17, 0), Map(), 0.17)) == [0.17, 0, -0.17]
+  expect left(settle(short_by(0.17, 0), Map(), 0.17)).is_empty()
+  expect left(settle(short_by(0.17, 0), Map(), 0.18)) == ["Ann 0.17", "Cy -0.17"]
+}
+
+test "a large sum is settled while small ones are left" {
+  settled = settle(short_by(0, -0.17), clearing_ann(), 1)
+  expect adjustments(settled) == [-300, 0, 0] and left(settled) == ["Bo -0.17", "Cy 0.17"]
+}
+
+test "small sums that don't cancel out are settled, so that the adjustments still add up" {
+  (history, decisions, minimum) = each<(History, Decisions, Price)>(
+    (short_by(0.17, 0.17), Map(), 0.18),  // Cy would get 0.34 that nobody pays.
+    (short_by(0.17, 0.17), Map(), 0.34),
+    (short_by(0.17, 0), clearing_ann(), 1),    // Part of the refund would go to nobody.
+    (short_by(0, 0), clearing_ann(), 300.01),  // All of it would.
+    (short_by(299.95, 0.17), clearing_ann(), 1),
+    (short_by(0.17, -0.17), clearing_ann(), 1000),
+  )
+  settled = settle(history, decisions, minimum)
+  expect settled.accounts == settle(history, decisions).accounts and left(settled).is_empty()
+  expect adjustments(settled).sum() == settled.insurer_adjustment
+}
+
+test "once a settlement is paid, the next one has just what was left" {
+  var history = short_by(each(0, 0.17, -0.34, 5), each(0, 0.17, -0.17))
+  is_cleared = each(true, false)
+  decisions = if is_cleared { clearing_ann() } else { Decisions() }
+  settled = settle(history, decisions, each(0, 0.20, 1, 1000))
+
+  for account in settled.accounts {
+    history.payments.push(paid(account.member, account.adjustment))
+  }
+
+  if is_cleared { history.accidents[0].fault = :cleared }
+  owing = settle(history, Map()).accounts.filter(account => account.adjustment != 0)
+  expect owing.map(account => "{account.member} {account.adjustment}") == left(settled)
+}
+
+test "a minimum changes an estimate's settlement, and not its outlook" {
+  history = History {
+    ..short_by(0.17, 0.17),
+    accidents: street().accidents + [crash("2024-06-01", "Bo")],
+    deposits: [held("Bo", 100)],
+  }
+
+  estimated = estimate(history, Map(), minimum: 1)
+  expect estimated.settlement == settle(history, Map(), 1)
+  expect adjustments(estimated.settlement) == [0, 0, 0]
+  expect estimated.outlook == estimate(history, Map()).outlook
+  expect estimated.outlook.accounts.map(account => account.to_close) == [0.17, 200.17, -0.34]
+}
+
+test "the largest minimum doesn't overflow" {
+  history = short_by(20_000_000_000_000_000, 20_000_000_000_000_000)
+  expect adjustments(settle(history, Map(), Price.units(Int.max_value()))) == [0, 0, 0]
+}
