@@ -3,7 +3,7 @@ import unicode
 import ./accidents { Fault }
 import ./money { Money }
 import ./outlook { Outlook }
-import ./settlement { Settlement }
+import ./settlement { Carried, Settlement }
 import ./surcharges { Bill }
 
 pub fn render(settlement: Settlement) -> Text {
@@ -13,6 +13,10 @@ pub fn render(settlement: Settlement) -> Text {
   explanations = explain_changes(settlement.before, settlement.after, "costs")
   if not explanations.is_empty() { sections.push(explanations) }
   sections.push(account_table(settlement))
+  if settlement.carried is some(carried) and not carried.is_empty() {
+    sections.push(list_carried(carried))
+  }
+
   sections.push(conclusion(settlement.insurer_adjustment))
   sections.join("\n")
 }
@@ -120,6 +124,17 @@ fn account_table(settlement: Settlement) -> Text {
   }
 
   unicode.format_table(rows, [:left, :right, :right, :right, :left])
+}
+
+// Like the explanations, this is a table of one column.
+fn list_carried(carried: [Carried]) -> Text {
+  var rows = List<List<Text>>()
+  for left in carried {
+    debt = if left.amount > 0 { "still owes {left.amount}" } else { "is still owed {-left.amount}" }
+    rows.push(["{left.member} {debt}, which is left for next time."])
+  }
+
+  unicode.format_table(rows, [:left])
 }
 
 fn closing_table(outlook: Outlook) -> Text {

@@ -1,4 +1,5 @@
 import ./accidents { Accident }
+import ./carrying { leave_small_sums }
 import ./coming { Assumptions }
 import ./history { History }
 import ./outlook { estimate }
@@ -199,4 +200,38 @@ test "with no coming renewal, only the members' table is left" {
     Ann        0.00   300.00  gets 300.00
 
     """
+}
+
+test "what's left for next time comes between the members and the insurer" {
+  history = History {
+    ..street(),
+    payments: [paid("Ann", 700), paid("Bo", 1000.05), paid("Cy", 599.95)],
+  }
+
+  in_full = settle(history, Map<Text, Fault>.of_pairs([("2020-06-01", :cleared)]))
+  expect render(leave_small_sums(in_full, 0.05)) == render(in_full)
+  expect render(leave_small_sums(in_full, 0.06)).ends_with("""
+    Member  Ordinary  Surcharge     Paid  To settle
+    Ann       400.00       0.00   700.00  gets 300.00
+    Bo       1000.00       0.00  1000.05  nothing
+    Cy        600.00       0.00   599.95  nothing
+
+    Bo is still owed 0.05, which is left for next time.
+    Cy still owes 0.05, which is left for next time.
+
+    The insurer refunds 300.00.
+
+    """)
+}
+
+test "a name can't break the line that says what's left" {
+  var history = History {
+    ..street(),
+    payments: [paid("Ann", 700), paid("Bo", 1000.05), paid("C\ny", 599.95)],
+  }
+
+  history.members[2].name = "C\ny"
+  lines = render(leave_small_sums(settle(history, Map()), 1)).lines().last_items(6)
+  expect lines[2].starts_with("Bo is still owed")
+  expect lines[3] == lines[0].cut_text("  ").0 + " still owes 0.05, which is left for next time."
 }
