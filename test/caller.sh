@@ -44,6 +44,11 @@ fn main() {
   // The assumptions can be left out. The car is already back at the top.
   outlook = resettle.estimate(history, Decisions()).outlook
   Console.print(resettle.render_outlook(outlook).lines()[0])
+
+  payments = [Payment { member: "Ann", amount: 999.75 }, Payment { member: "Bo", amount: 500.25 }]
+  rounded = resettle.settle(History { ..history, payments }, Decisions(), minimum: 1)
+  carried: List<resettle.Carried> = rounded.carried else panic("a minimum was given")
+  for left in carried { Console.print("{left.member} leaves {left.amount}") }
 }
 END
 
@@ -53,6 +58,8 @@ Ann: -500.00
 Bo: 0.00
 no accident has the id "scrape"
 No rise is still to come.
+Ann leaves 0.25
+Bo leaves -0.25
 END
 
 # The README's example works just as it's printed.

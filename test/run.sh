@@ -35,6 +35,15 @@ cents=$(awk '$5 == "pays" || $5 == "gets" { sub(/\./, "", $6); sum += ($5 == "pa
   END { print sum }' out)
 test "$cents" = -50000
 
+# With no new decision the adjustments cancel out, so a large minimum leaves them all.
+"$PROGRAM" large.json | awk '$5 == "pays" || $5 == "gets" {
+  print $1, ($5 == "pays" ? "still owes" : "is still owed"), $6 ", which is left for next time."
+}' > left
+test -s left
+"$PROGRAM" large.json --minimum 1000000 > out
+grep -F 'next time' out | diff left -
+test "$(grep -c ' nothing$' out)" = 500
+
 # With 1,000 rungs, the last accident is still being paid for 999 years later. It's moved into the
 # last listed year, so that no premium so far changes, and there's a deposit for each payment.
 awk '{

@@ -16,6 +16,7 @@ data Options {
   history: cli.File?,    // the policy, members, accidents and payments, as JSON
   cleared: List<Text>,   // the insurer now clears the driver of this accident
   at_fault: List<Text>,  // the insurer now finds the driver of this accident at fault
+  minimum: Price?,       // leave smaller sums for next time, if they cancel out
   outlook: Bool,         // also estimate the rises still to come
   growth: Percent?,      // the estimate raises the base premium by this much each year
   next_base: Price?,     // the estimate starts from this base premium
@@ -30,6 +31,7 @@ Options is cli.Cli {
   history as "HISTORY"
   cleared as "--cleared ID"
   at_fault as "--at-fault ID"
+  minimum as "--minimum AMOUNT"
   growth as "--growth PERCENT"
   next_base as "--next-base AMOUNT"
   as_json as "--json"
@@ -46,13 +48,14 @@ fn Options.decisions(self) -> Decisions {
 data WithOutlook is Json { settlement: Flat<Settlement>, outlook: Outlook }
 
 fn settlement_output(history: History, options: Options) -> Text {
-  settled = settle(history, options.decisions())
+  settled = settle(history, options.decisions(), options.minimum)
   if options.as_json { json.pretty(json.encode(settled)) + "\n" } else { render(settled) }
 }
 
 fn estimate_output(history: History, options: Options) -> Text {
   assumptions = Assumptions { growth: options.growth else 0, next_base: options.next_base }
-  Estimate { settlement, outlook } = estimate(history, options.decisions(), assumptions)
+  Estimate { settlement, outlook } =
+    estimate(history, options.decisions(), assumptions, options.minimum)
   if not options.as_json { return render(settlement) + "\n" + render_outlook(outlook) }
   json.pretty(json.encode(WithOutlook { settlement: Flat(settlement), outlook })) + "\n"
 }

@@ -234,6 +234,12 @@ test "--outlook adds one field to the JSON" {
   })
 }
 
+fn with_2027(history: Str) -> Text {
+  history
+    .replace(`"next_renewal": "2027`, `"next_renewal": "2028`)
+    .replace(`1250 }`, `1250 }, { "starts": "2027-01-01", "base_premium": 1250 }`)
+}
+
 test "a year later, the deposit has paid the leaver's last rise" {
   payments = """
     "payments": [
@@ -241,10 +247,8 @@ test "a year later, the deposit has paid the leaver's last rise" {
       \{ "member": "Bo", "amount": 625 },
       \{ "member": "Cy", "amount": 250 },
     """
-  history = with_deposits([("Ann", "125"), ("Ann", "-125")])
-    .replace(`"next_renewal": "2027`, `"next_renewal": "2028`)
-    .replace(`1250 }`, `1250 }, { "starts": "2027-01-01", "base_premium": 1250 }`)
-    .replace(`"payments": [`, payments)
+  history =
+    with_2027(with_deposits([("Ann", "125"), ("Ann", "-125")])).replace(`"payments": [`, payments)
   with_tool(() => {
     expect to_settle(history) == ["nothing", "nothing", "nothing"]
     expect estimate_for(history).outlook.years.map(year => year.year) == [2028, 2029, 2030]
@@ -296,6 +300,122 @@ test "a bad assumption, or one without --outlook, exits with 2" {
   })
 }
 
+fn round_payments() -> Text {
+  street.replace("529.17", "529").replace("1039.17", "1039").replace("601.66", "602")
+}
+
+test "--minimum leaves smaller sums for next time" {
+  ending = """
+    Member  Ordinary  Surcharge     Paid  To settle
+    Ann       529.17     610.00  1139.00  nothing
+    Bo       1039.17     500.00  1539.00  nothing
+    Cy        601.66       0.00   602.00  nothing
+
+    Ann still owes 0.17, which is left for next time.
+    Bo still owes 0.17, which is left for next time.
+    Cy is still owed 0.34, which is left for next time.
+
+    The insurer's total doesn't change.
+
+    """
+  option = each("--minimum 1", "--minimum 0.35", "--minimum 0.350")
+  with_tool(() => {
+    (beginning, _) = run_command("", input: round_payments()).stdout.cut_text("Member")
+    expect run_command(option, input: round_payments())
+      == CommandResult { stdout: beginning + ending }
+
+    (settled, carried) = compact_json(round_payments(), option).cut_text(`,"carried":`)
+    expect settled + "}"
+      == compact_json(round_payments(), "")
+        .replace(`"adjustment":0.17`, `"adjustment":0.00`)
+        .replace(`"adjustment":-0.34`, `"adjustment":0.00`)
+    expect (carried else "")
+      == `[{"member":"Ann","amount":0.17},{"member":"Bo","amount":0.17},`
+        + `{"member":"Cy","amount":-0.34}]}`
+  })
+}
+
+fn expect_nothing_left(history: Str, option: Str) {
+  expect run_command(option, input: history)
+    == CommandResult { stdout: run_command("", input: history).stdout }
+  expect compact_json(history, option)
+    == compact_json(history, "").trim_suffix("}") + `,"carried":[]}`
+}
+
+test "with no sum below the minimum, nothing is left" {
+  option = each("--minimum 0.17", "--minimum 0")
+  with_tool(() => {
+    expect to_settle(round_payments()) == ["pays 0.17", "pays 0.17", "gets 0.34"]
+    expect_nothing_left(round_payments(), option)
+  })
+}
+
+// Leaving Ann's and Bo's would have Cy collect 0.34 that nobody pays.
+test "if the sums below the minimum don't cancel out, nothing is left" {
+  option = each("--minimum 0.18", "--minimum 0.34")
+  with_tool(() => expect_nothing_left(round_payments(), option))
+}
+
+test "a refund is paid out while small sums are left" {
+  history = street.replace("529.17", "529").replace("601.66", "601.83")
+  with_tool(() => {
+    expect run_command("--cleared car-park --minimum 1", input: history).stdout.ends_with("""
+      Ann       529.17     610.00  1139.00  nothing
+      Bo       1039.17       0.00  1539.17  gets 500.00
+      Cy        601.66       0.00   601.83  nothing
+
+      Ann still owes 0.17, which is left for next time.
+      Cy is still owed 0.17, which is left for next time.
+
+      The insurer refunds 500.00.
+
+      """)
+  })
+}
+
+test "--minimum changes nothing in the estimate" {
+  history = round_payments()
+  with_tool(() => {
+    report = run_command("--minimum 1", input: history).stdout
+    estimated = run_command("--outlook", input: history).stdout
+      .trim_prefix(run_command("", input: history).stdout + "\n")
+    expect run_command("--minimum 1 --outlook", input: history)
+      == CommandResult { stdout: report + "\n" + estimated }
+    expect estimated.lines().last_items(3) == [
+      "Ann      125.00     0.00  pays 125.17",
+      "Bo      1125.00     0.00  pays 1125.17",
+      "Cy         0.00     0.00  gets 0.34",
+    ]
+
+    (settled, _) = compact_json(history, "--minimum 1 --outlook").cut_text(`,"outlook":`)
+    expect settled + "}" == compact_json(history, "--minimum 1")
+    expect estimate_for(history, "--minimum 1").outlook == estimate_for(history).outlook
+  })
+}
+
+test "a year later, what was left turns up again" {
+  payments = """
+    "payments": [
+      \{ "member": "Ann", "amount": 120 },
+      \{ "member": "Bo", "amount": 620 },
+      \{ "member": "Cy", "amount": 260 },
+    """
+  history = with_2027(round_payments()).replace(`"payments": [`, payments)
+  with_tool(() => {
+    expect to_settle(history) == ["pays 5.17", "pays 5.17", "gets 10.34"]
+    expect_nothing_left(history, "--minimum 1")
+  })
+}
+
+test "a bad minimum exits with 2" {
+  value = each("-1", "0.005", "abc", "92233720368547758.08")
+  with_tool(() => {
+    outcome = run_command("street.json --minimum {value}")
+    expect outcome.exit_code == 2 and outcome.stdout == ""
+    expect outcome.stderr.lines()[0].contains("--minimum")
+  })
+}
+
 test "a mistake on the command line is named" {
   with_tool(() => {
     expect run_command("street.json --cleared dent")
@@ -314,6 +434,7 @@ test "--help prints the usage" {
       HISTORY             the policy, members, accidents and payments, as JSON
       --cleared ID        the insurer now clears the driver of this accident (can be repeated)
       --at-fault ID       the insurer now finds the driver of this accident at fault (can be repeated)
+      --minimum AMOUNT    leave smaller sums for next time, if they cancel out
       --outlook           also estimate the rises still to come
       --growth PERCENT    the estimate raises the base premium by this much each year
       --next-base AMOUNT  the estimate starts from this base premium
