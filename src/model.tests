@@ -1,16 +1,16 @@
 // Compares `settle` and `estimate` with a slow model that goes a day at a time, and calls none of
 // their code. The model counts days from the first renewal, and money in cents.
 import time { Date }
+import ../resettle { Carried, Estimate, estimate, settle }
 import ./accidents { Accident, Fault }
 import ./coming { Assumptions }
 import ./history { Deposit, History, Payment }
 import ./ladder { Rung }
 import ./members { Member }
 import ./money { Money, Percent, Price }
-import ./outlook { ComingYear, Outlook, estimate }
+import ./outlook { ComingYear, Outlook }
 import ./policy { Policy, Protection, Renewal }
 import ./report { render, render_outlook }
-import ./settlement { settle }
 import ./surcharges { Bill }
 
 type Few = Int where 0 <= it <= 3
@@ -245,6 +245,22 @@ fn World.history(self, payments: [Int]) -> History {
   }
 }
 
+fn World.decisions(self) -> Map<Text, Fault> {
+  var decisions = Map<Text, Fault>()
+  for at, crash in @crashes {
+    if crash.is_at_fault != crash.was_at_fault { decisions["{at}"] = fault_if(crash.is_at_fault) }
+  }
+
+  decisions
+}
+
+fn World.assumptions(self) -> Assumptions {
+  Assumptions {
+    growth: Percent.units(@growth),
+    next_base: @next_base_cents.map(quoted => Price.units(quoted)),
+  }
+}
+
 fn cents(amounts: [Money]) -> List<Int> { amounts.map(amount => amount.units) }
 
 fn expect_same_bill(bill: Bill, outcome: Outcome) {
@@ -309,11 +325,7 @@ fn expect_same_as_model(drawn: World) {
   others_paid = world.others_paid.map(amount => Int(amount))
   payments = [before.premiums.sum() - others_paid.sum()] + others_paid
 
-  var decisions = Map<Text, Fault>()
-  for at, crash in world.crashes {
-    if crash.is_at_fault != crash.was_at_fault { decisions["{at}"] = fault_if(crash.is_at_fault) }
-  }
-
+  decisions = world.decisions()
   settlement = settle(world.history(payments), decisions)
   expect_same_bill(settlement.before, before)
   expect_same_bill(settlement.after, after)
@@ -337,12 +349,7 @@ fn expect_same_as_model(drawn: World) {
     expect account.adjustment.units == ordinary[who] + after.charged_to(who) - payments[who]
   }
 
-  assumptions = Assumptions {
-    growth: Percent.units(world.growth),
-    next_base: world.next_base_cents.map(quoted => Price.units(quoted)),
-  }
-
-  estimated = estimate(world.history(payments), decisions, assumptions)
+  estimated = estimate(world.history(payments), decisions, world.assumptions())
   expect estimated.settlement == settlement
   expect_same_outlook(
     world,
@@ -382,6 +389,44 @@ fn expect_same_outlook(world: World, outlook: Outlook, adjustments: [Money]) {
 }
 
 test "a generated history matches the model" (world: World) { expect_same_as_model(world) }
+
+// Everyone but Ann has paid what they now owe, give or take a few cents, and Ann has paid the rest.
+// The cents are few so that they often cancel out, and often equal the minimum.
+type OddCents = Int where -2 <= it <= 2
+type Minimum = Int where 0 <= it <= 4
+
+fn expect_same_sums_left(drawn: World, short_by: [Int], minimum: Int) {
+  world = with_drivers_corrected(drawn)
+  before = world.outcome(crash => crash.was_at_fault).only([0, 1, 2, 3, 4, 5])
+  after = world.outcome(crash => crash.is_at_fault).only([0, 1, 2, 3, 4, 5])
+  var costs = List.filled_by(6, who => after.charged_to(who))
+  for year, premium in world.premiums([]).first_items(6) {
+    for who, share in shares_of(premium, world.rolls(year)) { costs[who] += share }
+  }
+
+  others_paid = List.filled_by(5, other => costs[other + 1] - short_by[other])
+  payments = [before.premiums.sum() - others_paid.sum()] + others_paid
+  owed = List.filled_by(6, who => costs[who] - payments[who])
+  trimmed = owed.map(amount => if amount.abs() < minimum { 0 } else { amount })
+  is_balanced = trimmed.sum() == after.premiums.sum() - before.premiums.sum()
+  adjustments = if is_balanced { trimmed } else { owed }
+  waiting = [0, 1, 2, 3, 4, 5].filter(who => adjustments[who] != owed[who])
+
+  Estimate { settlement, outlook } =
+    estimate(world.history(payments), world.decisions(), world.assumptions(), Price.units(minimum))
+  expect settlement.accounts.map(account => account.adjustment.units) == adjustments
+  expect settlement.carried
+    == waiting.map(who => Carried { member: names[who], amount: Money.units(owed[who]) })
+  expect_same_outlook(world, outlook, owed.map(amount => Money.units(amount)))
+}
+
+test "a generated minimum matches the model" (
+  world: World,
+  short_by: [OddCents; 5],
+  minimum: Minimum,
+) {
+  expect_same_sums_left(world, short_by.map(amount => Int(amount)), minimum)
+}
 
 // Generated histories seldom have two claims at the very edge of the protection, so the tests below
 // go through those cases. Years have ten days here, and a claim drops two rungs.
@@ -443,4 +488,10 @@ test "every placing of three crashes in the last listed years matches the model"
   cover = some_covers[each(0..5)]
   crashes = three_crashes(each(39, 40, 50), each(49, 50, 59), each(30, 49, 59))
   expect_same_as_model(small_world([cover; 6], crashes))
+}
+
+test "small sums match the model, with or without a new decision" {
+  crashes = if each(true, false) { three_crashes(9, 19, 30) } else { List<Crash>() }
+  short_by = [each(-2, 0, 1), 0, each(-1, 0, 2), 0, each(-1, 1)]
+  expect_same_sums_left(small_world([], crashes), short_by, each(1, 2, 3, 1_000_000))
 }
