@@ -4,7 +4,9 @@
 pub module
 
 import ./src/accidents
-import ./src/carrying { leave_small_sums }
+import ./src/carrying {
+  cents_adjusted, cents_left, is_left_from, leave_small_sums, nothing_is_forgiven,
+}
 import ./src/coming
 import ./src/history
 import ./src/ladder
@@ -68,6 +70,24 @@ pub fn settle(history: History, decisions: Decisions, minimum: Price? = none) ->
 
   // Without one, all that's proved in src/settlement.stet holds here too.
   claim if succeeds and minimum is none { result == in_full }
+
+  // With one, just the small adjustments are left, and nothing else changes.
+  claim if succeeds { is_left_from(result, in_full, minimum) }
+
+  // Whatever is left, the neighbors' adjustments add up exactly to the insurer's.
+  claim if succeeds { cents_adjusted(result) == result.insurer_adjustment.units }
+
+  // Nothing is forgiven.
+  claim if succeeds {
+    every at, account in result.accounts {
+      account.adjustment.units + cents_left(result, account.member)
+        == in_full.accounts[at].adjustment.units
+    }
+  } by {
+    prove in_full.accounts.count(other => other.member == account.member)
+      == history.members.count(member => member.name == account.member)
+    nothing_is_forgiven(result, in_full, minimum, at)
+  }
 
   leave_small_sums(settlement.settle(history, decisions), minimum)
 }

@@ -1,10 +1,56 @@
 // Leaves the adjustments that are too small to be worth a transfer for the next settlement.
 import ./money { Money, Price }
-import ./settlement { Carried, Settlement }
+import ./settlement { Account, Carried, Settlement }
+
+// An adjustment is left if it's smaller than the minimum, and all such adjustments cancel out.
+pub spec fn is_left(account: Account, accounts: [Account], minimum: Price) -> Bool {
+  is_small(account, minimum)
+    and accounts.sum(other => if is_small(other, minimum) { other.adjustment.units } else { 0 })
+      == 0
+}
+
+spec fn is_small(account: Account, minimum: Price) -> Bool {
+  0 < max(account.adjustment.units, -account.adjustment.units) < minimum.units
+}
+
+// Those adjustments become zero and are listed in order, and nothing else differs from `in_full`.
+pub spec fn is_left_from(settled: Settlement, in_full: Settlement, minimum: Price?) -> Bool {
+  least = minimum else return settled == in_full
+  accounts = in_full.accounts
+  settled == Settlement { ..in_full, accounts: settled.accounts, carried: settled.carried }
+    and settled.accounts.size == accounts.size
+    and every at, account in accounts {
+      settled.accounts[at]
+        == if is_left(account, accounts, least) {
+          Account { ..account, adjustment: 0 }
+        } else {
+          account
+        }
+    }
+    and settled.carried is some(carried)
+    and carried
+      == accounts
+        .filter(account => is_left(account, accounts, least))
+        .map(account => Carried { member: account.member, amount: account.adjustment })
+}
+
+pub spec fn cents_adjusted(settled: Settlement) -> Int {
+  settled.accounts.sum(account => account.adjustment.units)
+}
+
+pub spec fn cents_left(settled: Settlement, name: Str) -> Int {
+  carried = settled.carried else return 0
+  carried.sum(left => if left.member == name { left.amount.units } else { 0 })
+}
 
 // `in_full` is a settlement with no minimum. The neighbors' adjustments must still add up to the
 // insurer's, so the small ones are left only if they cancel out. Otherwise none is.
 pub fn leave_small_sums(take in_full: Settlement, minimum: Price?) -> Settlement {
+  claim never panics
+  claim terminates
+  claim is_left_from(result, old in_full, minimum)
+  claim cents_adjusted(result) == cents_adjusted(old in_full)
+
   least = minimum else return in_full
   net = in_full.accounts.sum(account => i128(small_part(account.adjustment, least).units))
   if net != 0 { return Settlement { ..in_full, carried: List<Carried>() } }
@@ -18,7 +64,41 @@ pub fn leave_small_sums(take in_full: Settlement, minimum: Price?) -> Settlement
     account.adjustment = 0
   }
 
+  prove settled.accounts.sum(account => account.adjustment.units) == (old in_full).accounts.sum(
+    account => account.adjustment.units - small_part(account.adjustment, least).units
+  )
   Settlement { ..settled, carried }
+}
+
+// Names are unique, so what's listed under a member's name is just what was taken off their
+// account.
+pub proof fn nothing_is_forgiven(
+  settled: Settlement,
+  in_full: Settlement,
+  minimum: Price?,
+  at: Int,
+) {
+  require in_full.carried is none, is_left_from(settled, in_full, minimum)
+  require 0 <= at < in_full.accounts.size
+
+  spec accounts = in_full.accounts
+  spec name = accounts[at].member
+
+  require accounts.count(account => account.member == name) == 1
+
+  claim settled.accounts[at].adjustment.units + cents_left(settled, name)
+    == accounts[at].adjustment.units
+
+  if minimum is some(least) {
+    prove cents_left(settled, name)
+      == accounts.sum(account => if account.member == name and is_left(account, accounts, least) {
+        account.adjustment.units
+      } else {
+        0
+      })
+
+    prove every other, account in accounts { other == at or account.member != name }
+  }
 }
 
 // All of an adjustment that's smaller than the minimum, to pay or to get, and none of any other.

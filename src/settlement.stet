@@ -135,6 +135,9 @@ pub fn settle(history: History, decisions: Decisions) -> Settlement fails Proble
     }
   }
 
+  // This settles in full. A minimum is applied afterward, in src/carrying.stet.
+  claim if succeeds { result.carried is none }
+
   // An estimate relies on this bound when it adds to an adjustment.
   claim if succeeds {
     every account in result.accounts { is_within_turnover(account, history) }
