@@ -99,6 +99,8 @@ pub proof fn last_accident_is_no_gain(history: History, decisions: Decisions, at
   only_own_surcharge_moves(history.policy, undecided.after, ordered, decided.after, revised, at)
   prove owed_after.units - owed_before.units
     == decided.after.surcharges[at].total.units - undecided.after.surcharges[at].total.units
+
+  // A decision that only repeats the old one changes nothing.
   if revised[at] == accident {
     same_start_same_surcharge(history.policy, undecided.after, ordered, decided.after, revised, at)
   }
@@ -129,6 +131,7 @@ proof fn only_own_surcharge_moves(
     same_start_same_surcharge(policy, before, earlier, after, revised, done)
   }
 
+  // So the driver's totals before and after this accident stay as they were.
   prove cents_surcharged(after.surcharges[..at], driver)
     == cents_surcharged(before.surcharges[..at], driver)
   prove cents_surcharged(after.surcharges[at + 1..], driver) == 0

@@ -64,6 +64,7 @@ pub fn leave_small_sums(take in_full: Settlement, minimum: Price?) -> Settlement
     account.adjustment = 0
   }
 
+  // The adjustments have lost just their small parts, which come to zero.
   prove settled.accounts.sum(account => account.adjustment.units) == (old in_full).accounts.sum(
     account => account.adjustment.units - small_part(account.adjustment, least).units
   )
@@ -89,14 +90,7 @@ pub proof fn nothing_is_forgiven(
   claim settled.accounts[at].adjustment.units + cents_left(settled, name)
     == accounts[at].adjustment.units
 
-  if minimum is some(least) {
-    prove cents_left(settled, name)
-      == accounts.sum(account => if account.member == name and is_left(account, accounts, least) {
-        account.adjustment.units
-      } else {
-        0
-      })
-
+  if minimum is not none {
     prove every other, account in accounts { other == at or account.member != name }
   }
 }

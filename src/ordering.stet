@@ -86,7 +86,6 @@ proof fn ascending_lists_start_alike(
   decreases at
 
   if at > 0 {
-    order_is_strict(listed, fewer[at - 1], fewer[at], added)
     ascending_lists_start_alike(listed, added, fewer, more, at - 1)
   }
 

@@ -56,6 +56,6 @@ proof fn order_changes_no_premium(policy: Policy, listed: [Accident], sorted: [A
     cents_at(policy, sorted, year) == cents_at(policy, listed, year)
   } by {
     fewer_faults_cost_no_more(policy, sorted, listed, year)
-    fewer_faults_cost_no_more(policy, listed, sorted, year)
+    fewer_faults_cost_no_more(policy, listed, sorted, year)  // Neither costs more than the other.
   }
 }

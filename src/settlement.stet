@@ -239,6 +239,8 @@ fn share_ordinary_premiums(policy: Policy, members: [Member]) -> List<Year> fail
   var years = List<Year>()
   for at, quote in policy.replay([]) {
     invariant years.size == at
+
+    // Each year so far has been shared fairly.
     invariant every done, year in years { is_shared_fairly(year, policy, done, members) }
     invariant every done in 0..at { has_members_throughout(period_of(policy, done), members) }
 

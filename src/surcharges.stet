@@ -188,8 +188,5 @@ pub proof fn same_start_same_surcharge(
   require 0 <= at < min(ones.size, others.size)
   claim if every done in 0..=at { ones[done] == others[done] } {
     one.surcharges[at] == other.surcharges[at]
-  } by {
-    prove is_surcharge_for(one.surcharges[at], policy, ones, at)
-    prove is_surcharge_for(other.surcharges[at], policy, others, at)
   }
 }
