@@ -37,6 +37,26 @@ A line below the accidents explains each surcharge that changed though its accid
 
 `--cleared ID` and `--at-fault ID` give the insurer's new decisions, and can be repeated. `--json` adds each member's share and each accident's rise at every renewal. With no file, it reads standard input. It exits with 1 if the history can't be settled, 2 for a wrong option or an unreadable file, and 3 if output was lost.
 
+## Tiny sums
+Nobody makes a transfer for 0.17. With `--minimum AMOUNT`, an adjustment that's smaller than the minimum, to pay or to get, is left for next time. A sum of exactly the minimum is settled. If the demo's neighbors had paid round figures, `--minimum 1` would end the report with:
+
+    Member  Ordinary  Surcharge     Paid  To settle
+    Ann       529.17     610.00  1139.00  nothing
+    Bo       1039.17     500.00  1539.00  nothing
+    Cy        601.66       0.00   602.00  nothing
+
+    Ann still owes 0.17, which is left for next time.
+    Bo still owes 0.17, which is left for next time.
+    Cy is still owed 0.34, which is left for next time.
+
+    The insurer's total doesn't change.
+
+**The small sums are left only if they cancel out,** since the neighbors' adjustments must add up exactly to the insurer's. Otherwise nothing is left, and the report is the one with no minimum. With `--minimum 0.20` above, leaving Ann's and Bo's would have Cy collect 0.34 that nobody pays, so all three settle.
+
+What's left isn't forgiven, and there's nothing to record. It wasn't paid, so it turns up again in the next settlement. Closing has no next time, so a minimum changes nothing in the estimate.
+
+With `--json`, `--minimum` adds one field, `carried`. It has a `member` and an `amount` for each of those lines, and the amount is negative for one who is owed.
+
 ## The estimate
 An accident keeps the premium up for years, and only listed renewals count toward an adjustment. `--outlook` carries the replay on with no more claims, and prints an estimate after the report. With a deposit of 125 for Ann, the demo's is:
 
@@ -60,7 +80,7 @@ An accident keeps the premium up for years, and only listed renewals count towar
 
 - A coming renewal is included if, under the earlier or the new decisions, the car is on a lower rung than it would be with no accidents. Its ordinary premium is shared with nobody yet.
 - A member's **to come** is the coming rises of their own accidents, under the new decisions.
-- Their **to close** is their adjustment, plus what's to come, less their deposits.
+- Their **to close** is their adjustment with no minimum, plus what's to come, less their deposits.
 
 Each coming renewal has the last listed fees, and the previous base premium raised by `--growth PERCENT`. That's from 0 to 100 with two decimals at most, and is 0 if not given. `--next-base AMOUNT` gives the first coming base premium outright, as from the insurer's quote, and growth then starts with the second. Both need `--outlook`.
 
@@ -106,6 +126,8 @@ Add it to your project with `stet add FOLDER neighbors/resettle`. [resettle.stet
 
 `estimate` also takes optional `Assumptions`, with `growth` and `next_base`. It returns an `Estimate` (src/outlook.stet), which has the same `settlement` and an `outlook`. `render_outlook` writes that as the estimate above.
 
+Both take an optional minimum, as in `settle(history, decisions, minimum: 1)`. The settlement's `carried` then lists what's left for next time, and is none if no minimum was given.
+
 ```stet
 import json
 import neighbors/resettle { Assumptions, Decisions, History, estimate, settle }
@@ -127,7 +149,7 @@ pub fn print_to_close(history_json: Str) {
 ## What's proved
 The proofs are about `settle` and `estimate`, from the `History` that they're given to the `Settlement`, `Estimate` or `Problem` that comes back. They assume that memory doesn't run out, and that Stet's standard library does what it claims.
 
-For every history and set of decisions:
+For every history, set of decisions and minimum:
 - `settle` ends, and never overflows or panics.
 - It settles the history if and only if it's sound. That means that names and ids are unique, each driver, payer and depositor is a member, each accident is in one of the policy's years, its driver was a member on its date, each decision names an accident, each day of cover has a member, the payments add up to the premiums so far, nobody's deposits come to less than zero, and the amounts together fit in 64 bits of cents.
 - A refusal names a problem that's really there, with the right name, day or amounts.
@@ -138,29 +160,34 @@ For every settlement:
 - Nobody has a surcharge for an accident that happened before they joined or after they left.
 - A surcharge has one rise for each renewal, which is what the accident added to it, and they add up to its total. No rise is negative, or falls on a renewal from before the accident. Each premium is the ordinary premium plus its rises.
 - Accidents are added in date order, and those on one day in the order that they're listed.
-- The neighbors' adjustments add up exactly to the insurer's, which is the new premiums less the old ones.
+- With or without a minimum, the neighbors' adjustments add up exactly to the insurer's, which is the new premiums less the old ones.
 - Nobody shares ordinary premiums from before joining or after leaving, and each premium is shared out in full. A *stretch* is a run of days in one policy year with the same members, and its cost is rounded to a cent. A member's share is the sum of an equal part of each of their own stretches, rounded down or up to a cent. So two members with the same dates pay at most a cent apart for each stretch.
-- After settling, each member has paid their ordinary shares and the rises from their own accidents, and nothing else. An account's `surcharge_before` is what their own accidents cost under the earlier decisions.
+- After settling with no minimum, each member has paid their ordinary shares and the rises from their own accidents, and nothing else. An account's `surcharge_before` is what their own accidents cost under the earlier decisions.
 - If the only new decisions clear drivers, the insurer's total doesn't go up.
 - A surcharge changes only if the decision changed on its own accident or on an earlier one. So the reason that the report gives is true.
 
-For any two settlements ([proved.stet](proved.stet)):
+For every minimum:
+- If the adjustments that are smaller than it cancel out, just those become zero, and `carried` lists each that wasn't zero already, in the members' order. If they don't, no adjustment changes and `carried` is empty. Nothing else in the settlement changes.
+- Nothing is forgiven. A member's adjustment, plus what's left for next time, is exactly their adjustment with no minimum.
+- The outlook, with what each member pays or gets to close, is the same as with no minimum.
+
+For any two settlements with no minimum ([proved.stet](proved.stet)):
 - Adding an accident, or deciding it differently, never changes the surcharge of an accident before it, at any renewal.
 - Nobody gains from their own last accident. If a driver has no later accident at fault, then clearing them of this one, with no other new decision, never raises their adjustment, and blaming them never lowers it.
 - Deposits change nobody's adjustment.
 
 For every estimate:
 - `estimate` ends, and never overflows or panics. It refuses just the histories that `settle` does, and those whose amounts no longer fit once the included coming renewals are counted. A refusal names a problem that's really there.
-- Its settlement is exactly the one that `settle` gives.
+- Its settlement is exactly the one that `settle` gives with the same minimum.
 - It includes just the coming renewals at which the car is on a lower rung than with no accidents, under either set of decisions. Each has the year, base premium and fees described above, lands on the rung that the insurer's rules give, and is priced at that rung.
 - A coming rise is what the accident adds on top of those before it. None is negative, and a cleared accident has nothing to come.
-- Each member has the coming rises of their own accidents to come. Those amounts add up exactly to the coming premiums less their ordinary part. To close is the adjustment, plus what's to come, less the member's own deposits.
+- Each member has the coming rises of their own accidents to come. Those amounts add up exactly to the coming premiums less their ordinary part. To close is the adjustment with no minimum, plus what's to come, less the member's own deposits.
 - It comes true ([proved.stet](proved.stet)). If the coming renewals are listed as assumed, with the same accidents and faults, each brings just the rises that were estimated, and the earlier rises don't change. Once all are listed, each surcharge has grown by exactly what was to come. Later claim-free renewals add nothing, whatever their price.
 
 ## What's only tested or checked
-These are only tested: who gets a stretch's odd cents, which problem is named when there are several, the wording of refusals, reading the JSON and the options, printing the report, the estimate and the JSON, which surcharges they explain, and the exit codes.
+These are only tested: who gets a stretch's odd cents, which problem is named when there are several, that what's left turns up in the next settlement, the wording of refusals, reading the JSON and the options, printing the report, the estimate and the JSON, which surcharges they explain, and the exit codes.
 
-The tests include a day-by-day model. Its drawn histories have six years of 1 to 366 days, odd cents, protection that changes at renewals, and six members with two full handovers. A drawn driver who wasn't a member must be refused, and is then replaced by one who was. The model goes on for six coming years, with drawn deposits, growth and next base premium. There's also a run of the built command with 100 renewals, 500 members, 1,000 accidents and 100,000 payments, and another with 100,000 deposits and 999 coming renewals as well. A separate project adds the library and runs the example above.
+The tests include a day-by-day model. Its drawn histories have six years of 1 to 366 days, odd cents, protection that changes at renewals, and six members with two full handovers. A drawn driver who wasn't a member must be refused, and is then replaced by one who was. The model goes on for six coming years, with drawn deposits, growth and next base premium. It also leaves small sums, with a drawn minimum and payments that are a few cents off. There's also a run of the built command with 100 renewals, 500 members, 1,000 accidents and 100,000 payments, and another with 100,000 deposits and 999 coming renewals as well. A separate project adds the library and runs the example above.
 
 The rules in the history's types are checked at run time, as each value is read or built, and the proofs rely on them. They include that the ladder rises, that the renewals are in order, and that a member leaves after joining.
 
