@@ -149,25 +149,28 @@ pub fn print_to_close(history_json: Str) {
 ## What's proved
 The proofs are about `settle` and `estimate`, from the `History` that they're given to the `Settlement`, `Estimate` or `Problem` that comes back. They assume that memory doesn't run out, and that Stet's standard library does what it claims.
 
+Below, "the ladder's rules" are those in this file and in [NOTES.md](NOTES.md). Check that your insurer's are the same. Here, for example, a year with a forgiven claim doesn't climb, and a claim can use up protection that was bought after it.
+
 For every history, set of decisions and minimum:
 - `settle` ends, and never overflows or panics.
 - It settles the history if and only if it's sound. That means that names and ids are unique, each driver, payer and depositor is a member, each accident is in one of the policy's years, its driver was a member on its date, each decision names an accident, each day of cover has a member, the payments add up to the premiums so far, nobody's deposits come to less than zero, and the amounts together fit in 64 bits of cents.
 - A refusal names a problem that's really there, with the right name, day or amounts.
 
 For every settlement:
-- Each renewal lands on exactly one rung of the ladder, the one that the insurer's rules give, and is priced at that rung.
+- Each renewal lands on exactly one rung, the one that the ladder's rules give, and is priced at that rung.
 - A driver cleared of fault bears no surcharge for that accident, at any renewal. Someone who is at fault for no accident has no surcharge at all. But a cleared driver's later accidents can become dearer, so their total can go up.
-- Nobody has a surcharge for an accident that happened before they joined or after they left.
+- Nobody has a surcharge for an accident that happened before they joined or after they left. But an accident from before they joined can make their own dearer.
 - A surcharge has one rise for each renewal, which is what the accident added to it, and they add up to its total. No rise is negative, or falls on a renewal from before the accident. Each premium is the ordinary premium plus its rises.
 - Accidents are added in date order, and those on one day in the order that they're listed.
 - With or without a minimum, the neighbors' adjustments add up exactly to the insurer's, which is the new premiums less the old ones.
-- Nobody shares ordinary premiums from before joining or after leaving, and each premium is shared out in full. A *stretch* is a run of days in one policy year with the same members, and its cost is rounded to a cent. A member's share is the sum of an equal part of each of their own stretches, rounded down or up to a cent. So two members with the same dates pay at most a cent apart for each stretch.
+- Each ordinary premium is shared out in full, and nobody shares the cost of days before they joined or after they left. Every day of a policy year is priced alike, so a change of price in mid-year reaches all of that year's members.
+- Members share equally. A *stretch* is a run of days in one policy year with the same members, and its cost is rounded to a cent. A member's share is the sum of an equal part of each of their own stretches, rounded down or up to a cent. So two members with the same dates pay at most a cent apart for each stretch.
 - After settling with no minimum, each member has paid their ordinary shares and the rises from their own accidents, and nothing else. An account's `surcharge_before` is what their own accidents cost under the earlier decisions.
 - If the only new decisions clear drivers, the insurer's total doesn't go up.
 - A surcharge changes only if the decision changed on its own accident or on an earlier one. So the reason that the report gives is true.
 
 For every minimum:
-- If the adjustments that are smaller than it cancel out, just those become zero, and `carried` lists each that wasn't zero already, in the members' order. If they don't, no adjustment changes and `carried` is empty. Nothing else in the settlement changes.
+- If the adjustments that are smaller than the minimum add up to exactly zero, just those are left for next time. Each becomes zero, and `carried` lists those that weren't zero already, in the members' order. If they add up to anything else, no adjustment changes and `carried` is empty. Nothing else in the settlement changes.
 - Nothing is forgiven. A member's adjustment, plus what's left for next time, is exactly their adjustment with no minimum.
 - The outlook, with what each member pays or gets to close, is the same as with no minimum.
 
@@ -179,7 +182,7 @@ For any two settlements with no minimum ([proved.stet](proved.stet)):
 For every estimate:
 - `estimate` ends, and never overflows or panics. It refuses just the histories that `settle` does, and those whose amounts no longer fit once the included coming renewals are counted. A refusal names a problem that's really there.
 - Its settlement is exactly the one that `settle` gives with the same minimum.
-- It includes just the coming renewals at which the car is on a lower rung than with no accidents, under either set of decisions. Each has the year, base premium and fees described above, lands on the rung that the insurer's rules give, and is priced at that rung.
+- It includes just the coming renewals at which the car is on a lower rung than with no accidents, under either set of decisions. Each has the year, base premium and fees described above, lands on the rung that the ladder's rules give, and is priced at that rung.
 - A coming rise is what the accident adds on top of those before it. None is negative, and a cleared accident has nothing to come.
 - Each member has the coming rises of their own accidents to come. Those amounts add up exactly to the coming premiums less their ordinary part. To close is the adjustment with no minimum, plus what's to come, less the member's own deposits.
 - It comes true ([proved.stet](proved.stet)). If the coming renewals are listed as assumed, with the same accidents and faults, each brings just the rises that were estimated, and the earlier rises don't change. Once all are listed, each surcharge has grown by exactly what was to come. Later claim-free renewals add nothing, whatever their price.
