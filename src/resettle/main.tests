@@ -260,6 +260,63 @@ test "a year later, the deposit has paid the leaver's last rise" {
   })
 }
 
+// Lists a 2027 renewal that brings these discounts, and has Bo pay for it.
+fn with_discounts(discounts: Str) -> Text {
+  with_2027(street)
+    .replace(`"starts": "2027-01-01"`, `"starts": "2027-01-01", "discounts": ` + discounts)
+    .replace(`"payments": [`, `"payments": [{ "member": "Bo", "amount": 1000 },`)
+}
+
+const lower_top = "[0, 20, 30, 40, 45, 50]"
+
+test "new discounts price their own renewal, and no earlier one" {
+  history = with_discounts(lower_top)
+  with_tool(() => {
+    expect to_settle(history) == ["pays 62.50", "gets 375.00", "pays 312.50"]
+
+    rows = run_command("", input: history).stdout.lines()
+    expect rows[..5] == run_command("street.json").stdout.lines()[..5]
+    expect rows[5] == "2027-01-01         1         1    625.00      1000.00      1000.00"
+
+    expect run_command("--cleared roundabout", input: history).stdout.ends_with("""
+      Ann       529.17       0.00  1139.17  gets 610.00
+      Bo       1351.67       0.00  2539.17  gets 1187.50
+      Cy        914.16       0.00   601.66  pays 312.50
+
+      The insurer refunds 1485.00.
+
+      """)
+  })
+}
+
+test "new discounts hold on into the estimate, and add no field to the JSON" {
+  history = with_discounts(lower_top)
+  with_tool(() => {
+    outlook = estimate_for(history).outlook
+    expect outlook.years.map(year => year.year) == [2028, 2029, 2030]
+    expect outlook.after.quotes.map(quote => quote.premium) == [875, 750, 687.50]
+    expect outlook.years.map(year => year.ordinary_premium) == [625, 625, 625]
+    expect outlook.accounts.map(account => account.to_come) == [0, 437.50, 0]
+    expect not compact_json(history, "--outlook").contains("discount")
+  })
+}
+
+test "discounts that don't fit the ladder, or could reward an accident, are refused" {
+  (discounts, reason) = each(
+    ("[0, 20, 30, 40, 45]", "one for each rung"),
+    ("[0, 20, 30, 40, 45, 50, 50]", "one for each rung"),
+    ("[]", "one for each rung"),
+    ("[0, 20, 30, 40, 50, 45]", "a higher rung can't have a lower discount"),
+    ("[0, 20, 30, 40, 45, 101]", "must be from 0 to 100"),
+    ("[-1, 20, 30, 40, 45, 50]", "must be from 0 to 100"),
+  )
+  options = each("", "--outlook")
+  with_tool(() => {
+    outcome = run_command(options, input: with_discounts(discounts))
+    expect outcome.exit_code == 1 and outcome.stdout == "" and outcome.stderr.contains(reason)
+  })
+}
+
 test "--growth and --next-base set the coming base premiums" {
   with_tool(() => {
     grown = estimate_for(street, "--growth 2.5").outlook
