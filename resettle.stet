@@ -23,6 +23,7 @@ pub type History = history.History
 pub type Policy = policy.Policy
 pub type Ladder = ladder.Ladder
 pub type Rung = ladder.Rung
+pub type Discounts = ladder.Discounts
 pub type Renewal = policy.Renewal
 pub type Protection = policy.Protection
 pub type Years = policy.Years

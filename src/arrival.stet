@@ -4,11 +4,12 @@ import ./accidents { Accident }
 import ./coming { coming_cents, coming_fees, coming_rung, is_behind, is_coming_surcharge }
 import ./fairness { fewer_faults_land_no_lower }
 import ./money { Price }
-import ./policy { Policy, cents_at, faults_in, rung_at }
+import ./policy { Policy, cents_at, discount_at, faults_in, rung_at }
 import ./surcharges { Surcharge, is_rise_for, is_surcharge_for }
 
 // The later policy lists more renewals, from the day of this one's next renewal. As far as `bases`
-// goes, they have those base premiums and the last listed fees. After that, they can have any.
+// goes, they have those base premiums, the last listed fees and no new discounts. After that, they
+// can have any.
 pub spec fn has_arrived(later: Policy, policy: Policy, bases: [Price]) -> Bool {
   listed = policy.renewals.size
   later.ladder == policy.ladder
@@ -19,6 +20,7 @@ pub spec fn has_arrived(later: Policy, policy: Policy, bases: [Price]) -> Bool {
     and every ahead in 0..min(bases.size, later.renewals.size - listed) {
       later.renewals[listed + ahead].base_premium == bases[ahead]
         and later.renewals[listed + ahead].fees == coming_fees(policy)
+        and later.renewals[listed + ahead].discounts is none
     }
 }
 
@@ -60,6 +62,17 @@ pub proof fn surcharge_comes_true(
     prove is_rise_for(rise, later, accidents, at, year)
     lands_as_estimated(later, policy, bases, accidents[..at], year)
     lands_as_estimated(later, policy, bases, accidents[..at + 1], year)
+    if ahead < bases.size {
+      discounted_as_estimated(later, policy, bases, year, rung_at(policy, accidents[..at], year))
+      discounted_as_estimated(
+        later,
+        policy,
+        bases,
+        year,
+        rung_at(policy, accidents[..at + 1], year),
+      )
+    }
+
     if ahead < 0 {
       prove is_rise_for(settled.rises[year], policy, accidents, at, year)
     } else if ahead >= bases.size {
@@ -99,6 +112,23 @@ proof fn lands_as_estimated(
     lands_as_estimated(later, policy, bases, accidents, year - 1)
     if year > policy.renewals.size { renewals_ascend(later, policy.renewals.size, year - 1) }
     prove faults_in(later, accidents, year - 1) == faults_in(policy, accidents, year - 1)
+  }
+}
+
+proof fn discounted_as_estimated(
+  later: Policy,
+  policy: Policy,
+  bases: [Price],
+  year: Int,
+  rung: Int,
+) {
+  require has_arrived(later, policy, bases), 0 <= rung < policy.ladder.size
+  require year < min(later.renewals.size, policy.renewals.size + bases.size)
+  claim discount_at(later, year, rung) == discount_at(policy, year, rung)
+  decreases year + 1
+
+  if year >= 0 {
+    discounted_as_estimated(later, policy, bases, year - 1, rung)
   }
 }
 

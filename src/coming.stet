@@ -5,7 +5,7 @@ import ./fairness { fewer_faults_land_no_lower, higher_rung_costs_no_more, is_no
 import ./history { History, Problem, fits_in_64_bits, turnover_cents }
 import ./ladder { climb }
 import ./money { Percent, Price, raised }
-import ./policy { Policy, Quote, cents_quoted, rung_at }
+import ./policy { Policy, Quote, cents_quoted, discount_at, rung_at }
 import ./surcharges { Bill, Surcharge, surcharge_between }
 
 // Each coming base premium is the one before it, raised by `growth`. `next_base` gives the first
@@ -134,12 +134,9 @@ pub spec fn coming_cents(policy: Policy, bases: [Price], accidents: [Accident], 
   require 0 <= ahead < bases.size
   claim 0 <= result <= bases[ahead].units + coming_fees(policy).units
 
-  cents_quoted(
-    policy.ladder,
-    coming_rung(policy, accidents, ahead),
-    bases[ahead],
-    coming_fees(policy),
-  )
+  discount =
+    discount_at(policy, policy.renewals.size + ahead, coming_rung(policy, accidents, ahead))
+  cents_quoted(discount, bases[ahead], coming_fees(policy))
 }
 
 pub spec fn coming_total_cents(policy: Policy, bases: [Price], accidents: [Accident]) -> Int {
@@ -281,9 +278,10 @@ proof fn fewer_faults_bring_no_more(
   } by {
     fewer_faults_land_no_lower(policy, better, worse, policy.renewals.size + ahead)
 
-    // A ladder's discounts rise with its rungs.
+    // The discounts rise with the rungs.
     higher_rung_costs_no_more(
-      policy.ladder,
+      policy,
+      policy.renewals.size + ahead,
       bases[ahead],
       coming_fees(policy),
       coming_rung(policy, better, ahead),

@@ -4,7 +4,7 @@ import time { Date }
 import ./accidents { Accident, faults_between }
 import ./ladder { Ladder, rung_after_claims }
 import ./money { Price }
-import ./policy { Policy, allowance, cents_at, cents_quoted, faults_in, rung_at }
+import ./policy { Policy, allowance, cents_at, cents_quoted, discount_at, faults_in, rung_at }
 
 // No stretch of time has more at-fault accidents in `better` than in `worse`.
 pub spec fn is_no_worse(better: [Accident], worse: [Accident]) -> Bool {
@@ -26,7 +26,8 @@ pub proof fn fewer_faults_cost_no_more(
 
   fewer_faults_land_no_lower(policy, better, worse, year)
   higher_rung_costs_no_more(
-    policy.ladder,
+    policy,
+    year,
     policy.renewals[year].base_premium,
     policy.renewals[year].fees,
     rung_at(policy, better, year),
@@ -35,14 +36,26 @@ pub proof fn fewer_faults_cost_no_more(
 }
 
 pub proof fn higher_rung_costs_no_more(
-  ladder: Ladder,
+  policy: Policy,
+  year: Int,
   base: Price,
   fees: Price,
   high: Int,
   low: Int,
 ) {
-  require 0 <= low <= high < ladder.size
-  claim cents_quoted(ladder, high, base, fees) <= cents_quoted(ladder, low, base, fees)
+  require 0 <= low <= high < policy.ladder.size
+  claim cents_quoted(discount_at(policy, year, high), base, fees)
+    <= cents_quoted(discount_at(policy, year, low), base, fees)
+
+  discounts_rise(policy, year, high, low)
+}
+
+proof fn discounts_rise(policy: Policy, year: Int, high: Int, low: Int) {
+  require 0 <= low <= high < policy.ladder.size
+  claim discount_at(policy, year, low) <= discount_at(policy, year, high)
+  decreases year + 1
+
+  if year >= 0 { discounts_rise(policy, year - 1, high, low) }
 }
 
 pub proof fn fewer_faults_land_no_lower(

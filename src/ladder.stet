@@ -20,6 +20,9 @@ fn is_rising(rungs: [Rung]) -> Bool {
   }
 }
 
+// A percentage for each rung, from rung 0, to use in place of the ladder's own.
+pub type Discounts = List<Percent> where it.is_sorted(), "a higher rung can't have a lower discount"
+
 // Returns the rung that follows a claim-free year.
 pub fn climb(ladder: Ladder, rung: Size) -> Size {
   require rung < ladder.size

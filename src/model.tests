@@ -19,7 +19,7 @@ type PolicyYear = Int where 0 <= it < 6
 type AnyYear = Int where -1 <= it <= 6
 type YearLength = Int where 1 <= it <= 366
 
-type Growth = Int where 0 <= it <= 10_000  // In hundredths of a percent.
+type Rate = Int where 0 <= it <= 10_000  // In hundredths of a percent.
 
 // A day that's past the end of its year stands for the year's last day, so edges are drawn often.
 type DayOfYear = Int where 0 <= it < 366
@@ -27,7 +27,17 @@ type DayOfYear = Int where 0 <= it < 366
 data When { year: AnyYear, day: DayOfYear }
 data Stay { ends: [When; 2], has_left: Bool }
 data Cover { forgiven: Few, extra_years: Few, from_rung: Few }
-data Terms { days: YearLength, price: Few, odd_cents: u16, fee_cents: u16, cover: Cover? }
+
+// `new_rates` are the discounts that the renewal brings, in any order.
+data Terms {
+  days: YearLength,
+  price: Few,
+  odd_cents: u16,
+  fee_cents: u16,
+  cover: Cover?,
+  new_rates: [Rate; 5]? = none,
+}
+
 data Crash { year: PolicyYear, day: DayOfYear, driver: Who, was_at_fault: Bool, is_at_fault: Bool }
 
 // A founder hands the car over to an heir, and the heir to a second one. Three others come and go.
@@ -41,7 +51,7 @@ data World {
   crashes: List<Crash>,
   others_paid: [i16; 5],
   deposits: [u16; 6],
-  growth: Growth,
+  growth: Rate,
   next_base_cents: u32?,
 }
 
@@ -123,10 +133,14 @@ fn World.bases(self) -> List<Int> {
 
 fn World.premiums(self, fault_years: [Int]) -> List<Int> {
   bases = @bases()
-  var premiums = List<Int>()
+  var premiums = List<Int>(), rates = discounts.map(rate => rate)
   for year, rung in @rungs(fault_years) {
+    if year < 6 and @terms[year].new_rates is some(drawn) {
+      rates = drawn.sorted().map(rate => Int(rate))
+    }
+
     fees = @terms[min(year, 5)].fee_cents
-    premiums.push(to_nearest_cent(bases[year] * (10_000 - discounts[rung])) + fees)
+    premiums.push(to_nearest_cent(bases[year] * (10_000 - rates[rung])) + fees)
   }
 
   premiums
@@ -216,6 +230,9 @@ fn World.history(self, payments: [Int]) -> History {
         within_years: cover.extra_years + 1,
         from_rung: cover.from_rung,
       }),
+      discounts: @terms[year].new_rates.map(
+        drawn => drawn.sorted().map(rate => Percent.units(rate))
+      ),
     }),
     next_renewal: date(@start_of(6)),
   }
@@ -488,6 +505,13 @@ test "every placing of three crashes in the last listed years matches the model"
   cover = some_covers[each(0..5)]
   crashes = three_crashes(each(39, 40, 50), each(49, 50, 59), each(30, 49, 59))
   expect_same_as_model(small_world([cover; 6], crashes))
+}
+
+test "every placing of two changes of discounts matches the model" {
+  var world = small_world([], three_crashes(9, each(19, 39), 59))
+  world.terms[each(0..6)].new_rates = [0, 1000, 1000, 4550, 5000]
+  world.terms[each(0..6)].new_rates = [500, 2500, 5000, 7500, 10_000]
+  expect_same_as_model(world)
 }
 
 test "small sums match the model, with or without a new decision" {

@@ -2,8 +2,8 @@
 import json { Json }
 import time { Date }
 import ./accidents { Accident, count_faults, faults_between }
-import ./ladder { Ladder, climb, fall, rung_after_claims }
-import ./money { Money, Price, discounted }
+import ./ladder { Discounts, Ladder, climb, fall, rung_after_claims }
+import ./money { Money, Percent, Price, discounted }
 
 pub type Years = Size where it >= 1, "must be at least 1"
 
@@ -12,12 +12,14 @@ pub type Years = Size where it >= 1, "must be at least 1"
 pub data Protection is Json { claims_forgiven: Size, within_years: Years, from_rung: Size = 0 }
 
 // One policy year, which lasts until the next one starts. The discount applies to `base_premium`
-// and not to `fees`, such as the price of protection.
+// and not to `fees`, such as the price of protection. `discounts` hold from this renewal until
+// another brings new ones.
 pub data Renewal is Json {
   starts: Date,
   base_premium: Price,
   fees: Price = 0,
   protection: Protection? = none,
+  discounts: Discounts? = none,
 }
 
 // `first_rung` is the rung of the first renewal. `next_renewal` is the day after the last one's
@@ -35,7 +37,9 @@ pub data Policy is Json {
     is_earlier(renewals[renewals.size - 1].starts, next_renewal),
     "next_renewal must be after the last renewal starts",
     every renewal in renewals { (renewal.protection?.from_rung else 0) < ladder.size },
-    "a protection's from_rung isn't on the ladder"
+    "a protection's from_rung isn't on the ladder",
+    every renewal in renewals { (renewal.discounts?.size else ladder.size) == ladder.size },
+    "a renewal's discounts must have one for each rung"
 
 fn is_earlier(first: Date, second: Date) -> Bool { first.day_number() < second.day_number() }
 
@@ -83,11 +87,23 @@ pub spec fn rung_at(policy: Policy, accidents: [Accident], year: Int) -> Int {
   rung_after_claims(policy.ladder, last, faults - allowance(policy, accidents, year - 1, last))
 }
 
-// What a renewal with these terms costs on a rung, in cents.
-pub spec fn cents_quoted(ladder: Ladder, rung: Int, base_premium: Price, fees: Price) -> Int {
-  require 0 <= rung < ladder.size
+// A rung's discount at a renewal, whether it's listed or still to come. It's from the last renewal
+// by then that brought new discounts, or from the ladder if none has.
+pub spec fn discount_at(policy: Policy, year: Int, rung: Int) -> Percent {
+  require 0 <= rung < policy.ladder.size
+  decreases year + 1
 
-  (base_premium.units * (10_000 - ladder[rung].discount.units) + 5_000) / 10_000 + fees.units
+  if year < 0 { return policy.ladder[rung].discount }
+  if year < policy.renewals.size and policy.renewals[year].discounts is some(discounts) {
+    return discounts[rung]
+  }
+
+  discount_at(policy, year - 1, rung)
+}
+
+// What a renewal with these terms costs, in cents.
+pub spec fn cents_quoted(discount: Percent, base_premium: Price, fees: Price) -> Int {
+  (base_premium.units * (10_000 - discount.units) + 5_000) / 10_000 + fees.units
 }
 
 // A listed renewal's premium on a rung, in cents.
@@ -95,7 +111,7 @@ pub spec fn cents_on_rung(policy: Policy, year: Int, rung: Int) -> Int {
   require 0 <= year < policy.renewals.size, 0 <= rung < policy.ladder.size
 
   renewal = policy.renewals[year]
-  cents_quoted(policy.ladder, rung, renewal.base_premium, renewal.fees)
+  cents_quoted(discount_at(policy, year, rung), renewal.base_premium, renewal.fees)
 }
 
 // A renewal's premium after these accidents, in cents.
