@@ -18,6 +18,7 @@
 12. The members' amounts to come add up exactly to the coming premiums less their ordinary part. None is negative, and a cleared accident has nothing to come.
 13. Nothing is forgiven. A member's adjustment, plus what's left for next time, is exactly their adjustment with no minimum.
 14. No minimum changes what anyone pays or gets to close.
+15. New discounts never change a premium, share or rise at an earlier renewal.
 
 ## Other rules
 - A history is refused if an accident's driver wasn't a member on its date, whatever its fault. The day of joining counts, and the day in `left` doesn't.
@@ -37,6 +38,7 @@
 - Fees are ordinary premium. They're owed even if the replay puts the car too low on the ladder for its protection to apply.
 - Fault is all or nothing.
 - A ladder is refused if a claim could lead upward, or if a higher rung has a lower discount or drops to a lower rung.
+- A renewal's `discounts` price that renewal itself, so an earlier accident's rises from then on follow them. The first renewal can have them too, and two rungs can have the same discount.
 - A discounted premium is rounded to the nearest cent, with a half going up.
 - A premium is spread evenly over its days, with the running total rounded down to a cent. Between one change of members and the next, odd cents go to those listed first.
 - A day of cover with no members is refused.

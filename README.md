@@ -82,7 +82,7 @@ An accident keeps the premium up for years, and only listed renewals count towar
 - A member's **to come** is the coming rises of their own accidents, under the new decisions.
 - Their **to close** is their adjustment with no minimum, plus what's to come, less their deposits.
 
-Each coming renewal has the last listed fees, and the previous base premium raised by `--growth PERCENT`. That's from 0 to 100 with two decimals at most, and is 0 if not given. `--next-base AMOUNT` gives the first coming base premium outright, as from the insurer's quote, and growth then starts with the second. Both need `--outlook`.
+Each coming renewal has the last listed fees and discounts, and the previous base premium raised by `--growth PERCENT`. That's from 0 to 100 with two decimals at most, and is 0 if not given. `--next-base AMOUNT` gives the first coming base premium outright, as from the insurer's quote, and growth then starts with the second. Both need `--outlook`.
 
 With `--json`, the estimate is one more field, `outlook`. It has `before` and `after` for the coming renewals alone, `years` and `accounts`.
 
@@ -100,13 +100,14 @@ With `--json`, the estimate is one more field, `outlook`. It has `before` and `a
 4. **After their last rise,** they have 0.00 to come. Give back whatever is left, as a negative deposit, and they have nothing to close. For Ann, 2027 was the last. Keep them in `members`, since a new decision can still reach them.
 
 ## The history
-[demo/street.json](demo/street.json) has every field but `deposits`. Those marked ? are optional.
+[demo/street.json](demo/street.json) has every field but `discounts` and `deposits`. Those marked ? are optional.
 
 | Field | Meaning |
 |-|-|
 | `policy.ladder` | The rungs, from rung 0 at the bottom. Each has a `discount` in percent, and `after_claim`, the rung that one at-fault claim drops to. A claim-free year climbs one rung. |
 | `policy.first_rung` | The rung of the first renewal. |
-| `policy.renewals` | In order: `starts`, `base_premium` before the discount, `fees`? that aren't discounted, and `protection`? |
+| `policy.renewals` | In order: `starts`, `base_premium` before the discount, `fees`? that aren't discounted, `protection`? and `discounts`? |
+| `discounts` | The insurer's new discounts, as in `[0, 20, 30, 40, 45, 50]`. There's a percentage from 0 to 100 for each rung, from rung 0, and a higher rung can't have a lower one. They hold from that renewal until another brings new ones, and the rungs and `after_claim` stay. Don't edit the ladder for this, since that reprices the earlier years. |
 | `protection` | Forgives the first `claims_forgiven` claims in any `within_years` policy years, if the year began on `from_rung`? or higher. |
 | `policy.next_renewal` | The day after the last renewal's cover ends. |
 | `members` | `name`, `joined`, and `left`?, the first day as a former member. |

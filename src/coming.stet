@@ -5,7 +5,7 @@ import ./fairness { fewer_faults_land_no_lower, higher_rung_costs_no_more, is_no
 import ./history { History, Problem, fits_in_64_bits, turnover_cents }
 import ./ladder { climb }
 import ./money { Percent, Price, raised }
-import ./policy { Policy, Quote, cents_quoted, discount_at, rung_at }
+import ./policy { Policy, Quote, cents_quoted, discount_at, hold_at, rung_at }
 import ./surcharges { Bill, Surcharge, surcharge_between }
 
 // Each coming base premium is the one before it, raised by `growth`. `next_base` gives the first
@@ -168,11 +168,13 @@ pub fn replay_coming(policy: Policy, bases: [Price], accidents: [Accident]) -> L
   claim are_coming_quotes(result, policy, bases, accidents)
 
   fees = policy.last_renewal().fees
+  discounts = policy.coming_discounts()
   var quotes = List<Quote>(), rung = policy.first_coming_rung(accidents)
   for ahead, base in bases {
     invariant quotes.size == ahead and rung == coming_rung(policy, accidents, ahead)
+    invariant hold_at(discounts, policy, policy.renewals.size + ahead - 1)
 
-    quotes.push(policy.quote(rung, base, fees))
+    quotes.push(policy.quote(rung, discounts, base, fees))
     rung = climb(policy.ladder, rung)
   }
 

@@ -101,6 +101,15 @@ pub spec fn discount_at(policy: Policy, year: Int, rung: Int) -> Percent {
   discount_at(policy, year - 1, rung)
 }
 
+// These are a renewal's discounts, where none stands for the ladder's own.
+pub spec fn hold_at(discounts: [Percent]?, policy: Policy, year: Int) -> Bool {
+  (discounts?.size else policy.ladder.size) == policy.ladder.size
+    and every rung in 0..policy.ladder.size {
+      discount_at(policy, year, rung)
+        == if discounts is some(brought) { brought[rung] } else { policy.ladder[rung].discount }
+    }
+}
+
 // What a renewal with these terms costs, in cents.
 pub spec fn cents_quoted(discount: Percent, base_premium: Price, fees: Price) -> Int {
   (base_premium.units * (10_000 - discount.units) + 5_000) / 10_000 + fees.units
@@ -140,11 +149,13 @@ internal fn Policy.replay(self, accidents: [Accident]) -> List<Quote> {
     quote.premium >= 0 and quote.premium.units == cents_at(self, accidents, year)
   }
 
-  var quotes = List<Quote>(), rung = @first_rung
+  var quotes = List<Quote>(), rung = @first_rung, discounts: [Percent]? = none
   for year, renewal in @renewals {
     invariant if year < @renewals.size { rung == rung_at(self, accidents, year) }
+    invariant hold_at(discounts, self, year - 1)
 
-    quotes.push(@quote(rung, renewal.base_premium, renewal.fees))
+    if renewal.discounts is some(brought) { discounts = brought[..] }
+    quotes.push(@quote(rung, discounts, renewal.base_premium, renewal.fees))
     rung = @next_rung(accidents, year, rung)
   }
 
@@ -166,10 +177,33 @@ internal fn Policy.first_coming_rung(self, accidents: [Accident]) -> Size {
   rung
 }
 
-internal fn Policy.quote(self, rung: Size, base_premium: Price, fees: Price) -> Quote {
-  require rung < @ladder.size
+// Returns the last discounts that a renewal brought, which hold for those that aren't listed yet.
+internal fn Policy.coming_discounts(self) -> [Percent]? {
+  claim never panics
+  claim hold_at(result, self, @renewals.size - 1)
 
-  Quote { rung, premium: discounted(base_premium, @ladder[rung].discount) + fees }
+  var discounts: [Percent]? = none
+  for year, renewal in @renewals {
+    invariant hold_at(discounts, self, year - 1)
+
+    if renewal.discounts is some(brought) { discounts = brought[..] }
+  }
+
+  discounts
+}
+
+// With no `discounts`, the ladder's own apply.
+internal fn Policy.quote(
+  self,
+  rung: Size,
+  discounts: [Percent]?,
+  base_premium: Price,
+  fees: Price,
+) -> Quote {
+  require rung < @ladder.size, (discounts?.size else @ladder.size) == @ladder.size
+
+  discount = if discounts is some(brought) { brought[rung] } else { @ladder[rung].discount }
+  Quote { rung, premium: discounted(base_premium, discount) + fees }
 }
 
 internal fn Policy.last_renewal(self) -> Renewal { @renewals[@renewals.size - 1] }
