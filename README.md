@@ -158,7 +158,7 @@ For every history, set of decisions and minimum:
 - A refusal names a problem that's really there, with the right name, day or amounts.
 
 For every settlement:
-- Each renewal lands on exactly one rung, the one that the ladder's rules give, and is priced at that rung.
+- Each renewal lands on exactly one rung, the one that the ladder's rules give, and is priced at that rung by the discounts that hold then.
 - A driver cleared of fault bears no surcharge for that accident, at any renewal. Someone who is at fault for no accident has no surcharge at all. But a cleared driver's later accidents can become dearer, so their total can go up.
 - Nobody has a surcharge for an accident that happened before they joined or after they left. But an accident from before they joined can make their own dearer.
 - A surcharge has one rise for each renewal, which is what the accident added to it, and they add up to its total. No rise is negative, or falls on a renewal from before the accident. Each premium is the ordinary premium plus its rises.
@@ -179,20 +179,21 @@ For any two settlements with no minimum ([proved.stet](proved.stet)):
 - Adding an accident, or deciding it differently, never changes the surcharge of an accident before it, at any renewal.
 - Nobody gains from their own last accident. If a driver has no later accident at fault, then clearing them of this one, with no other new decision, never raises their adjustment, and blaming them never lowers it.
 - Deposits change nobody's adjustment.
+- New discounts never change a premium, share or rise at an earlier renewal.
 
 For every estimate:
 - `estimate` ends, and never overflows or panics. It refuses just the histories that `settle` does, and those whose amounts no longer fit once the included coming renewals are counted. A refusal names a problem that's really there.
 - Its settlement is exactly the one that `settle` gives with the same minimum.
-- It includes just the coming renewals at which the car is on a lower rung than with no accidents, under either set of decisions. Each has the year, base premium and fees described above, lands on the rung that the ladder's rules give, and is priced at that rung.
+- It includes just the coming renewals at which the car is on a lower rung than with no accidents, under either set of decisions. Each has the year, base premium and fees described above, lands on the rung that the ladder's rules give, and is priced at that rung by the last listed discounts.
 - A coming rise is what the accident adds on top of those before it. None is negative, and a cleared accident has nothing to come.
 - Each member has the coming rises of their own accidents to come. Those amounts add up exactly to the coming premiums less their ordinary part. To close is the adjustment with no minimum, plus what's to come, less the member's own deposits.
-- It comes true ([proved.stet](proved.stet)). If the coming renewals are listed as assumed, with the same accidents and faults, each brings just the rises that were estimated, and the earlier rises don't change. Once all are listed, each surcharge has grown by exactly what was to come. Later claim-free renewals add nothing, whatever their price.
+- It comes true ([proved.stet](proved.stet)). If the coming renewals are listed as assumed, with no new discounts and the same accidents and faults, each brings just the rises that were estimated, and the earlier rises don't change. Once all are listed, each surcharge has grown by exactly what was to come. Later claim-free renewals add nothing, whatever their price or discounts.
 
 ## What's only tested or checked
 These are only tested: who gets a stretch's odd cents, which problem is named when there are several, that what's left turns up in the next settlement, the wording of refusals, reading the JSON and the options, printing the report, the estimate and the JSON, which surcharges they explain, and the exit codes.
 
-The tests include a day-by-day model. Its drawn histories have six years of 1 to 366 days, odd cents, protection that changes at renewals, and six members with two full handovers. A drawn driver who wasn't a member must be refused, and is then replaced by one who was. The model goes on for six coming years, with drawn deposits, growth and next base premium. It also leaves small sums, with a drawn minimum and payments that are a few cents off. There's also a run of the built command with 100 renewals, 500 members, 1,000 accidents and 100,000 payments, and another with 100,000 deposits and 999 coming renewals as well. A separate project adds the library and runs the example above.
+The tests include a day-by-day model. Its drawn histories have six years of 1 to 366 days, odd cents, protection and discounts that change at renewals, and six members with two full handovers. A drawn driver who wasn't a member must be refused, and is then replaced by one who was. The model goes on for six coming years, with drawn deposits, growth and next base premium. It also leaves small sums, with a drawn minimum and payments that are a few cents off. There's also a run of the built command with 100 renewals, 500 members, 1,000 accidents and 100,000 payments, and another with 100,000 deposits and 999 coming renewals as well. A separate project adds the library and runs the example above.
 
-The rules in the history's types are checked at run time, as each value is read or built, and the proofs rely on them. They include that the ladder rises, that the renewals are in order, and that a member leaves after joining.
+The rules in the history's types are checked at run time, as each value is read or built, and the proofs rely on them. They include that the ladder rises, that new discounts rise and have one for each rung, that the renewals are in order, and that a member leaves after joining.
 
 [NOTES.md](NOTES.md) has the rules that must always hold, and the smaller ones.

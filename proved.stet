@@ -5,10 +5,10 @@ import ./src/arrival { are_all_listed, has_arrived, has_come_true, surcharge_com
 import ./src/coming { Assumptions }
 import ./src/outlook { bases_of, estimate }
 import ./src/ordering { comes_before, sorted_lists_start_alike }
-import ./src/policy { Policy }
+import ./src/policy { Policy, cents_at, discount_at, faults_in, rung_at }
 import ./src/history { History }
-import ./src/settlement { cents_surcharged, is_blameless, settle }
-import ./src/surcharges { Bill, is_bill_for, same_start_same_surcharge }
+import ./src/settlement { cents_surcharged, is_blameless, period_of, settle }
+import ./src/surcharges { Bill, is_bill_for, is_rise_for, same_start_same_surcharge }
 
 // Whatever is decided about later accidents, this one's surcharge is the same at every renewal.
 pub proof fn later_decisions_change_no_surcharge(
@@ -200,4 +200,92 @@ pub proof fn deposits_change_no_adjustment(
   }
 
   prove first.after.surcharges == second.after.surcharges
+}
+
+// New discounts never change a premium, share or rise at an earlier renewal. The two histories
+// agree up to the end of `year`. After that, either can have any renewals, with any discounts.
+pub proof fn new_discounts_change_no_earlier_year(
+  one: History,
+  other: History,
+  decisions: Decisions,
+  year: Int,
+) {
+  require settle(one, decisions) succeeds, settle(other, decisions) succeeds
+  require other.members == one.members, other.accidents == one.accidents
+  require agree_through(one.policy, other.policy, year)
+
+  spec first = settle(one, decisions)
+  spec second = settle(other, decisions)
+  claim first.years[year] == second.years[year]
+  claim charge_alike(first.before, second.before, year)
+  claim charge_alike(first.after, second.after, year)
+
+  spec ordered = in_date_order(one.accidents)
+  same_start_same_premium(one.policy, other.policy, [], year)
+  same_start_same_charges(one.policy, other.policy, first.before, second.before, ordered, year)
+  same_start_same_charges(
+    one.policy,
+    other.policy,
+    first.after,
+    second.after,
+    redecide(ordered, decisions),
+    year,
+  )
+}
+
+spec fn agree_through(one: Policy, other: Policy, year: Int) -> Bool {
+  0 <= year < min(one.renewals.size, other.renewals.size)
+    and one.ladder == other.ladder
+    and one.first_rung == other.first_rung
+    and every done in 0..=year { one.renewals[done] == other.renewals[done] }
+    and period_of(one, year) == period_of(other, year)
+}
+
+// The renewal has the same rung and premium in both bills, and each accident has the same rise.
+spec fn charge_alike(one: Bill, other: Bill, year: Int) -> Bool {
+  0 <= year < min(one.quotes.size, other.quotes.size)
+    and one.quotes[year] == other.quotes[year]
+    and one.surcharges.size == other.surcharges.size
+    and every at, surcharge in one.surcharges {
+      surcharge.rises.get(year) == other.surcharges[at].rises.get(year)
+    }
+}
+
+proof fn same_start_same_charges(
+  one: Policy,
+  other: Policy,
+  first: Bill,
+  second: Bill,
+  accidents: [Accident],
+  year: Int,
+) {
+  require agree_through(one, other, year)
+  require is_bill_for(first, one, accidents), is_bill_for(second, other, accidents)
+  claim charge_alike(first, second, year)
+
+  same_start_same_premium(one, other, accidents, year)
+  prove every at, surcharge in first.surcharges {
+    surcharge.rises[year] == second.surcharges[at].rises[year]
+  } by {
+    prove is_rise_for(surcharge.rises[year], one, accidents, at, year)
+    prove is_rise_for(second.surcharges[at].rises[year], other, accidents, at, year)
+    same_start_same_premium(one, other, accidents[..at], year)
+    same_start_same_premium(one, other, accidents[..at + 1], year)
+  }
+}
+
+proof fn same_start_same_premium(one: Policy, other: Policy, accidents: [Accident], year: Int) {
+  require agree_through(one, other, year)
+  claim rung_at(one, accidents, year) == rung_at(other, accidents, year)
+  claim every rung in 0..one.ladder.size {
+    discount_at(one, year, rung) == discount_at(other, year, rung)
+  }
+
+  claim cents_at(one, accidents, year) == cents_at(other, accidents, year)
+  decreases year
+
+  if year > 0 {
+    same_start_same_premium(one, other, accidents, year - 1)
+    prove faults_in(one, accidents, year - 1) == faults_in(other, accidents, year - 1)
+  }
 }

@@ -84,6 +84,11 @@ pub fn settle(history: History, decisions: Decisions) -> Settlement fails Proble
     identical(result.years, share_ordinary_premiums(history.policy, history.members))
   }
 
+  // Nor does any other year.
+  claim if succeeds {
+    every at, year in result.years { is_shared_alone(year, history.policy, at, history.members) }
+  }
+
   // Not even an odd cent falls on someone who was no member at any time in that year.
   claim if succeeds {
     every at, year in result.years {
@@ -227,10 +232,23 @@ pub spec fn is_shared_fairly(year: Year, policy: Policy, at: Int, members: [Memb
     and treats_alike(year.shares, period, members)
 }
 
+// Down to the odd cents, the shares depend only on the year's own premium, days and members.
+pub spec fn is_shared_alone(year: Year, policy: Policy, at: Int, members: [Member]) -> Bool {
+  require 0 <= at < policy.renewals.size
+
+  if year.ordinary_premium < 0 { return false }
+  shares = share(year.ordinary_premium, period_of(policy, at), members) catch _ { return false }
+  year.shares == shares
+}
+
 fn share_ordinary_premiums(policy: Policy, members: [Member]) -> List<Year> fails Problem {
   proved require gross_cents(policy) < 1 << 63
   claim never panics
   claim if succeeds { are_shared_fairly(result, policy, members) }
+  claim if succeeds {
+    every at, year in result { is_shared_alone(year, policy, at, members) }
+  }
+
   claim succeeds == is_never_without_members(policy, members)
   claim if fails problem {
     problem is :nobody_to_pay(day) and has_nobody_on(policy, members, day)
@@ -242,6 +260,7 @@ fn share_ordinary_premiums(policy: Policy, members: [Member]) -> List<Year> fail
 
     // Each year so far has been shared fairly.
     invariant every done, year in years { is_shared_fairly(year, policy, done, members) }
+    invariant every done, year in years { is_shared_alone(year, policy, done, members) }
     invariant every done in 0..at { has_members_throughout(period_of(policy, done), members) }
 
     starts = policy.renewals[at].starts
