@@ -119,6 +119,34 @@ test "a driver is a member on the day of joining, and not before" {
   })
 }
 
+fn leaving_in_2027(name: Str, history: Str) -> Text {
+  history.replace(`"name": "` + name + `"`, `"left": "2027-01-01", "name": "` + name + `"`)
+}
+
+fn renewing_on(date: Str) -> Text {
+  leaving_in_2027("Cy", street.replace(`"next_renewal": "2027-01-01`, `"next_renewal": "` + date))
+}
+
+test "a policy year can last 550 days, and no longer" {
+  date = each("2027-07-06", "2028-01-01", "9999-12-31")
+  options = each("", "--json", "--outlook")
+  with_tool(() => {
+    expect to_settle(renewing_on("2027-07-05")) == ["nothing", "pays 84.10", "gets 84.10"]
+    expect run_command(options, input: renewing_on(date))
+      == refused_with("the policy year from 2026-01-01 to {date} is longer than 550 days")
+  })
+}
+
+// The payments no longer add up either, but that isn't the mistake to mend.
+test "of several renewals that were forgotten, the first is named" {
+  history =
+    renewing_on("2028-01-01").replace(`{ "starts": "2024-01-01", "base_premium": 1100 },`, "")
+  with_tool(() => {
+    expect run_command("", input: history)
+      == refused_with("the policy year from 2023-01-01 to 2025-01-01 is longer than 550 days")
+  })
+}
+
 fn with_scrape(date: Str) -> Text {
   scrape = `{ "id": "scrape", "date": "DATE", "driver": "Ann", "fault": "cleared" },`
   street.replace(`"accidents": [`, `"accidents": [` + scrape.replace("DATE", date))
