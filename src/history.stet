@@ -23,6 +23,9 @@ pub data History is Json {
   deposits: List<Deposit> = [],
 }
 
+// A longer policy year surely hides a renewal that wasn't listed.
+const most_days_in_year = 550
+
 // The reasons why a history can't be settled.
 pub type Problem =
   | repeated_member(name: Text)
@@ -35,6 +38,7 @@ pub type Problem =
   | nobody_to_pay(day: Date)
   | payments_differ(paid: Money, premiums: List<Money>)
   | negative_deposits(name: Text, total: Money)
+  | year_too_long(from: Date, until: Date)
 
 Problem is Shown {
   fn text(self) -> Text {
@@ -54,6 +58,9 @@ Problem is Shown {
         "the payments come to {paid}, but the premiums so far come to {premiums.sum()} ({terms})"
       }
       :negative_deposits(name, total) => "the deposits of \"{name}\" come to {total}"
+      :year_too_long(from, until) => {
+        "the policy year from {from} to {until} is longer than {most_days_in_year} days"
+      }
     }
   }
 }
@@ -64,6 +71,17 @@ pub spec fn names_one_member(members: [Member], name: Str) -> Bool {
 
 pub spec fn is_covered(policy: Policy, day: Date) -> Bool {
   policy.renewals[0].starts <= day and day < policy.next_renewal
+}
+
+// The day after a policy year's last.
+spec fn year_end(policy: Policy, year: Int) -> Date {
+  policy.renewals.get(year + 1)?.starts else policy.next_renewal
+}
+
+spec fn is_overlong(policy: Policy, year: Int) -> Bool {
+  require 0 <= year < policy.renewals.size
+
+  year_end(policy, year).day_number() - policy.renewals[year].starts.day_number() > 550
 }
 
 // The accident's driver hadn't yet joined on its day, or had already left.
@@ -107,13 +125,14 @@ pub spec fn turnover_cents(history: History) -> Int {
 
 pub spec fn fits_in_64_bits(history: History) -> Bool { turnover_cents(history) < 1 << 63 }
 
-// Names and ids are unique, each driver, payer and depositor is a member, each accident is in one
-// of the policy's years and its driver's membership, the money can be added up, and nobody's
-// deposits come to less than zero.
+// No policy year is too long, names and ids are unique, each driver, payer and depositor is a
+// member, each accident is in one of the policy's years and its driver's membership, the money can
+// be added up, and nobody's deposits come to less than zero.
 pub spec fn fits_together(history: History) -> Bool {
   members = history.members
   accidents = history.accidents
-  every member in members { names_one_member(members, member.name) }
+  every year in 0..history.policy.renewals.size { not is_overlong(history.policy, year) }
+    and every member in members { names_one_member(members, member.name) }
     and every payment in history.payments { names_one_member(members, payment.member) }
     and every deposit in history.deposits { names_one_member(members, deposit.member) }
     and every accident in accidents { is_acceptable(accident, history) }
@@ -148,6 +167,12 @@ pub spec fn is_mistake_in(problem: Problem, history: History) -> Bool {
     :too_much_money => not fits_in_64_bits(history)
     :negative_deposits(name, total) =>
       total < 0 and total.units == cents_held(history.deposits, name)
+    :year_too_long(from, until) => any year, renewal in history.policy.renewals {
+      renewal.starts == from
+        and year_end(history.policy, year) == until
+        and is_overlong(history.policy, year)
+        and every earlier in 0..year { not is_overlong(history.policy, earlier) }
+    }
     :unknown_accident(_) | :nobody_to_pay(_) | :payments_differ(_, _) => false
   }
 }

@@ -17,12 +17,12 @@ type Few = Int where 0 <= it <= 3
 type Who = Int where 0 <= it < 6
 type PolicyYear = Int where 0 <= it < 6
 type AnyYear = Int where -1 <= it <= 6
-type YearLength = Int where 1 <= it <= 366
+type YearLength = Int where 1 <= it <= 600
 
 type Rate = Int where 0 <= it <= 10_000  // In hundredths of a percent.
 
 // A day that's past the end of its year stands for the year's last day, so edges are drawn often.
-type DayOfYear = Int where 0 <= it < 366
+type DayOfYear = Int where 0 <= it < 600
 
 data When { year: AnyYear, day: DayOfYear }
 data Stay { ends: [When; 2], has_left: Bool }
@@ -316,6 +316,21 @@ fn World.explanations(self, before: Outcome, after: Outcome, verb: Str) -> List<
   lines.map(line => "{line}, since the decision on an earlier accident changed.")
 }
 
+// Expects each year of more than 550 days to be refused in its turn, and shortens it.
+fn with_years_corrected(take world: World) -> World {
+  var corrected = world
+  for year in 0..6 {
+    if corrected.terms[year].days <= 550 { continue }
+
+    expect settle(corrected.history([0; 6]), Map()) fails :year_too_long(from, until)
+      and from == date(corrected.start_of(year))
+      and until == date(corrected.start_of(year + 1))
+    corrected.terms[year].days = 550
+  }
+
+  corrected
+}
+
 // Expects each driver who wasn't a member on the day to be refused, and names one who was instead.
 fn with_drivers_corrected(take world: World) -> World {
   var corrected = world
@@ -336,7 +351,7 @@ fn with_drivers_corrected(take world: World) -> World {
 }
 
 fn expect_same_as_model(drawn: World) {
-  world = with_drivers_corrected(drawn)
+  world = with_drivers_corrected(with_years_corrected(drawn))
   before = world.outcome(crash => crash.was_at_fault).only([0, 1, 2, 3, 4, 5])
   after = world.outcome(crash => crash.is_at_fault).only([0, 1, 2, 3, 4, 5])
   others_paid = world.others_paid.map(amount => Int(amount))
@@ -413,7 +428,7 @@ type OddCents = Int where -2 <= it <= 2
 type Minimum = Int where 0 <= it <= 4
 
 fn expect_same_sums_left(drawn: World, short_by: [Int], minimum: Int) {
-  world = with_drivers_corrected(drawn)
+  world = with_drivers_corrected(with_years_corrected(drawn))
   before = world.outcome(crash => crash.was_at_fault).only([0, 1, 2, 3, 4, 5])
   after = world.outcome(crash => crash.is_at_fault).only([0, 1, 2, 3, 4, 5])
   var costs = List.filled_by(6, who => after.charged_to(who))
