@@ -118,7 +118,7 @@ With `--json`, the estimate is one more field, `outlook`. It has `before` and `a
 A history has three limits:
 - A rise in the base premium is ordinary premium, whatever caused it. So everyone shares it, and clearing a driver doesn't refund it.
 - A claim from before the first renewal is refused, so start the history early enough to include it.
-- Each listed renewal is one year on the ladder, however long. A change of price in mid-year belongs in that year's amounts.
+- Each listed renewal is one year on the ladder, whatever its length. One of more than 550 days is refused, since it surely hides a renewal that wasn't listed. A change of price in mid-year belongs in that year's amounts.
 
 Once a settlement has been paid, add its adjustments to `payments` and update each `fault`. The history is then ready for the next renewal or reversal.
 
@@ -154,8 +154,8 @@ Below, "the ladder's rules" are those in this file and in [NOTES.md](NOTES.md). 
 
 For every history, set of decisions and minimum:
 - `settle` ends, and never overflows or panics.
-- It settles the history if and only if it's sound. That means that names and ids are unique, each driver, payer and depositor is a member, each accident is in one of the policy's years, its driver was a member on its date, each decision names an accident, each day of cover has a member, the payments add up to the premiums so far, nobody's deposits come to less than zero, and the amounts together fit in 64 bits of cents.
-- A refusal names a problem that's really there, with the right name, day or amounts.
+- It settles the history if and only if it's sound. That means that no policy year is longer than 550 days, names and ids are unique, each driver, payer and depositor is a member, each accident is in one of the policy's years, its driver was a member on its date, each decision names an accident, each day of cover has a member, the payments add up to the premiums so far, nobody's deposits come to less than zero, and the amounts together fit in 64 bits of cents.
+- A refusal names a problem that's really there, with the right name, day or amounts. If it names a year as too long, that's the first such year.
 
 For every settlement:
 - Each renewal lands on exactly one rung, the one that the ladder's rules give, and is priced at that rung by the discounts that hold then.
@@ -192,7 +192,7 @@ For every estimate:
 ## What's only tested or checked
 These are only tested: who gets a stretch's odd cents, which problem is named when there are several, that what's left turns up in the next settlement, the wording of refusals, reading the JSON and the options, printing the report, the estimate and the JSON, which surcharges they explain, and the exit codes.
 
-The tests include a day-by-day model. Its drawn histories have six years of 1 to 366 days, odd cents, protection and discounts that change at renewals, and six members with two full handovers. A drawn driver who wasn't a member must be refused, and is then replaced by one who was. The model goes on for six coming years, with drawn deposits, growth and next base premium. It also leaves small sums, with a drawn minimum and payments that are a few cents off. There's also a run of the built command with 100 renewals, 500 members, 1,000 accidents and 100,000 payments, and another with 100,000 deposits and 999 coming renewals as well. A separate project adds the library and runs the example above.
+The tests include a day-by-day model. Its drawn histories have six years of 1 to 600 days, odd cents, protection and discounts that change at renewals, and six members with two full handovers. A drawn year of more than 550 days must be refused, and is then shortened. A drawn driver who wasn't a member must be refused, and is then replaced by one who was. The model goes on for six coming years, with drawn deposits, growth and next base premium. It also leaves small sums, with a drawn minimum and payments that are a few cents off. There's also a run of the built command with 100 renewals, 500 members, 1,000 accidents and 100,000 payments, and another with 100,000 deposits and 999 coming renewals as well. A separate project adds the library and runs the example above.
 
 The rules in the history's types are checked at run time, as each value is read or built, and the proofs rely on them. They include that the ladder rises, that new discounts rise and have one for each rung, that the renewals are in order, and that a member leaves after joining.
 

@@ -182,6 +182,14 @@ internal fn History.check(self) fails Problem {
   claim succeeds == fits_together(self)
   claim if fails problem { is_mistake_in(problem, self) }
 
+  // This comes first, since a renewal that wasn't listed can make the payments look wrong too.
+  for year, renewal in @policy.renewals {
+    until = @policy.end_of(year)
+    if until.day_number() - renewal.starts.day_number() > most_days_in_year {
+      fail :year_too_long(renewal.starts, until)
+    }
+  }
+
   for member in @members { @check_name(member.name) }
   for payment in @payments { @check_name(payment.member) }
   for deposit in @deposits { @check_name(deposit.member) }

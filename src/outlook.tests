@@ -54,8 +54,13 @@ test "a lower rung is included even if it costs no more" {
 }
 
 test "the years count on from the next renewal's, whatever its day" {
+  (starts, next) =
+    each(("2024-01-01", "2024-06-02"), ("2027-03-01", "2028-02-29"), ("9999-01-01", "9999-12-31"))
+
   var history = one_year(5, 440)
-  history.policy.next_renewal = day(each("2024-06-02", "2028-02-29", "9999-12-31"))
+  history.policy.next_renewal = day(next)
+  history.policy.renewals[0].starts = day(starts)
+  history.accidents[0].date = day(starts)
   first = Int(history.policy.next_renewal.year)
   expect estimate(history, blaming("gate"), Assumptions {}).outlook.years.map(year => year.year)
     == [first, first + 1]
