@@ -360,6 +360,44 @@ test "--growth and --next-base set the coming base premiums" {
   })
 }
 
+fn given_up() -> Text { leaving_in_2027("Bo", leaving_in_2027("Cy", street)) }
+
+fn with_di_joining(date: Str) -> Text {
+  given_up().replace(`"members": [`, `"members": [{ "name": "Di", "joined": "` + date + `" },`)
+}
+
+test "a car that nobody has is settled, but its coming renewals aren't estimated" {
+  history = each(given_up(), with_di_joining("2027-01-02"))
+
+  // The car is still behind under the earlier decisions, so its renewals would be included.
+  options = each("", "--json", "--minimum 1", "--cleared roundabout --cleared car-park")
+  with_tool(() => {
+    expect run_command(options, input: given_up())
+      == CommandResult { stdout: run_command(options, input: street).stdout }
+    expect run_command("--outlook {options}", input: history)
+      == refused_with("nobody is a member on 2027-01-01, so there's nothing to estimate")
+  })
+}
+
+test "a newcomer on the day of the next renewal is enough for an estimate" {
+  with_tool(() => {
+    outlook = estimate_for(with_di_joining("2027-01-01")).outlook
+    expect outlook.accounts.map(account => "{account.member} {account.to_close}")
+      == ["Di 0.00", "Ann 125.00", "Bo 1125.00", "Cy 0.00"]
+  })
+}
+
+test "with no renewal to include, a car that nobody has can still be closed" {
+  history = with_deposits([("Ann", "125")], given_up())
+    .replace(`"at_fault"`, `"cleared"`)
+    .replace(`"amount": 610`, `"amount": 0`)
+    .replace(`"amount": 500`, `"amount": 0`)
+  with_tool(() => {
+    report = run_command("--outlook", input: history).stdout
+    expect report.contains("No rise is still to come.") and report.contains("gets 125.00")
+  })
+}
+
 test "coming renewals that are too large to add up are refused" {
   with_tool(() => {
     expect run_command("street.json --outlook --next-base 30000000000000000")
