@@ -26,7 +26,7 @@ pub data History is Json {
 // A longer policy year surely hides a renewal that wasn't listed.
 const most_days_in_year = 550
 
-// The reasons why a history can't be settled.
+// The reasons why a history can't be settled, or its estimate can't be made.
 pub type Problem =
   | repeated_member(name: Text)
   | repeated_accident(id: Text)
@@ -39,6 +39,7 @@ pub type Problem =
   | payments_differ(paid: Money, premiums: List<Money>)
   | negative_deposits(name: Text, total: Money)
   | year_too_long(from: Date, until: Date)
+  | nobody_to_renew(day: Date)
 
 Problem is Shown {
   fn text(self) -> Text {
@@ -61,6 +62,7 @@ Problem is Shown {
       :year_too_long(from, until) => {
         "the policy year from {from} to {until} is longer than {most_days_in_year} days"
       }
+      :nobody_to_renew(day) => "nobody is a member on {day}, so there's nothing to estimate"
     }
   }
 }
@@ -143,7 +145,7 @@ pub spec fn fits_together(history: History) -> Bool {
     and every member in members { cents_held(history.deposits, member.name) >= 0 }
 }
 
-// The history really has this mistake. `settle` finds the other kinds of problem.
+// The history really has this mistake. `settle` and `estimate` find the other kinds of problem.
 pub spec fn is_mistake_in(problem: Problem, history: History) -> Bool {
   accidents = history.accidents
   match problem {
@@ -173,7 +175,7 @@ pub spec fn is_mistake_in(problem: Problem, history: History) -> Bool {
         and is_overlong(history.policy, year)
         and every earlier in 0..year { not is_overlong(history.policy, earlier) }
     }
-    :unknown_accident(_) | :nobody_to_pay(_) | :payments_differ(_, _) => false
+    :unknown_accident(_) | :nobody_to_pay(_) | :payments_differ(_, _) | :nobody_to_renew(_) => false
   }
 }
 

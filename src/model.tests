@@ -8,7 +8,7 @@ import ./history { Deposit, History, Payment }
 import ./ladder { Rung }
 import ./members { Member }
 import ./money { Money, Percent, Price }
-import ./outlook { ComingYear, Outlook }
+import ./outlook { ComingYear }
 import ./policy { Policy, Protection, Renewal }
 import ./report { render, render_outlook }
 import ./surcharges { Bill }
@@ -41,11 +41,13 @@ data Terms {
 data Crash { year: PolicyYear, day: DayOfYear, driver: Who, was_at_fault: Bool, is_at_fault: Bool }
 
 // A founder hands the car over to an heir, and the heir to a second one. Three others come and go.
+// The second heir may leave as the listed years end.
 data World {
   landing_steps: [Few; 4],
   first_rung: Few,
   terms: [Terms; 6],
   handovers: [When; 2],
+  has_last_heir_left: Bool,
   others: [Stay; 3],
   is_listed_backward: Bool,
   crashes: List<Crash>,
@@ -76,10 +78,11 @@ fn World.crash_day(self, crash: Crash) -> Int { @day_of(When { year: crash.year,
 // Each member's days, in the order that the members are listed.
 fn World.spans(self) -> List<Span> {
   handovers = @handovers.map(when => @day_of(when)).sorted()
+  last_day = max(handovers[1] + 1, @start_of(6) - 1)
   var spans: List<Span> = [
     Span { first: min(0, handovers[0] - 1), last: handovers[0] - 1 },
     Span { first: handovers[0], last: handovers[1] },
-    Span { first: handovers[1] + 1, last: none },
+    Span { first: handovers[1] + 1, last: if @has_last_heir_left { last_day } else { none } },
   ]
 
   for stay in @others {
@@ -381,22 +384,37 @@ fn expect_same_as_model(drawn: World) {
     expect account.adjustment.units == ordinary[who] + after.charged_to(who) - payments[who]
   }
 
-  estimated = estimate(world.history(payments), decisions, world.assumptions())
-  expect estimated.settlement == settlement
-  expect_same_outlook(
-    world,
-    estimated.outlook,
-    settlement.accounts.map(account => account.adjustment),
-  )
+  expect_same_estimate(world, payments, settlement.accounts.map(account => account.adjustment))
 }
 
-fn expect_same_outlook(world: World, outlook: Outlook, adjustments: [Money]) {
+// `adjustments` are those with no minimum.
+fn expect_same_estimate(
+  world: World,
+  payments: [Int],
+  adjustments: [Money],
+  minimum: Price? = none,
+) {
   earlier = world.outcome(crash => crash.was_at_fault)
   revised = world.outcome(crash => crash.is_at_fault)
   ordinary = world.outcome(_ => false)
   included = [6, 7, 8, 9, 10, 11].filter(year => {
     earlier.rungs[year] < ordinary.rungs[year] or revised.rungs[year] < ordinary.rungs[year]
   })
+
+  history = world.history(payments)
+  if not included.is_empty() and roll_on(world.spans(), world.start_of(6)).is_empty() {
+    expect estimate(
+      history,
+      world.decisions(),
+      world.assumptions(),
+      minimum,
+    ) fails :nobody_to_renew(day) and day == date(world.start_of(6))
+    return
+  }
+
+  Estimate { settlement, outlook } =
+    estimate(history, world.decisions(), world.assumptions(), minimum)
+  expect settlement == settle(history, world.decisions(), minimum)
 
   before = earlier.only(included)
   after = revised.only(included)
@@ -444,12 +462,16 @@ fn expect_same_sums_left(drawn: World, short_by: [Int], minimum: Int) {
   adjustments = if is_balanced { trimmed } else { owed }
   waiting = [0, 1, 2, 3, 4, 5].filter(who => adjustments[who] != owed[who])
 
-  Estimate { settlement, outlook } =
-    estimate(world.history(payments), world.decisions(), world.assumptions(), Price.units(minimum))
+  settlement = settle(world.history(payments), world.decisions(), Price.units(minimum))
   expect settlement.accounts.map(account => account.adjustment.units) == adjustments
   expect settlement.carried
     == waiting.map(who => Carried { member: names[who], amount: Money.units(owed[who]) })
-  expect_same_outlook(world, outlook, owed.map(amount => Money.units(amount)))
+  expect_same_estimate(
+    world,
+    payments,
+    owed.map(amount => Money.units(amount)),
+    Price.units(minimum),
+  )
 }
 
 test "a generated minimum matches the model" (
@@ -470,6 +492,7 @@ fn small_world(covers: [Cover?], take crashes: List<Crash>) -> World {
     first_rung: 2,
     terms,
     handovers: [on(27), on(44)],
+    has_last_heir_left: false,
     others: [
       Stay { ends: [on(0), on(24)], has_left: true },
       Stay { ends: [on(15), on(15)], has_left: false },
@@ -526,6 +549,13 @@ test "every placing of two changes of discounts matches the model" {
   var world = small_world([], three_crashes(9, each(19, 39), 59))
   world.terms[each(0..6)].new_rates = [0, 1000, 1000, 4550, 5000]
   world.terms[each(0..6)].new_rates = [500, 2500, 5000, 7500, 10_000]
+  expect_same_as_model(world)
+}
+
+test "every stay around the next renewal matches the model, once the last heir has left" {
+  var world = small_world([], if each(true, false) { three_crashes(9, 19, 59) } else { [] })
+  world.has_last_heir_left = true
+  world.others[1] = Stay { ends: [on(each(59, 60, 61)), on(each(59, 60, 61))], has_left: true }
   expect_same_as_model(world)
 }
 

@@ -6,6 +6,7 @@ import ./coming {
   coming_total_cents, has_room_for, is_behind, is_coming_bill, replay_coming, years_behind,
 }
 import ./history { History, Problem, cents_held, fits_in_64_bits, names_one_member, turnover_cents }
+import ./members { is_member_on }
 import ./money { Money, Price }
 import ./policy { Policy }
 import ./settlement {
@@ -38,15 +39,26 @@ pub fn estimate(history: History, decisions: Decisions, assumptions: Assumptions
   spec ordered = in_date_order(history.accidents)
   spec decided = redecide(ordered, decisions)
   spec included = max(years_behind(history.policy, ordered), years_behind(history.policy, decided))
+  spec is_for_nobody = included > 0 and not has_member_to_renew(history)
 
   claim never panics
   claim terminates
 
-  // A sound history is refused only if the included renewals make it too large to add up.
-  claim succeeds == (is_sound(history, decisions) and has_room_for(history, assumptions, included))
+  // A sound history is refused only if there's nobody to take up the included renewals, or if they
+  // make it too large to add up.
+  claim succeeds
+    == (is_sound(history, decisions)
+      and not is_for_nobody
+      and has_room_for(history, assumptions, included))
   claim if fails problem {
     is_problem_with(problem, history, decisions)
+      or (problem is :nobody_to_renew(day) and day == history.policy.next_renewal and is_for_nobody)
       or (problem is :too_much_money and not has_room_for(history, assumptions, included))
+  }
+
+  // Nobody has a rise to come on a car that nobody has.
+  claim if succeeds and not has_member_to_renew(history) {
+    every closing in result.outlook.accounts { closing.to_come == 0 }
   }
 
   // No estimate changes anyone's adjustment, or anything else in the settlement.
@@ -126,6 +138,12 @@ pub fn estimate(history: History, decisions: Decisions, assumptions: Assumptions
   prove accounts.sum(closing => closing.to_come.units)
     == history.members.sum(member => cents_surcharged(after.surcharges, member.name))
   Estimate { settlement, outlook: Outlook { before, after, years, accounts } }
+}
+
+spec fn has_member_to_renew(history: History) -> Bool {
+  any member in history.members {
+    is_member_on(member, history.policy.next_renewal.day_number())
+  }
 }
 
 pub spec fn bases_of(years: [ComingYear]) -> [Price] { years.map(year => year.base_premium) }
