@@ -47,6 +47,7 @@
 - An amount with a fraction of a cent is refused, and so is a history whose amounts together don't fit in 64 bits of cents. Deposits count toward that, whichever way they went. In an estimate, so do the base premiums and fees of the included coming renewals, and of no others.
 - Only the total of a member's deposits has to be zero or more, so their order doesn't matter. If several members are below zero, the one who's listed first is named.
 - A coming renewal is included for its lower rung, even if that rung has the same discount and so nothing rises.
+- If nobody is a member on `next_renewal`, an estimate that would include a renewal is refused, even if nothing rises or someone joins later. One that includes none is still given.
 - Claims in the last listed year move the first coming rung as any year's do, protection included.
 - Each coming base premium grows from the rounded one before it, to the nearest cent, with a half going up.
 - `--growth`, `--next-base` and `--minimum` are read by value, as amounts in a history are, so 2.500 counts as 2.5. A next base or a minimum that by itself doesn't fit in 64 bits of cents is a bad value, and exits with 2.

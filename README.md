@@ -35,7 +35,7 @@ Ann has left, and gets back the rise that she paid. So does Bo, since the car wo
 
 A line below the accidents explains each surcharge that changed though its accident was at fault both before and after.
 
-`--cleared ID` and `--at-fault ID` give the insurer's new decisions, and can be repeated. `--json` adds each member's share and each accident's rise at every renewal. With no file, it reads standard input. It exits with 1 if the history can't be settled, 2 for a wrong option or an unreadable file, and 3 if output was lost.
+`--cleared ID` and `--at-fault ID` give the insurer's new decisions, and can be repeated. `--json` adds each member's share and each accident's rise at every renewal. With no file, it reads standard input. It exits with 1 if the history can't be settled or the estimate is refused, 2 for a wrong option or an unreadable file, and 3 if output was lost.
 
 ## Tiny sums
 Nobody makes a transfer for 0.17. With `--minimum AMOUNT`, an adjustment that's smaller than the minimum, to pay or to get, is left for next time. A sum of exactly the minimum is settled. If the demo's neighbors had paid round figures, `--minimum 1` would end the report with:
@@ -83,6 +83,8 @@ An accident keeps the premium up for years, and only listed renewals count towar
 - Their **to close** is their adjustment with no minimum, plus what's to come, less their deposits.
 
 Each coming renewal has the last listed fees and discounts, and the previous base premium raised by `--growth PERCENT`. That's from 0 to 100 with two decimals at most, and is 0 if not given. `--next-base AMOUNT` gives the first coming base premium outright, as from the insurer's quote, and growth then starts with the second. Both need `--outlook`.
+
+If nobody is a member on `next_renewal`, an estimate that would include a coming renewal is refused. If others are taking the car over, list the newcomers. If it's given up, settle without `--outlook`, and return the deposits.
 
 With `--json`, the estimate is one more field, `outlook`. It has `before` and `after` for the coming renewals alone, `years` and `accounts`.
 
@@ -182,7 +184,7 @@ For any two settlements with no minimum ([proved.stet](proved.stet)):
 - New discounts never change a premium, share or rise at an earlier renewal.
 
 For every estimate:
-- `estimate` ends, and never overflows or panics. It refuses just the histories that `settle` does, and those whose amounts no longer fit once the included coming renewals are counted. A refusal names a problem that's really there.
+- `estimate` ends, and never overflows or panics. It refuses just the histories that `settle` does, those with a coming renewal to include but no member on `next_renewal`, and those whose amounts no longer fit once the included coming renewals are counted. A refusal names a problem that's really there.
 - Its settlement is exactly the one that `settle` gives with the same minimum.
 - It includes just the coming renewals at which the car is on a lower rung than with no accidents, under either set of decisions. Each has the year, base premium and fees described above, lands on the rung that the ladder's rules give, and is priced at that rung by the last listed discounts.
 - A coming rise is what the accident adds on top of those before it. None is negative, and a cleared accident has nothing to come.
@@ -192,7 +194,7 @@ For every estimate:
 ## What's only tested or checked
 These are only tested: who gets a stretch's odd cents, which problem is named when there are several, that what's left turns up in the next settlement, the wording of refusals, reading the JSON and the options, printing the report, the estimate and the JSON, which surcharges they explain, and the exit codes.
 
-The tests include a day-by-day model. Its drawn histories have six years of 1 to 600 days, odd cents, protection and discounts that change at renewals, and six members with two full handovers. A drawn year of more than 550 days must be refused, and is then shortened. A drawn driver who wasn't a member must be refused, and is then replaced by one who was. The model goes on for six coming years, with drawn deposits, growth and next base premium. It also leaves small sums, with a drawn minimum and payments that are a few cents off. There's also a run of the built command with 100 renewals, 500 members, 1,000 accidents and 100,000 payments, and another with 100,000 deposits and 999 coming renewals as well. A separate project adds the library and runs the example above.
+The tests include a day-by-day model. Its drawn histories have six years of 1 to 600 days, odd cents, protection and discounts that change at renewals, and six members with two full handovers. A drawn year of more than 550 days must be refused, and is then shortened. A drawn driver who wasn't a member must be refused, and is then replaced by one who was. The model goes on for six coming years, with drawn deposits, growth and next base premium, and sometimes with no member left. It also leaves small sums, with a drawn minimum and payments that are a few cents off. There's also a run of the built command with 100 renewals, 500 members, 1,000 accidents and 100,000 payments, and another with 100,000 deposits and 999 coming renewals as well. A separate project adds the library and runs the example above.
 
 The rules in the history's types are checked at run time, as each value is read or built, and the proofs rely on them. They include that the ladder rises, that new discounts rise and have one for each rung, that the renewals are in order, and that a member leaves after joining.
 

@@ -114,6 +114,11 @@ pub fn estimate(history: History, decisions: Decisions, assumptions: Assumptions
   earlier = in_date_order(history.accidents)
   revised = redecide(earlier, decisions)
   count = max(years_behind(policy, earlier), years_behind(policy, revised))
+  next_day = policy.next_renewal.day_number()
+  if count > 0 and not history.members.any(member => member.is_present(next_day)) {
+    fail :nobody_to_renew(policy.next_renewal)
+  }
+
   bases = base_premiums(history, assumptions, count)
 
   years = coming_years(policy, bases)
