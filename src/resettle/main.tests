@@ -473,9 +473,9 @@ test "with no sum below the minimum, nothing is left" {
   })
 }
 
-// Leaving Ann's and Bo's would have Cy collect 0.34 that nobody pays.
-test "if the sums below the minimum don't cancel out, nothing is left" {
-  option = each("--minimum 0.18", "--minimum 0.34")
+// Cy would have to carry 0.34, which isn't smaller than the minimum.
+test "if the small sums come to the minimum or more, nothing is left" {
+  option = each("--minimum 0.18", "--minimum 0.20", "--minimum 0.34")
   with_tool(() => expect_nothing_left(round_payments(), option))
 }
 
@@ -493,6 +493,46 @@ test "a refund is paid out while small sums are left" {
       The insurer refunds 500.00.
 
       """)
+  })
+}
+
+test "the member with the largest adjustment carries the difference" {
+  with_tool(() => {
+    report = run_command("--cleared car-park --minimum 1", input: round_payments()).stdout
+    expect report.ends_with("""
+      Member  Ordinary  Surcharge     Paid  To settle
+      Ann       529.17     610.00  1139.00  nothing
+      Bo       1039.17       0.00  1539.00  gets 500.00
+      Cy        601.66       0.00   602.00  nothing
+
+      Ann still owes 0.17, which is left for next time.
+      Bo still owes 0.17, which is left for next time.
+      Cy is still owed 0.34, which is left for next time.
+
+      The insurer refunds 500.00.
+
+      """)
+  })
+}
+
+test "a former member can carry the difference, and the other large sums stay as they were" {
+  options = "--cleared roundabout --minimum 1"
+  with_tool(() => {
+    printed = compact_json(round_payments(), options)
+    expect json.decode<Settlement>(printed).accounts.map(account => account.adjustment)
+      == [-610.17, -499.83, 0]
+    expect printed.ends_with(
+      `"carried":[{"member":"Ann","amount":0.34},{"member":"Cy","amount":-0.34}]}`
+    )
+  })
+}
+
+test "if even the largest adjustment is below the minimum, nothing is left" {
+  with_tool(() => {
+    printed = compact_json(round_payments(), "--cleared roundabout --minimum 1000")
+    expect json.decode<Settlement>(printed).accounts.map(account => account.adjustment)
+      == [-609.83, -499.83, -0.34]
+    expect printed.ends_with(`"carried":[]}`)
   })
 }
 
