@@ -72,11 +72,24 @@ pub fn settle(history: History, decisions: Decisions, minimum: Price? = none) ->
   // Without one, all that's proved in src/settlement.stet holds here too.
   claim if succeeds and minimum is none { result == in_full }
 
-  // With one, just the small adjustments are left, and nothing else changes.
+  // With one, the small adjustments are left, the largest carries their total, and nothing else
+  // changes.
   claim if succeeds { is_left_from(result, in_full, minimum) }
 
   // Whatever is left, the neighbors' adjustments add up exactly to the insurer's.
   claim if succeeds { cents_adjusted(result) == result.insurer_adjustment.units }
+
+  // No minimum makes someone pay who otherwise wouldn't.
+  claim if succeeds {
+    every at, account in result.accounts {
+      if account.adjustment > 0 { in_full.accounts[at].adjustment > 0 }
+    }
+  }
+
+  // Every sum that's left for next time is smaller than the minimum.
+  claim if succeeds and minimum is some(least) and result.carried is some(carried) {
+    every left in carried { 0 < max(left.amount.units, -left.amount.units) < least.units }
+  }
 
   // Nothing is forgiven.
   claim if succeeds {

@@ -1,37 +1,51 @@
 // Leaves the adjustments that are too small to be worth a transfer for the next settlement.
 import ./money { Money, Price }
-import ./settlement { Account, Carried, Settlement }
-
-// An adjustment is left if it's smaller than the minimum, and all such adjustments cancel out.
-pub spec fn is_left(account: Account, accounts: [Account], minimum: Price) -> Bool {
-  is_small(account, minimum)
-    and accounts.sum(other => if is_small(other, minimum) { other.adjustment.units } else { 0 })
-      == 0
-}
+import ./settlement { Account, Carried, Settlement, cents_to_move }
 
 spec fn is_small(account: Account, minimum: Price) -> Bool {
-  0 < max(account.adjustment.units, -account.adjustment.units) < minimum.units
+  cents_to_move(account) < minimum.units
 }
 
-// Those adjustments become zero and are listed in order, and nothing else differs from `in_full`.
+// It's the largest adjustment, to pay or to get, and the first listed in a tie.
+spec fn is_first_largest(accounts: [Account], at: Int) -> Bool {
+  require 0 <= at < accounts.size
+
+  every other, account in accounts {
+    cents_to_move(account) < cents_to_move(accounts[at])
+      or (cents_to_move(account) == cents_to_move(accounts[at]) and at <= other)
+  }
+}
+
+// What's left of one member's adjustment. The small ones are left whole, and the largest carries
+// their total. But if that total isn't zero, it has to be small, and the largest mustn't be.
+spec fn cents_to_leave(accounts: [Account], minimum: Price, at: Int) -> Int {
+  require 0 <= at < accounts.size
+
+  total =
+    accounts.sum(account => if is_small(account, minimum) { account.adjustment.units } else { 0 })
+  can_be_carried = -minimum.units < total < minimum.units
+    and any account in accounts { not is_small(account, minimum) }
+  if total != 0 and not can_be_carried { return 0 }
+  if is_small(accounts[at], minimum) { return accounts[at].adjustment.units }
+  if is_first_largest(accounts, at) { -total } else { 0 }
+}
+
+// Those amounts come off the adjustments and are listed in order, and nothing else differs from
+// `in_full`.
 pub spec fn is_left_from(settled: Settlement, in_full: Settlement, minimum: Price?) -> Bool {
   least = minimum else return settled == in_full
   accounts = in_full.accounts
+  leaving = range_list(0, accounts.size).filter(at => cents_to_leave(accounts, least, at) != 0)
   settled == Settlement { ..in_full, accounts: settled.accounts, carried: settled.carried }
     and settled.accounts.size == accounts.size
-    and every at, account in accounts {
-      settled.accounts[at]
-        == if is_left(account, accounts, least) {
-          Account { ..account, adjustment: 0 }
-        } else {
-          account
-        }
+    and every at, account in settled.accounts {
+      account == Account { ..accounts[at], adjustment: account.adjustment }
+        and account.adjustment.units
+          == accounts[at].adjustment.units - cents_to_leave(accounts, least, at)
     }
     and settled.carried is some(carried)
-    and carried
-      == accounts
-        .filter(account => is_left(account, accounts, least))
-        .map(account => Carried { member: account.member, amount: account.adjustment })
+    and carried.map(left => (left.member, left.amount.units))
+      == leaving.map(at => (accounts[at].member, cents_to_leave(accounts, least, at)))
 }
 
 pub spec fn cents_adjusted(settled: Settlement) -> Int {

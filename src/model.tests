@@ -457,15 +457,21 @@ fn expect_same_sums_left(drawn: World, short_by: [Int], minimum: Int) {
   others_paid = List.filled_by(5, other => costs[other + 1] - short_by[other])
   payments = [before.premiums.sum() - others_paid.sum()] + others_paid
   owed = List.filled_by(6, who => costs[who] - payments[who])
-  trimmed = owed.map(amount => if amount.abs() < minimum { 0 } else { amount })
-  is_balanced = trimmed.sum() == after.premiums.sum() - before.premiums.sum()
-  adjustments = if is_balanced { trimmed } else { owed }
+  var trimmed = owed.map(amount => if amount.abs() < minimum { 0 } else { amount })
+  difference = after.premiums.sum() - before.premiums.sum() - trimmed.sum()
+  carrier = [0, 1, 2, 3, 4, 5].sorted_by(who => (-owed[who].abs(), who))[0]
+  trimmed[carrier] += difference
+  is_refused = difference != 0 and (owed[carrier].abs() < minimum or difference.abs() >= minimum)
+  adjustments = if is_refused { owed } else { trimmed }
   waiting = [0, 1, 2, 3, 4, 5].filter(who => adjustments[who] != owed[who])
 
   settlement = settle(world.history(payments), world.decisions(), Price.units(minimum))
   expect settlement.accounts.map(account => account.adjustment.units) == adjustments
-  expect settlement.carried
-    == waiting.map(who => Carried { member: names[who], amount: Money.units(owed[who]) })
+  expect settlement.carried == waiting.map(who => Carried {
+    member: names[who],
+    amount: Money.units(owed[who] - adjustments[who]),
+  })
+
   expect_same_estimate(
     world,
     payments,

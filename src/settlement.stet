@@ -310,10 +310,15 @@ pub spec fn is_account_for(
       == account.ordinary.units + account.surcharge_after.units
 }
 
+// An adjustment's size, whether it's to pay or to get.
+pub spec fn cents_to_move(account: Account) -> Int {
+  max(account.adjustment.units, -account.adjustment.units)
+}
+
 // Either way, the adjustment is no more than all the premiums and payments. So there's room to add
 // deposits and coming rises to it.
 pub spec fn is_within_turnover(account: Account, history: History) -> Bool {
-  max(account.adjustment.units, -account.adjustment.units) <= cents_to_settle(history)
+  cents_to_move(account) <= cents_to_settle(history)
 }
 
 fn account_for(history: History, at: Size, years: [Year], before: Bill, after: Bill) -> Account {
