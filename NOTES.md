@@ -1,7 +1,7 @@
 # Notes
 
 ## Open questions
-- **What should `--minimum` do when the small sums don't cancel out?** Leaving them all would break rule 3. If Ann and Bo each owe 0.17 and Cy is owed 0.34, a minimum of 0.20 would have Cy collect 0.34 that nobody pays, and the next history would be refused, since its payments wouldn't add up to the premiums. So for now nothing is left in that case, and everyone settles in full. To leave more, someone has to cover the difference, such as a member with a large adjustment, or a kitty. Who should?
+None.
 
 ## Rules that must always hold
 1. Each renewal lands on exactly one rung of the discount ladder.
@@ -16,9 +16,10 @@
 10. The estimate comes true. If the coming renewals arrive as assumed and are listed, each accident's surcharge grows by exactly what was to come, and later claim-free renewals add nothing to it.
 11. No estimate or deposit changes anyone's adjustment.
 12. The members' amounts to come add up exactly to the coming premiums less their ordinary part. None is negative, and a cleared accident has nothing to come.
-13. Nothing is forgiven. A member's adjustment, plus what's left for next time, is exactly their adjustment with no minimum.
+13. Nothing is forgiven, whoever carries the difference. A member's adjustment, plus what's left for next time, is exactly their adjustment with no minimum.
 14. No minimum changes what anyone pays or gets to close.
 15. New discounts never change a premium, share or rise at an earlier renewal.
+16. No minimum makes someone pay who otherwise wouldn't, and every sum left for next time is smaller than the minimum.
 
 ## Other rules
 - A history is refused if an accident's driver wasn't a member on its date, whatever its fault. The day of joining counts, and the day in `left` doesn't.
@@ -53,6 +54,7 @@
 - `--growth`, `--next-base` and `--minimum` are read by value, as amounts in a history are, so 2.500 counts as 2.5. A next base or a minimum that by itself doesn't fit in 64 bits of cents is a bad value, and exits with 2.
 - A coming renewal's year is only a label, and can be past 9999.
 - The estimate has a "will cost" line for each accident that's at fault both before and after, and whose amount to come changed.
-- Adjustments that are smaller than the minimum are left for next time only if together they come to exactly zero. Otherwise none is left, even if some of them would cancel out, and the report is the one with no minimum.
+- The member who carries the small sums' difference can be a former one. Their adjustment is settled even if the difference takes it below the minimum.
+- If the difference can't be carried, no small sum is left, even if some of them would cancel out.
 - A member with nothing to settle has nothing left for next time, and gets no line for it.
 - What a member owes, as in rule 9, includes what's left for next time.

@@ -51,7 +51,9 @@ Nobody makes a transfer for 0.17. With `--minimum AMOUNT`, an adjustment that's 
 
     The insurer's total doesn't change.
 
-**The small sums are left only if they cancel out,** since the neighbors' adjustments must add up exactly to the insurer's. Otherwise nothing is left, and the report is the one with no minimum. With `--minimum 0.20` above, leaving Ann's and Bo's would have Cy collect 0.34 that nobody pays, so all three settle.
+The neighbors' adjustments must add up exactly to the insurer's. So **if the small sums don't cancel out, one member carries the difference.** That's the one with the largest adjustment, to pay or to get, and the first listed in a tie. The small sums' total is added to that adjustment, and its opposite is left for next time. With `--cleared car-park` above, Bo gets 500.00 in place of 499.83, and still owes 0.17.
+
+If that adjustment is itself smaller than the minimum, or the total, either way, is the minimum or more, nothing is left, and the report is the one with no minimum. With `--minimum 0.20` above, Cy would have to carry 0.34, so all three settle.
 
 What's left isn't forgiven, and there's nothing to record. It wasn't paid, so it turns up again in the next settlement. Closing has no next time, so a minimum changes nothing in the estimate.
 

@@ -55,7 +55,9 @@ pub type Percent = money.Percent
 
 // Says what each member pays or gets back under the insurer's new decisions. Years and accounts are
 // in the history's order, and surcharges are in date order. Adjustments that are smaller than
-// `minimum` are left for next time, in `carried`, provided that they cancel out.
+// `minimum` are left for next time, in `carried`. If they don't cancel out, the member with the
+// largest adjustment carries the difference, unless that adjustment is smaller than the minimum or
+// the difference isn't. Then nothing is left.
 pub fn settle(history: History, decisions: Decisions, minimum: Price? = none) -> Settlement
     fails Problem {
   spec in_full = settlement.settle(history, decisions)

@@ -57,32 +57,47 @@ pub spec fn cents_left(settled: Settlement, name: Str) -> Int {
   carried.sum(left => if left.member == name { left.amount.units } else { 0 })
 }
 
-// `in_full` is a settlement with no minimum. The neighbors' adjustments must still add up to the
-// insurer's, so the small ones are left only if they cancel out. Otherwise none is.
+// `in_full` is a settlement with no minimum.
 pub fn leave_small_sums(take in_full: Settlement, minimum: Price?) -> Settlement {
+  proved require in_full.accounts.sum(account => cents_to_move(account)) < 1 << 63
   claim never panics
   claim terminates
   claim is_left_from(result, old in_full, minimum)
   claim cents_adjusted(result) == cents_adjusted(old in_full)
 
   least = minimum else return in_full
-  net = in_full.accounts.sum(account => i128(small_part(account.adjustment, least).units))
-  if net != 0 { return Settlement { ..in_full, carried: List<Carried>() } }
-
+  amounts = amounts_to_leave(in_full.accounts, least)
   var settled = in_full, carried = List<Carried>()
-  for edit account in settled.accounts {
-    amount = small_part(account.adjustment, least)
+  for at, amount in amounts {
     if amount == 0 { continue }
 
-    carried.push(Carried { member: account.member, amount })
-    account.adjustment = 0
+    carried.push(Carried { member: settled.accounts[at].member, amount })
+    settled.accounts[at].adjustment -= amount
   }
 
-  // The adjustments have lost just their small parts, which come to zero.
-  prove settled.accounts.sum(account => account.adjustment.units) == (old in_full).accounts.sum(
-    account => account.adjustment.units - small_part(account.adjustment, least).units
-  )
   Settlement { ..settled, carried }
+}
+
+// Returns what's left of each member's adjustment. The neighbors' adjustments must still add up to
+// the insurer's, so these come to zero: the member with the largest carries any difference.
+fn amounts_to_leave(accounts: [Account], minimum: Price) -> List<Money> {
+  proved require accounts.sum(account => cents_to_move(account)) < 1 << 63
+  claim never panics
+  claim result.size == accounts.size
+  claim every at, amount in result { amount.units == cents_to_leave(accounts, minimum, at) }
+  claim result.sum(amount => amount.units) == 0
+
+  var amounts = accounts.map(account => small_part(account.adjustment, minimum))
+  difference = amounts.sum()
+  if difference == 0 { return amounts }
+
+  carrier = accounts.find_max_by(account => account.adjustment.abs()) else never
+  if accounts[carrier].adjustment.abs() < minimum or difference.abs() >= minimum {
+    return List<Money>.filled(accounts.size, 0)
+  }
+
+  amounts[carrier] = -difference
+  amounts
 }
 
 // Names are unique, so what's listed under a member's name is just what was taken off their

@@ -47,13 +47,34 @@ test "a large sum is settled while small ones are left" {
   expect adjustments(settled) == [-300, 0, 0] and left(settled) == ["Bo -0.17", "Cy 0.17"]
 }
 
-test "small sums that don't cancel out are settled, so that the adjustments still add up" {
+test "the largest adjustment carries the difference, whichever way either of them goes" {
+  settled = settle(short_by(0.17, 0), clearing_ann(), 1)
+  expect adjustments(settled) == [-300, 0, 0] and left(settled) == ["Ann 0.17", "Cy -0.17"]
+
+  last = settle(short_by(299.95, 0.17), clearing_ann(), 1)
+  expect adjustments(last) == [0, 0, -300] and left(last) == ["Ann -0.05", "Bo 0.17", "Cy -0.12"]
+
+  paying = settle(short_by(-5, 5.17), Map(), 1)
+  expect adjustments(paying) == [-5, 5, 0] and left(paying) == ["Bo 0.17", "Cy -0.17"]
+}
+
+test "in a tie, the first listed carries it" {
+  both_get = settle(short_by(150.10, -149.90), clearing_ann(), 1)
+  expect adjustments(both_get) == [-150.10, -149.90, 0]
+    and left(both_get) == ["Ann 0.20", "Cy -0.20"]
+}
+
+test "an adjustment of exactly the minimum can carry it, and is settled even if it's then smaller" {
+  settled = settle(short_by(-100, -250), clearing_ann(), 400)
+  expect adjustments(settled) == [-300, 0, 0]
+  expect left(settled) == ["Ann -100.00", "Bo -250.00", "Cy 350.00"]
+}
+
+test "small sums that nobody can carry are settled, so that the adjustments still add up" {
   (history, decisions, minimum) = each<(History, Decisions, Price)>(
-    (short_by(0.17, 0.17), Map(), 0.18),  // Cy would get 0.34 that nobody pays.
+    (short_by(0.17, 0.17), Map(), 0.18),  // The difference isn't small.
     (short_by(0.17, 0.17), Map(), 0.34),
-    (short_by(0.17, 0), clearing_ann(), 1),    // Part of the refund would go to nobody.
-    (short_by(0, 0), clearing_ann(), 300.01),  // All of it would.
-    (short_by(299.95, 0.17), clearing_ann(), 1),
+    (short_by(0, 0), clearing_ann(), 300.01),  // Every adjustment is.
     (short_by(0.17, -0.17), clearing_ann(), 1000),
   )
   settled = settle(history, decisions, minimum)

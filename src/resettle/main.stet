@@ -16,7 +16,7 @@ data Options {
   history: cli.File?,    // the policy, members, accidents and payments, as JSON
   cleared: List<Text>,   // the insurer now clears the driver of this accident
   at_fault: List<Text>,  // the insurer now finds the driver of this accident at fault
-  minimum: Price?,       // leave smaller sums for next time, if they cancel out
+  minimum: Price?,       // leave smaller sums for next time
   outlook: Bool,         // also estimate the rises still to come
   growth: Percent?,      // the estimate raises the base premium by this much each year
   next_base: Price?,     // the estimate starts from this base premium

@@ -597,7 +597,7 @@ test "--help prints the usage" {
       HISTORY             the policy, members, accidents and payments, as JSON
       --cleared ID        the insurer now clears the driver of this accident (can be repeated)
       --at-fault ID       the insurer now finds the driver of this accident at fault (can be repeated)
-      --minimum AMOUNT    leave smaller sums for next time, if they cancel out
+      --minimum AMOUNT    leave smaller sums for next time
       --outlook           also estimate the rises still to come
       --growth PERCENT    the estimate raises the base premium by this much each year
       --next-base AMOUNT  the estimate starts from this base premium
