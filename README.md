@@ -175,7 +175,8 @@ For every settlement:
 - A surcharge changes only if the decision changed on its own accident or on an earlier one. So the reason that the report gives is true.
 
 For every minimum:
-- If the adjustments that are smaller than the minimum add up to exactly zero, just those are left for next time. Each becomes zero, and `carried` lists those that weren't zero already, in the members' order. If they add up to anything else, no adjustment changes and `carried` is empty. Nothing else in the settlement changes.
+- The adjustments that are smaller than the minimum are left for next time, and their total is added to the largest, or to the first listed in a tie. But if that total isn't zero, and either it isn't smaller than the minimum or the largest adjustment is, no adjustment changes. `carried` lists what came off each adjustment that changed, in the members' order. Nothing else in the settlement changes.
+- No minimum makes someone pay who otherwise wouldn't, and every sum that's left is smaller than the minimum.
 - Nothing is forgiven. A member's adjustment, plus what's left for next time, is exactly their adjustment with no minimum.
 - The outlook, with what each member pays or gets to close, is the same as with no minimum.
 

@@ -38,6 +38,73 @@ proof fn accounts_balance(
     == members.sum(member => cents_paid(history.payments, member.name))
 }
 
+// Whichever way they go, the adjustments together are no more than the premiums and payments.
+proof fn adjustments_fit(
+  accounts: [Account],
+  history: History,
+  years: [Year],
+  before: Bill,
+  after: Bill,
+) {
+  require accounts.size == history.members.size
+  require every at, account in accounts {
+    is_account_for(account, history, at, years, before, after)
+  }
+
+  require are_shared_fairly(years, history.policy, history.members),
+    leaves_room(after, history.policy)
+  require every surcharge in after.surcharges {
+    names_one_member(history.members, surcharge.accident.driver)
+  }
+
+  require every payment in history.payments { names_one_member(history.members, payment.member) }
+  claim accounts.sum(account => cents_to_move(account)) <= cents_to_settle(history)
+
+  members = history.members
+  shares_add_up(years, history.policy, members)
+  surcharges_add_up(after.surcharges, members)
+  moves_add_up(history.payments, members)
+  prove accounts.sum(account => account.ordinary.units)
+    == range_list(0, members.size).sum(at => cents_shared(years, at))
+  prove accounts.sum(account => account.surcharge_after.units)
+    == members.sum(member => cents_surcharged(after.surcharges, member.name))
+  prove accounts.sum(account => cents_moved_by(history.payments, account.member))
+    == members.sum(member => cents_moved_by(history.payments, member.name))
+  prove every at, account in accounts {
+    cents_to_move(account)
+      <= account.ordinary.units
+        + account.surcharge_after.units
+        + cents_moved_by(history.payments, account.member)
+  } by {
+    prove every year in years { (year.shares.get(at)?.units else 0) >= 0 }
+    prove account.ordinary >= 0 and account.surcharge_after >= 0
+    prove account.paid.units <= cents_moved_by(history.payments, account.member)
+    prove -account.paid.units <= cents_moved_by(history.payments, account.member)
+  }
+}
+
+spec fn cents_moved_by(payments: [Payment], name: Str) -> Int {
+  payments.sum(payment => if payment.member == name { cents_moved(payment) } else { 0 })
+}
+
+proof fn moves_add_up(payments: [Payment], members: [Member]) {
+  require every payment in payments { names_one_member(members, payment.member) }
+  claim members.sum(member => cents_moved_by(payments, member.name))
+    == payments.sum(payment => cents_moved(payment))
+
+  prove every payment in payments {
+    cents_assigned(members, payment.member, cents_moved(payment)) == cents_moved(payment)
+  }
+
+  sum_by_rows_or_columns(
+    members,
+    payments,
+    (member, payment) => if payment.member == member.name { cents_moved(payment) } else { 0 },
+    member => cents_moved_by(payments, member.name),
+    payment => cents_moved(payment),
+  )
+}
+
 proof fn shares_add_up(years: [Year], policy: Policy, members: [Member]) {
   require are_shared_fairly(years, policy, members)
   claim range_list(0, members.size).sum(at => cents_shared(years, at)) == total_cents(policy, [])

@@ -1,9 +1,13 @@
 // Leaves the adjustments that are too small to be worth a transfer for the next settlement.
-import ./money { Money, Price }
+import ./money { Money, Price, subtotals_fit }
 import ./settlement { Account, Carried, Settlement, cents_to_move }
 
 spec fn is_small(account: Account, minimum: Price) -> Bool {
   cents_to_move(account) < minimum.units
+}
+
+spec fn small_cents(account: Account, minimum: Price) -> Int {
+  if is_small(account, minimum) { account.adjustment.units } else { 0 }
 }
 
 // It's the largest adjustment, to pay or to get, and the first listed in a tie.
@@ -21,8 +25,7 @@ spec fn is_first_largest(accounts: [Account], at: Int) -> Bool {
 spec fn cents_to_leave(accounts: [Account], minimum: Price, at: Int) -> Int {
   require 0 <= at < accounts.size
 
-  total =
-    accounts.sum(account => if is_small(account, minimum) { account.adjustment.units } else { 0 })
+  total = accounts.sum(account => small_cents(account, minimum))
   can_be_carried = -minimum.units < total < minimum.units
     and any account in accounts { not is_small(account, minimum) }
   if total != 0 and not can_be_carried { return 0 }
@@ -86,9 +89,19 @@ fn amounts_to_leave(accounts: [Account], minimum: Price) -> List<Money> {
   claim result.size == accounts.size
   claim every at, amount in result { amount.units == cents_to_leave(accounts, minimum, at) }
   claim result.sum(amount => amount.units) == 0
+  claim every at, amount in result {
+    -(1 << 63) < accounts[at].adjustment.units - amount.units < 1 << 63
+  }
+
+  prove every account in accounts { cents_to_move(account) < 1 << 63 }
+  proof subtotals_fit(
+    accounts,
+    account => small_part(account.adjustment, minimum).units,
+    cents_to_move,
+  )
 
   var amounts = accounts.map(account => small_part(account.adjustment, minimum))
-  difference = amounts.sum()
+  difference = accounts.sum(account => small_part(account.adjustment, minimum))
   if difference == 0 { return amounts }
 
   carrier = accounts.find_max_by(account => account.adjustment.abs()) else never
@@ -96,8 +109,23 @@ fn amounts_to_leave(accounts: [Account], minimum: Price) -> List<Money> {
     return List<Money>.filled(accounts.size, 0)
   }
 
+  proof carrying_fits(accounts, minimum, carrier)
   amounts[carrier] = -difference
   amounts
+}
+
+// The carrier's adjustment isn't one of the small ones, so none is counted twice.
+proof fn carrying_fits(accounts: [Account], minimum: Price, carrier: Int) {
+  require 0 <= carrier < accounts.size, not is_small(accounts[carrier], minimum)
+
+  spec total = accounts.sum(account => small_cents(account, minimum))
+  claim cents_to_move(accounts[carrier]) + max(total, -total)
+    <= accounts.sum(account => cents_to_move(account))
+
+  prove cents_to_move(accounts[carrier])
+    <= accounts.sum(account => cents_to_move(account) - small_cents(account, minimum))
+  prove cents_to_move(accounts[carrier])
+    <= accounts.sum(account => cents_to_move(account) + small_cents(account, minimum))
 }
 
 // Names are unique, so what's listed under a member's name is just what was taken off their
@@ -119,8 +147,20 @@ pub proof fn nothing_is_forgiven(
   claim settled.accounts[at].adjustment.units + cents_left(settled, name)
     == accounts[at].adjustment.units
 
-  if minimum is not none {
+  if minimum is some(least) and settled.carried is some(carried) {
     prove every other, account in accounts { other == at or account.member != name }
+
+    leaving = range_list(0, accounts.size).filter(who => cents_to_leave(accounts, least, who) != 0)
+    prove carried.size == leaving.size
+    prove every index, left in carried {
+      left.member == accounts[leaving[index]].member
+        and left.amount.units == cents_to_leave(accounts, least, leaving[index])
+    }
+
+    prove cents_left(settled, name)
+      == leaving.sum(who => if who == at { cents_to_leave(accounts, least, at) } else { 0 })
+    prove cents_left(settled, name) == range_list(0, accounts.size)
+      .sum(who => if who == at { cents_to_leave(accounts, least, at) } else { 0 })
   }
 }
 

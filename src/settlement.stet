@@ -148,6 +148,11 @@ pub fn settle(history: History, decisions: Decisions) -> Settlement fails Proble
     every account in result.accounts { is_within_turnover(account, history) }
   }
 
+  // A minimum relies on this one when it adds some adjustments to another.
+  claim if succeeds {
+    result.accounts.sum(account => cents_to_move(account)) < 1 << 63
+  }
+
   // The neighbors' adjustments add up exactly to the insurer's.
   claim if succeeds {
     result.insurer_adjustment.units
@@ -198,6 +203,7 @@ pub fn settle(history: History, decisions: Decisions) -> Settlement fails Proble
   }
 
   proof accounts_balance(accounts, history, years, before, after)
+  proof adjustments_fit(accounts, history, years, before, after)
   Settlement { before, after, years, accounts, insurer_adjustment: after.total - before.total }
 }
 
