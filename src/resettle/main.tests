@@ -188,6 +188,14 @@ test "deposits below zero, or for a stranger, are refused" {
   })
 }
 
+test "deposits that are too large to add up are named" {
+  history = with_deposits([("Ann", "90000000000000000"), ("Ann", "-90000000000000000")])
+  with_tool(() => {
+    expect run_command("", input: history)
+      == refused_with("the premiums, fees, payments and deposits are too large to add up")
+  })
+}
+
 test "--outlook prints the report, a blank line and the estimate" {
   estimated = """
     An estimate of what's still to come, with no more claims:
@@ -576,6 +584,21 @@ test "a bad minimum exits with 2" {
     outcome = run_command("street.json --minimum {value}")
     expect outcome.exit_code == 2 and outcome.stdout == ""
     expect outcome.stderr.lines()[0].contains("--minimum")
+  })
+}
+
+fn usage_error(message: Str) -> CommandResult {
+  CommandResult { exit_code: 2, stderr: "resettle: {message} (see --help)\n" }
+}
+
+const amounts = "from 0 to 92233720368547758.07, in whole cents"
+
+test "an amount that's too large is told the largest that's allowed" {
+  option = each("--minimum", "--next-base")
+  with_tool(() => {
+    expect run_command("street.json --minimum 92233720368547758.07").exit_code == 0
+    expect run_command("street.json --outlook {option} 92233720368547758.08")
+      == usage_error("{option} has to be {amounts}")
   })
 }
 
