@@ -602,6 +602,42 @@ test "an amount that's too large is told the largest that's allowed" {
   })
 }
 
+test "a number that's refused is given the true reason, for every option that takes one" {
+  (option, range) =
+    each(("--minimum", amounts), ("--next-base", amounts), ("--growth", "from 0 to 100"))
+  given = "street.json --outlook {option}" + each(" ", "=")
+  with_tool(() => {
+    for value in [
+      "92233720368547759",
+      "-92233720368547758.09",
+      "1e17",
+      "1.234e999",
+      "9".repeat(400),
+    ] {
+      expect run_command("{given}{value} --json") == usage_error("{option} has to be {range}")
+    }
+
+    for value in ["0.005", "1e-3", "90000000000000000.001", "abc"] {
+      expect run_command("{given}{value} --json")
+        == usage_error("{option} has to be a number with at most 2 decimal places")
+    }
+  })
+}
+
+test "whatever kind of money is too large to add up, the refusal names that kind" {
+  huge = "92233720368547758.07"
+  (history, kind) = each<(Text, Text)>(
+    (street.replace(`"base_premium": 1000`, `"base_premium": ` + huge), "premiums"),
+    (street.replace(`"fees": 40`, `"fees": ` + huge), "fees"),
+    (street.replace("601.66", huge), "payments"),
+    (with_deposits([("Ann", huge)]), "deposits"),
+  )
+  with_tool(() => {
+    message = run_command("", input: history).stderr
+    expect message.contains(kind) and message.ends_with("are too large to add up\n")
+  })
+}
+
 test "a mistake on the command line is named" {
   with_tool(() => {
     expect run_command("street.json --cleared dent")
