@@ -51,7 +51,7 @@ None.
 - If nobody is a member on `next_renewal`, an estimate that would include a renewal is refused, even if nothing rises or someone joins later. One that includes none is still given.
 - Claims in the last listed year move the first coming rung as any year's do, protection included.
 - Each coming base premium grows from the rounded one before it, to the nearest cent, with a half going up.
-- `--growth`, `--next-base` and `--minimum` are read by value, as amounts in a history are, so 2.500 counts as 2.5. A next base or a minimum that by itself doesn't fit in 64 bits of cents is a bad value, and exits with 2.
+- `--growth`, `--next-base` and `--minimum` are read by value, as amounts in a history are, so 2.500 counts as 2.5. A next base or a minimum that by itself doesn't fit in 64 bits of cents is a bad value. It exits with 2, and the message gives the range that's allowed, as it does for a growth that large.
 - A coming renewal's year is only a label, and can be past 9999.
 - The estimate has a "will cost" line for each accident that's at fault both before and after, and whose amount to come changed.
 - The member who carries the small sums' difference can be a former one. Their adjustment is settled even if the difference takes it below the minimum.

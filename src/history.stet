@@ -51,7 +51,7 @@ Problem is Shown {
       :driver_not_member(name, day, id) => {
         "\"{name}\" wasn't a member on {day}, the day of accident \"{id}\""
       }
-      :too_much_money => "the premiums, fees and payments are too large to add up"
+      :too_much_money => "the premiums, fees, payments and deposits are too large to add up"
       :unknown_accident(id) => "no accident has the id \"{id}\""
       :nobody_to_pay(day) => "the car was insured on {day}, but had no members"
       :payments_differ(paid, premiums) => {

@@ -5,8 +5,8 @@ import format { Flat }
 import io
 import json { Json }
 import resettle {
-  Assumptions, Decisions, Estimate, History, Outlook, Percent, Price, Settlement, estimate, render,
-  render_outlook, settle,
+  Assumptions, Decisions, Estimate, History, Money, Outlook, Percent, Price, Settlement, estimate,
+  render, render_outlook, settle,
 }
 import system
 
@@ -35,6 +35,29 @@ Options is cli.Cli {
   growth as "--growth PERCENT"
   next_base as "--next-base AMOUNT"
   as_json as "--json"
+}
+
+const largest_amount = Money.units(Int.max_value())
+
+// std/cli blames the decimal places for any number that it can't read, even one that's too large.
+fn with_true_reason(take error: cli.Error) -> cli.Error {
+  position = error.position else return error
+  (argument, joined_value) = "{Env.args()[position]}".cut('=')
+  if error.reason is not :invalid or not is_too_large(joined_value else argument) { return error }
+
+  if error.name.unquoted() == "--growth" {
+    return cli.invalid("resettle", "--growth has to be from 0 to 100")
+  }
+
+  cli.invalid("resettle", "{error.name} has to be from 0 to {largest_amount}, in whole cents")
+}
+
+// It's a number that doesn't fit in 64 bits of cents, either way. A float also takes in a few just
+// under the limit, but only if they have a fraction of a cent, which the message names too.
+fn is_too_large(written: Str) -> Bool {
+  if Money.read(written) is not none { return false }
+  number = written.parse_float() catch e { return e is :too_large }
+  number.abs() * 100.0 >= F64(largest_amount.units)
 }
 
 fn Options.decisions(self) -> Decisions {
@@ -82,7 +105,7 @@ fn print_output(output: Str) -> u8 {
 fn main() -> u8 {
   // If cli.read printed the help itself, losing it would end the program with 101.
   options = cli.read<Options>("resettle", prints_help: false) catch e {
-    if e.reason is not :help { return cli.report(e) }
+    if e.reason is not :help { return cli.report(with_true_reason(e)) }
     return print_output(e.help.map(line => "{line}\n").join(""))
   }
 

@@ -82,7 +82,7 @@ test "each reason for not settling is put in words" {
     expect refusal("2025-03-08", "2027-01-01")
       == "resettle: accident \"car-park\" isn't in any of the policy's years\n"
     expect refusal("601.66", "-92233720368547758.07")
-      == "resettle: the premiums, fees and payments are too large to add up\n"
+      == "resettle: the premiums, fees, payments and deposits are too large to add up\n"
     expect refusal(`"joined": "2023-01-01"`, `"joined": "2023-02-01"`)
       == "resettle: the car was insured on 2023-01-01, but had no members\n"
   })
@@ -409,7 +409,7 @@ test "with no renewal to include, a car that nobody has can still be closed" {
 test "coming renewals that are too large to add up are refused" {
   with_tool(() => {
     expect run_command("street.json --outlook --next-base 30000000000000000")
-      == refused_with("the premiums, fees and payments are too large to add up")
+      == refused_with("the premiums, fees, payments and deposits are too large to add up")
   })
 }
 
