@@ -197,7 +197,7 @@ For every estimate:
 ## What's only tested or checked
 These are only tested: who gets a stretch's odd cents, which problem is named when there are several, that what's left turns up in the next settlement, the wording of refusals, reading the JSON and the options, printing the report, the estimate and the JSON, which surcharges they explain, and the exit codes.
 
-The tests include a day-by-day model. Its drawn histories have six years of 1 to 600 days, odd cents, protection and discounts that change at renewals, and six members with two full handovers. A drawn year of more than 550 days must be refused, and is then shortened. A drawn driver who wasn't a member must be refused, and is then replaced by one who was. The model goes on for six coming years, with drawn deposits, growth and next base premium, and sometimes with no member left. It also leaves small sums, with a drawn minimum and payments that are a few cents off. There's also a run of the built command with 100 renewals, 500 members, 1,000 accidents and 100,000 payments, and another with 100,000 deposits and 999 coming renewals as well. A separate project adds the library and runs the example above.
+The tests include a day-by-day model. Its drawn histories have six years of 1 to 600 days, odd cents, protection and discounts that change at renewals, and six members with two full handovers. A drawn year of more than 550 days must be refused, and is then shortened. A drawn driver who wasn't a member must be refused, and is then replaced by one who was. The model goes on for six coming years, with drawn deposits, growth and next base premium, and sometimes with no member left. It also leaves small sums, with a drawn minimum and payments that are a few cents off. There's also a run of the built command with 100 renewals, 500 members, 1,000 accidents and 100,000 payments, and another with 100,000 deposits and 999 coming renewals as well, with and without new discounts at every renewal. A separate project adds the library and runs the example above.
 
 The rules in the history's types are checked at run time, as each value is read or built, and the proofs rely on them. They include that the ladder rises, that new discounts rise and have one for each rung, that the renewals are in order, and that a member leaves after joining.
 

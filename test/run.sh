@@ -63,6 +63,17 @@ grep -qE '^3098 +998 +998 +500.00 +1000.00 +1000.00$' out
 grep -qE '^Total +499500.00 +999000.00 +999000.00$' out
 grep -qE '^m9 +499500.00 +200.00 ' out
 
+# Every renewal brings new discounts, with 10 for the rungs below the top, where the car has been.
+awk '{
+  for (i = 0; i < 999; i++) discounts = discounts "10, "
+  gsub(/"base_premium": 1000/, "&, \"discounts\": [" discounts "50]")
+  print
+}' tall.json > discounted.json
+
+"$PROGRAM" discounted.json --outlook > out
+grep -qE '^Total +499500.00 +899100.00 +899100.00$' out
+grep -qE '^m9 +399600.00 +200.00 ' out
+
 code=0
 "$PROGRAM" large.json --cleared nothing > out 2> err || code=$?
 test "$code" = 1
