@@ -30,7 +30,7 @@ None.
 - A rise in the base premium is ordinary premium, whatever caused it.
 - A claim from before the first renewal is refused, so protection always starts unused.
 - A policy year of more than 550 days is refused, and is named ahead of any other reason why the history can't be settled.
-- Each listed renewal is one year on the ladder, whatever its length. A change of price in mid-year belongs in that year's amounts.
+- Each listed renewal is one year on the ladder, whatever its length. Whatever is in a year's amounts reaches all of that year's members, even a charge from mid-year.
 - A new decision is backdated in full, with no interest. Only the listed renewals count toward an adjustment, so an accident in the last year has cost nothing yet, and shows only in the estimate.
 - An accident on a renewal's date belongs to the new year. One outside the policy's years is refused.
 - There are no gaps in cover.

@@ -119,12 +119,16 @@ With `--json`, the estimate is one more field, `outlook`. It has `before` and `a
 | `payments` | `member`, `amount` and `note`? Money that a member got back is negative. They must add up to the premiums billed so far. |
 | `deposits`? | `member`, `amount` and `note`? Money that the neighbors hold for a present or former member. What's given back or drawn is negative, and what's drawn is listed under `payments` too. No member's total can be below zero. |
 
-A history has three limits:
+Once a settlement has been paid, add its adjustments to `payments` and update each `fault`. The history is then ready for the next renewal or reversal.
+
+## Limits
 - A rise in the base premium is ordinary premium, whatever caused it. So everyone shares it, and clearing a driver doesn't refund it.
 - A claim from before the first renewal is refused, so start the history early enough to include it.
-- Each listed renewal is one year on the ladder, whatever its length. One of more than 550 days is refused, since it surely hides a renewal that wasn't listed. A change of price in mid-year belongs in that year's amounts.
-
-Once a settlement has been paid, add its adjustments to `payments` and update each `fault`. The history is then ready for the next renewal or reversal.
+- Each listed renewal is one year on the ladder, whatever its length. One of more than 550 days is refused, since it surely hides a renewal that wasn't listed.
+- A mid-year charge that's put in a year's amounts reaches all of that year's members. If it shouldn't, keep it out of both the premiums and the payments, and split it by hand.
+- The rules of protection are fixed, and interest isn't divided. Compare the report's refund or charge with the insurer's before anyone pays.
+- The estimate repeats the last listed price, so give `--next-base` after a short year or a change of car. A leaver pays the real rise, even on a dearer car.
+- A `fault` that wasn't updated isn't always caught. If the reversal left the insurer's total alone, the payments still add up, and the next report undoes the settlement.
 
 ## The library
 Add it to your project with `stet add FOLDER neighbors/resettle`. [resettle.stet](resettle.stet) lists all that it offers, and it touches no file, clock or network. Build a `History` or decode one, and call `settle`. It returns a `Settlement` (src/settlement.stet), or fails with a `Problem` (src/history.stet). `render` writes a settlement as the report above.
