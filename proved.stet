@@ -5,10 +5,10 @@ import ./src/arrival { are_all_listed, has_arrived, has_come_true, surcharge_com
 import ./src/coming { Assumptions }
 import ./src/outlook { bases_of, estimate }
 import ./src/ordering { comes_before, sorted_lists_start_alike }
-import ./src/policy { Policy, cents_at, discount_at, faults_in, rung_at }
+import ./src/policy { Policy, cents_at, discount_at, rung_at }
 import ./src/history { History }
 import ./src/settlement { cents_surcharged, is_blameless, period_of, settle }
-import ./src/surcharges { Bill, is_bill_for, is_rise_for, same_start_same_surcharge }
+import ./src/surcharges { Bill, is_bill_for, same_start_same_surcharge }
 
 // Whatever is decided about later accidents, this one's surcharge is the same at every renewal.
 pub proof fn later_decisions_change_no_surcharge(
@@ -128,6 +128,7 @@ proof fn only_own_surcharge_moves(
 
   // Earlier surcharges can't change, and the later ones that can aren't this driver's.
   prove every done in 0..at { after.surcharges[done] == before.surcharges[done] } by {
+    // Both lists have the same accidents this far.
     same_start_same_surcharge(policy, before, earlier, after, revised, done)
   }
 
@@ -196,6 +197,7 @@ pub proof fn deposits_change_no_adjustment(
   prove every at in 0..decided.size {
     first.after.surcharges[at] == second.after.surcharges[at]
   } by {
+    // Both bills are for the same policy and accidents.
     same_start_same_surcharge(one.policy, first.after, decided, second.after, decided, at)
   }
 
@@ -267,8 +269,6 @@ proof fn same_start_same_charges(
   prove every at, surcharge in first.surcharges {
     surcharge.rises[year] == second.surcharges[at].rises[year]
   } by {
-    prove is_rise_for(surcharge.rises[year], one, accidents, at, year)
-    prove is_rise_for(second.surcharges[at].rises[year], other, accidents, at, year)
     same_start_same_premium(one, other, accidents[..at], year)
     same_start_same_premium(one, other, accidents[..at + 1], year)
   }
@@ -284,8 +284,5 @@ proof fn same_start_same_premium(one: Policy, other: Policy, accidents: [Acciden
   claim cents_at(one, accidents, year) == cents_at(other, accidents, year)
   decreases year
 
-  if year > 0 {
-    same_start_same_premium(one, other, accidents, year - 1)
-    prove faults_in(one, accidents, year - 1) == faults_in(other, accidents, year - 1)
-  }
+  if year > 0 { same_start_same_premium(one, other, accidents, year - 1) }
 }

@@ -121,11 +121,6 @@ proof fn carrying_fits(accounts: [Account], minimum: Price, carrier: Int) {
   spec total = accounts.sum(account => small_cents(account, minimum))
   claim cents_to_move(accounts[carrier]) + max(total, -total)
     <= accounts.sum(account => cents_to_move(account))
-
-  prove cents_to_move(accounts[carrier])
-    <= accounts.sum(account => cents_to_move(account) - small_cents(account, minimum))
-  prove cents_to_move(accounts[carrier])
-    <= accounts.sum(account => cents_to_move(account) + small_cents(account, minimum))
 }
 
 // Names are unique, so what's listed under a member's name is just what was taken off their

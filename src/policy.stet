@@ -183,9 +183,7 @@ internal fn Policy.coming_discounts(self) -> [Percent]? {
   claim hold_at(result, self, @renewals.size - 1)
 
   var discounts: [Percent]? = none
-  for year, renewal in @renewals {
-    invariant hold_at(discounts, self, year - 1)
-
+  for renewal in @renewals {
     if renewal.discounts is some(brought) { discounts = brought[..] }
   }
 

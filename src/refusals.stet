@@ -49,8 +49,6 @@ proof fn order_changes_no_premium(policy: Policy, listed: [Accident], sorted: [A
 
   claim total_cents(policy, sorted) == total_cents(policy, listed)
 
-  prove is_no_worse(sorted, listed) and is_no_worse(listed, sorted)
-
   // Neither order is dearer than the other, so they cost the same.
   prove every year in 0..policy.renewals.size {
     cents_at(policy, sorted, year) == cents_at(policy, listed, year)

@@ -266,8 +266,6 @@ fn share_ordinary_premiums(policy: Policy, members: [Member]) -> List<Year> fail
 
     // Each year so far has been shared fairly.
     invariant every done, year in years { is_shared_fairly(year, policy, done, members) }
-    invariant every done, year in years { is_shared_alone(year, policy, done, members) }
-    invariant every done in 0..at { has_members_throughout(period_of(policy, done), members) }
 
     starts = policy.renewals[at].starts
     period = Period { from: starts.day_number(), until: policy.end_of(at).day_number() }
