@@ -3,7 +3,7 @@
 Neighbors share a car, and agree that whoever causes an accident pays the rise in the insurance. When the insurer later changes its mind about who was at fault, this library replays the no-claims discount and says what each present or former member pays or gets back. It also estimates the rises that are still to come. A small command drives it.
 
 - The **ordinary premium** is what a renewal would have cost with no at-fault accidents. Each day of it is shared equally by that day's members.
-- An accident's **surcharge** is the rise from replaying without it to replaying with it, on top of the accidents before it. Its driver pays that. Accidents are taken in date order, and in the listed order within a day.
+- An accident's **surcharge** is the rise from replaying without it to replaying with it, on top of the accidents before it. Its driver pays that. Accidents are taken in date order, and in the listed order within a day. So a new decision can move any later accident's surcharge, up or down.
 - A member's **adjustment** is their ordinary shares and surcharges, less what they've already paid.
 
 ## The command
@@ -80,13 +80,13 @@ An accident keeps the premium up for years, and only listed renewals count towar
     Bo      1125.00     0.00  pays 1125.00
     Cy         0.00     0.00  nothing
 
-- A coming renewal is included if, under the earlier or the new decisions, the car is on a lower rung than it would be with no accidents. Its ordinary premium is shared with nobody yet.
+- A coming renewal is included if, under the earlier or the new decisions, the car is on a lower rung than it would be with no accidents, even if that rung costs no more. Its ordinary premium is shared with nobody yet.
 - A member's **to come** is the coming rises of their own accidents, under the new decisions.
 - Their **to close** is their adjustment with no minimum, plus what's to come, less their deposits.
 
 Each coming renewal has the last listed fees and discounts, and the previous base premium raised by `--growth PERCENT`. That's from 0 to 100 with two decimals at most, and is 0 if not given. `--next-base AMOUNT` gives the first coming base premium outright, as from the insurer's quote, and growth then starts with the second. Both need `--outlook`.
 
-If nobody is a member on `next_renewal`, an estimate that would include a coming renewal is refused. If others are taking the car over, list the newcomers. If it's given up, settle without `--outlook`, and return the deposits.
+If nobody is a member on `next_renewal`, an estimate that would include a coming renewal is refused, even if nothing rises or someone joins later. If others are taking the car over, list the newcomers. If it's given up, settle without `--outlook`, and return the deposits.
 
 With `--json`, the estimate is one more field, `outlook`. It has `before` and `after` for the coming renewals alone, `years` and `accounts`.
 
@@ -114,7 +114,7 @@ With `--json`, the estimate is one more field, `outlook`. It has `before` and `a
 | `discounts` | The insurer's new discounts, as in `[0, 20, 30, 40, 45, 50]`. There's a percentage from 0 to 100 for each rung, from rung 0, and a higher rung can't have a lower one. They hold from that renewal until another brings new ones, and the rungs and `after_claim` stay. Don't edit the ladder for this, since that reprices the earlier years. |
 | `protection` | Forgives the first `claims_forgiven` claims in any `within_years` policy years, if the year began on `from_rung`? or higher. |
 | `policy.next_renewal` | The day after the last renewal's cover ends. |
-| `members` | `name`, `joined`, and `left`?, the first day as a former member. |
+| `members` | `name`, `joined`, the first day as a member, and `left`?, the first day as a former member. |
 | `accidents`? | `id`, `date`, `driver`, and the `fault` that's been billed so far: `at_fault` or `cleared`. The driver must have been a member on that date, whatever the fault. If a guest drove, name the member who lent them the car. |
 | `payments` | `member`, `amount` and `note`? Money that a member got back is negative. They must add up to the premiums billed so far. |
 | `deposits`? | `member`, `amount` and `note`? Money that the neighbors hold for a present or former member. What's given back or drawn is negative, and what's drawn is listed under `payments` too. No member's total can be below zero. |
@@ -158,7 +158,7 @@ pub fn print_to_close(history_json: Str) {
 ## What's proved
 The proofs are about `settle` and `estimate`, from the `History` that they're given to the `Settlement`, `Estimate` or `Problem` that comes back. They assume that memory doesn't run out, and that Stet's standard library does what it claims.
 
-Below, "the ladder's rules" are those in this file and in [NOTES.md](NOTES.md). Check that your insurer's are the same. Here, for example, a year with a forgiven claim doesn't climb, and a claim can use up protection that was bought after it.
+Below, "the ladder's rules" are those in this file and in [NOTES.md](NOTES.md). Check that your insurer's are the same. Here, for example, a year whose claims are all forgiven keeps its rung and doesn't climb. And every at-fault claim in the protection's window uses it up, even one that wasn't forgiven or that came before it was bought.
 
 For every history, set of decisions and minimum:
 - `settle` ends, and never overflows or panics.
