@@ -54,8 +54,9 @@ test "protection needs its rung, and covers only the years that have it" {
 
 // Returns why the sample policy can't be read once a part of its JSON is replaced.
 fn refusal(part: Str, replacement: Str) -> Text {
-  written = json.encode(five_years(2, one_in_three)).replace(part, replacement)
-  _ = json.decode<Policy>(written) catch e { return "{e}" }
+  written = json.encode(five_years(2, one_in_three))
+  expect written.contains(part)
+  _ = json.decode<Policy>(written.replace(part, replacement)) catch e { return "{e}" }
   "accepted"
 }
 

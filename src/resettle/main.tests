@@ -1,20 +1,25 @@
 // These tests run the real main on a simulated machine.
 import server/scenarios { CommandResult, run_command, start_command }
+import ./demo { HistoryFile, discounted_in_2027, given_up, round_payments, street, street_json }
 
-const street: Str = embed "../../demo/street.json"
 const street_cleared: Str = embed "../../demo/street-cleared.txt"
 
 with scenarios
 
 fn with_tool(scene: fn()) {
-  scenarios.run(main, autostart: false, files: [("street.json", street)], scene)
+  scenarios.run(main, autostart: false, files: [("street.json", street_json)], scene)
+}
+
+// Gives the command a history on its standard input.
+fn run(history: HistoryFile, options: Str = "") -> CommandResult {
+  run_command(options, input: history.json)
 }
 
 test "the demo prints its report, from a file or from standard input" {
   with_tool(() => {
     expected = CommandResult { stdout: street_cleared }
     expect run_command("street.json --cleared roundabout") == expected
-    expect run_command("--cleared roundabout", input: street) == expected
+    expect run(street(), "--cleared roundabout") == expected
   })
 }
 
@@ -28,17 +33,17 @@ test "with no surcharge to explain, the accidents are followed by the members" {
 }
 
 test "several decisions can change at once" {
-  history = street
-    .replace(`"Bo", "fault": "at_fault"`, `"Bo", "fault": "cleared"`)
-    .replace(`"amount": 500`, `"amount": 0`)
+  history = street()
+    .replacing(`"Bo", "fault": "at_fault"`, `"Bo", "fault": "cleared"`)
+    .replacing(`"amount": 500`, `"amount": 0`)
   with_tool(() => {
-    blamed = run_command("--at-fault car-park", input: history).stdout
+    blamed = run(history, "--at-fault car-park").stdout
     expect blamed.contains("now at fault") and blamed.contains("pays 500.00")
     expect blamed.ends_with("The insurer charges 500.00 more.\n")
 
-    both = run_command("--at-fault car-park --cleared roundabout", input: history).stdout
+    both = run(history, "--at-fault car-park --cleared roundabout").stdout
     expect both.ends_with("The insurer refunds 610.00.\n")
-    expect run_command("", input: history).stdout.ends_with("The insurer's total doesn't change.\n")
+    expect run(history).stdout.ends_with("The insurer's total doesn't change.\n")
   })
 }
 
@@ -54,8 +59,8 @@ test "--json prints the whole settlement" {
 }
 
 // Replaces a part of the demo, and expects the command to refuse it and print no report.
-fn refusal(part: Str, replacement: Str) -> Text {
-  outcome = run_command("", input: street.replace(part, replacement))
+fn refusal(part: Str, replacement: Str, times: Int = 1) -> Text {
+  outcome = run(street().replacing(part, replacement, times))
   expect outcome.exit_code == 1 and outcome.stdout == ""
   outcome.stderr
 }
@@ -83,7 +88,7 @@ test "each reason for not settling is put in words" {
       == "resettle: accident \"car-park\" isn't in any of the policy's years\n"
     expect refusal("601.66", "-92233720368547758.07")
       == "resettle: the premiums, fees, payments and deposits are too large to add up\n"
-    expect refusal(`"joined": "2023-01-01"`, `"joined": "2023-02-01"`)
+    expect refusal(`"joined": "2023-01-01"`, `"joined": "2023-02-01"`, times: 2)
       == "resettle: the car was insured on 2023-01-01, but had no members\n"
   })
 }
@@ -93,38 +98,34 @@ fn refused_with(message: Str) -> CommandResult {
 }
 
 test "a driver who had left is refused, whatever the options" {
-  history = street.replace(`"driver": "Bo"`, `"driver": "Ann"`)
+  history = street().replacing(`"driver": "Bo"`, `"driver": "Ann"`)
   options = each("", "--cleared car-park", "--json")
   with_tool(() => {
-    expect run_command(options, input: history)
+    expect run(history, options)
       == refused_with(`"Ann" wasn't a member on 2025-03-08, the day of accident "car-park"`)
   })
 }
 
 // The report's last column, for each member.
-fn to_settle(history: Str) -> List<Text> {
-  outcome = run_command("", input: history)
+fn to_settle(history: HistoryFile) -> List<Text> {
+  outcome = run(history)
   expect outcome.exit_code == 0
   rows = outcome.stdout.lines().last_items(5).first_items(3)
   rows.map(row => row.words().list()[4..].join(" "))
 }
 
 test "a driver is a member on the day of joining, and not before" {
-  by_cy = street.replace(`"driver": "Ann"`, `"driver": "Cy"`)
+  by_cy = street().replacing(`"driver": "Ann"`, `"driver": "Cy"`)
   with_tool(() => {
-    expect run_command("", input: by_cy.replace("2024-10-14", "2024-07-01"))
+    expect run(by_cy.replacing("2024-10-14", "2024-07-01"))
       == refused_with(`"Cy" wasn't a member on 2024-07-01, the day of accident "roundabout"`)
-    expect to_settle(by_cy.replace("2024-10-14", "2024-07-02"))
+    expect to_settle(by_cy.replacing("2024-10-14", "2024-07-02"))
       == ["gets 610.00", "nothing", "pays 610.00"]
   })
 }
 
-fn leaving_in_2027(name: Str, history: Str) -> Text {
-  history.replace(`"name": "` + name + `"`, `"left": "2027-01-01", "name": "` + name + `"`)
-}
-
-fn renewing_on(date: Str) -> Text {
-  leaving_in_2027("Cy", street.replace(`"next_renewal": "2027-01-01`, `"next_renewal": "` + date))
+fn renewing_on(date: Str) -> HistoryFile {
+  street().with_next_renewal(date).with_leaver("Cy", "2027-01-01")
 }
 
 test "a policy year can last 550 days, and no longer" {
@@ -132,7 +133,7 @@ test "a policy year can last 550 days, and no longer" {
   options = each("", "--json", "--outlook")
   with_tool(() => {
     expect to_settle(renewing_on("2027-07-05")) == ["nothing", "pays 84.10", "gets 84.10"]
-    expect run_command(options, input: renewing_on(date))
+    expect run(renewing_on(date), options)
       == refused_with("the policy year from 2026-01-01 to {date} is longer than 550 days")
   })
 }
@@ -140,58 +141,49 @@ test "a policy year can last 550 days, and no longer" {
 // The payments no longer add up either, but that isn't the mistake to mend.
 test "of several renewals that were forgotten, the first is named" {
   history =
-    renewing_on("2028-01-01").replace(`{ "starts": "2024-01-01", "base_premium": 1100 },`, "")
+    renewing_on("2028-01-01").replacing(`{ "starts": "2024-01-01", "base_premium": 1100 },`, "")
   with_tool(() => {
-    expect run_command("", input: history)
+    expect run(history)
       == refused_with("the policy year from 2023-01-01 to 2025-01-01 is longer than 550 days")
   })
 }
 
-fn with_scrape(date: Str) -> Text {
-  scrape = `{ "id": "scrape", "date": "DATE", "driver": "Ann", "fault": "cleared" },`
-  street.replace(`"accidents": [`, `"accidents": [` + scrape.replace("DATE", date))
+fn with_scrape(date: Str) -> HistoryFile {
+  scrape = `{ "id": "scrape", "date": "` + date + `", "driver": "Ann", "fault": "cleared" }`
+  street().adding("accidents", scrape)
 }
 
 test "a driver is no member on the day of leaving, even for a cleared accident" {
   with_tool(() => {
-    expect run_command("", input: with_scrape("2025-01-01"))
+    expect run(with_scrape("2025-01-01"))
       == refused_with(`"Ann" wasn't a member on 2025-01-01, the day of accident "scrape"`)
     expect to_settle(with_scrape("2024-12-31")) == ["nothing", "nothing", "nothing"]
   })
 }
 
-fn with_deposits(deposits: [(Str, Str)], history: Str = street) -> Text {
-  listed =
-    deposits.map(((name, amount)) => `{ "member": "` + name + `", "amount": ` + amount + " }")
-  history.replace(`"payments": [`, `"deposits": [` + listed.join(", ") + `], "payments": [`)
-}
-
 test "a deposit changes neither the report nor the JSON" {
-  history = with_deposits([("Ann", `125, "note": "until 2027"`)])
+  history = street().with_deposits([("Ann", `125, "note": "until 2027"`)])
   options = each("--cleared roundabout", "--cleared roundabout --json")
   with_tool(() => {
-    expect run_command(options, input: history)
-      == CommandResult { stdout: run_command(options, input: street).stdout }
+    expect run(history, options) == CommandResult { stdout: run(street(), options).stdout }
   })
 }
 
 test "deposits below zero, or for a stranger, are refused" {
-  overdrawn = with_deposits([("Ann", "125"), ("Ann", "-150"), ("Bo", "500")])
+  overdrawn = street().with_deposits([("Ann", "125"), ("Ann", "-150"), ("Bo", "500")])
   options = each("", "--json", "--outlook")
   with_tool(() => {
-    expect run_command(options, input: with_deposits([("Ann", "-25"), ("Ann", "125")])).exit_code
-      == 0
-    expect run_command(options, input: overdrawn)
-      == refused_with(`the deposits of "Ann" come to -25.00`)
-    expect run_command(options, input: with_deposits([("Di", "125")]))
+    expect run(street().with_deposits([("Ann", "-25"), ("Ann", "125")]), options).exit_code == 0
+    expect run(overdrawn, options) == refused_with(`the deposits of "Ann" come to -25.00`)
+    expect run(street().with_deposits([("Di", "125")]), options)
       == refused_with(`no member is named "Di"`)
   })
 }
 
 test "deposits that are too large to add up are named" {
-  history = with_deposits([("Ann", "90000000000000000"), ("Ann", "-90000000000000000")])
+  history = street().with_deposits([("Ann", "90000000000000000"), ("Ann", "-90000000000000000")])
   with_tool(() => {
-    expect run_command("", input: history)
+    expect run(history)
       == refused_with("the premiums, fees, payments and deposits are too large to add up")
   })
 }
@@ -220,19 +212,19 @@ test "--outlook prints the report, a blank line and the estimate" {
 
     """
   with_tool(() => {
-    expect run_command("--cleared roundabout --outlook", input: with_deposits([("Ann", "125")]))
+    expect run(street().with_deposits([("Ann", "125")]), "--cleared roundabout --outlook")
       == CommandResult { stdout: street_cleared + "\n" + estimated }
   })
 }
 
-fn estimate_for(history: Str, options: Str = "") -> WithOutlook {
-  json.decode<WithOutlook>(run_command("--outlook --json {options}", input: history).stdout)
+fn estimate_for(history: HistoryFile, options: Str = "") -> WithOutlook {
+  json.decode<WithOutlook>(run(history, "--outlook --json {options}").stdout)
 }
 
 test "a deposit that covers what's to come leaves nothing to close" {
-  history = with_deposits([("Ann", "125")])
+  history = street().with_deposits([("Ann", "125")])
   with_tool(() => {
-    report = run_command("--outlook", input: history).stdout
+    report = run(history, "--outlook").stdout
     expect not report.contains("will cost")
     expect report.lines().last_items(3) == [
       "Ann      125.00   125.00  nothing",
@@ -247,12 +239,12 @@ test "a deposit that covers what's to come leaves nothing to close" {
   })
 }
 
-fn compact_json(history: Str, options: Str) -> Text {
-  run_command("--json {options}", input: history).stdout.words().list().join("")
+fn compact_json(history: HistoryFile, options: Str) -> Text {
+  run(history, "--json {options}").stdout.words().list().join("")
 }
 
 test "--outlook adds one field to the JSON" {
-  history = with_deposits([("Ann", "-25"), ("Ann", "125")])
+  history = street().with_deposits([("Ann", "-25"), ("Ann", "125")])
   with_tool(() => {
     (settled, added) = compact_json(history, "--outlook").cut_text(`,"outlook":`)
     expect settled + "}" == compact_json(history, "")
@@ -270,25 +262,14 @@ test "--outlook adds one field to the JSON" {
   })
 }
 
-fn with_2027(history: Str) -> Text {
-  history
-    .replace(`"next_renewal": "2027`, `"next_renewal": "2028`)
-    .replace(`1250 }`, `1250 }, { "starts": "2027-01-01", "base_premium": 1250 }`)
-}
-
 test "a year later, the deposit has paid the leaver's last rise" {
-  payments = """
-    "payments": [
-      \{ "member": "Ann", "amount": 125 },
-      \{ "member": "Bo", "amount": 625 },
-      \{ "member": "Cy", "amount": 250 },
-    """
+  payments = [("Ann", "125"), ("Bo", "625"), ("Cy", "250")]
   history =
-    with_2027(with_deposits([("Ann", "125"), ("Ann", "-125")])).replace(`"payments": [`, payments)
+    street().with_2027().with_deposits([("Ann", "125"), ("Ann", "-125")]).with_payments(payments)
   with_tool(() => {
     expect to_settle(history) == ["nothing", "nothing", "nothing"]
     expect estimate_for(history).outlook.years.map(year => year.year) == [2028, 2029, 2030]
-    expect run_command("--outlook", input: history).stdout.lines().last_items(3) == [
+    expect run(history, "--outlook").stdout.lines().last_items(3) == [
       "Ann        0.00     0.00  nothing",
       "Bo       750.00     0.00  pays 750.00",
       "Cy         0.00     0.00  nothing",
@@ -296,25 +277,18 @@ test "a year later, the deposit has paid the leaver's last rise" {
   })
 }
 
-// Lists a 2027 renewal that brings these discounts, and has Bo pay for it.
-fn with_discounts(discounts: Str) -> Text {
-  with_2027(street)
-    .replace(`"starts": "2027-01-01"`, `"starts": "2027-01-01", "discounts": ` + discounts)
-    .replace(`"payments": [`, `"payments": [{ "member": "Bo", "amount": 1000 },`)
-}
-
 const lower_top = "[0, 20, 30, 40, 45, 50]"
 
 test "new discounts price their own renewal, and no earlier one" {
-  history = with_discounts(lower_top)
+  history = discounted_in_2027(lower_top)
   with_tool(() => {
     expect to_settle(history) == ["pays 62.50", "gets 375.00", "pays 312.50"]
 
-    rows = run_command("", input: history).stdout.lines()
+    rows = run(history).stdout.lines()
     expect rows[..5] == run_command("street.json").stdout.lines()[..5]
     expect rows[5] == "2027-01-01         1         1    625.00      1000.00      1000.00"
 
-    expect run_command("--cleared roundabout", input: history).stdout.ends_with("""
+    expect run(history, "--cleared roundabout").stdout.ends_with("""
       Ann       529.17       0.00  1139.17  gets 610.00
       Bo       1351.67       0.00  2539.17  gets 1187.50
       Cy        914.16       0.00   601.66  pays 312.50
@@ -326,7 +300,7 @@ test "new discounts price their own renewal, and no earlier one" {
 }
 
 test "new discounts hold on into the estimate, and add no field to the JSON" {
-  history = with_discounts(lower_top)
+  history = discounted_in_2027(lower_top)
   with_tool(() => {
     outlook = estimate_for(history).outlook
     expect outlook.years.map(year => year.year) == [2028, 2029, 2030]
@@ -348,60 +322,54 @@ test "discounts that don't fit the ladder, or could reward an accident, are refu
   )
   options = each("", "--outlook")
   with_tool(() => {
-    outcome = run_command(options, input: with_discounts(discounts))
+    outcome = run(discounted_in_2027(discounts), options)
     expect outcome.exit_code == 1 and outcome.stdout == "" and outcome.stderr.contains(reason)
   })
 }
 
 test "--growth and --next-base set the coming base premiums" {
   with_tool(() => {
-    grown = estimate_for(street, "--growth 2.5").outlook
+    grown = estimate_for(street(), "--growth 2.5").outlook
     expect grown.years.map(year => year.base_premium) == [1281.25, 1313.28, 1346.11, 1379.76]
     expect grown.accounts.map(account => account.to_come) == [128.13, 1185.57, 0]
 
-    quoted = estimate_for(street, "--next-base 1300.10 --growth 5").outlook
+    quoted = estimate_for(street(), "--next-base 1300.10 --growth 5").outlook
     expect quoted.years.map(year => year.base_premium) == [1300.10, 1365.11, 1433.37, 1505.04]
     expect quoted.accounts.map(account => account.to_come) == [130.01, 1236.74, 0]
 
-    expect estimate_for(street, "--growth 100").outlook.years[3].base_premium == 20_000
-    expect estimate_for(street, "--growth 0 --next-base 0").outlook.after.total == 0
+    expect estimate_for(street(), "--growth 100").outlook.years[3].base_premium == 20_000
+    expect estimate_for(street(), "--growth 0 --next-base 0").outlook.after.total == 0
   })
 }
 
-fn given_up() -> Text { leaving_in_2027("Bo", leaving_in_2027("Cy", street)) }
-
-fn with_di_joining(date: Str) -> Text {
-  given_up().replace(`"members": [`, `"members": [{ "name": "Di", "joined": "` + date + `" },`)
-}
-
 test "a car that nobody has is settled, but its coming renewals aren't estimated" {
-  history = each(given_up(), with_di_joining("2027-01-02"))
+  history = each(given_up(), given_up().with_di_joining("2027-01-02"))
 
   // The car is still behind under the earlier decisions, so its renewals would be included.
   options = each("", "--json", "--minimum 1", "--cleared roundabout --cleared car-park")
   with_tool(() => {
-    expect run_command(options, input: given_up())
-      == CommandResult { stdout: run_command(options, input: street).stdout }
-    expect run_command("--outlook {options}", input: history)
+    expect run(given_up(), options) == CommandResult { stdout: run(street(), options).stdout }
+    expect run(history, "--outlook {options}")
       == refused_with("nobody is a member on 2027-01-01, so there's nothing to estimate")
   })
 }
 
 test "a newcomer on the day of the next renewal is enough for an estimate" {
   with_tool(() => {
-    outlook = estimate_for(with_di_joining("2027-01-01")).outlook
+    outlook = estimate_for(given_up().with_di_joining("2027-01-01")).outlook
     expect outlook.accounts.map(account => "{account.member} {account.to_close}")
       == ["Di 0.00", "Ann 125.00", "Bo 1125.00", "Cy 0.00"]
   })
 }
 
 test "with no renewal to include, a car that nobody has can still be closed" {
-  history = with_deposits([("Ann", "125")], given_up())
-    .replace(`"at_fault"`, `"cleared"`)
-    .replace(`"amount": 610`, `"amount": 0`)
-    .replace(`"amount": 500`, `"amount": 0`)
+  history = given_up()
+    .with_deposits([("Ann", "125")])
+    .replacing(`"at_fault"`, `"cleared"`, times: 2)
+    .replacing(`"amount": 610`, `"amount": 0`)
+    .replacing(`"amount": 500`, `"amount": 0`)
   with_tool(() => {
-    report = run_command("--outlook", input: history).stdout
+    report = run(history, "--outlook").stdout
     expect report.contains("No rise is still to come.") and report.contains("gets 125.00")
   })
 }
@@ -431,10 +399,6 @@ test "a bad assumption, or one without --outlook, exits with 2" {
   })
 }
 
-fn round_payments() -> Text {
-  street.replace("529.17", "529").replace("1039.17", "1039").replace("601.66", "602")
-}
-
 test "--minimum leaves smaller sums for next time" {
   ending = """
     Member  Ordinary  Surcharge     Paid  To settle
@@ -451,9 +415,8 @@ test "--minimum leaves smaller sums for next time" {
     """
   option = each("--minimum 1", "--minimum 0.35", "--minimum 0.350")
   with_tool(() => {
-    (beginning, _) = run_command("", input: round_payments()).stdout.cut_text("Member")
-    expect run_command(option, input: round_payments())
-      == CommandResult { stdout: beginning + ending }
+    (beginning, _) = run(round_payments()).stdout.cut_text("Member")
+    expect run(round_payments(), option) == CommandResult { stdout: beginning + ending }
 
     (settled, carried) = compact_json(round_payments(), option).cut_text(`,"carried":`)
     expect settled + "}"
@@ -466,9 +429,8 @@ test "--minimum leaves smaller sums for next time" {
   })
 }
 
-fn expect_nothing_left(history: Str, option: Str) {
-  expect run_command(option, input: history)
-    == CommandResult { stdout: run_command("", input: history).stdout }
+fn expect_nothing_left(history: HistoryFile, option: Str) {
+  expect run(history, option) == CommandResult { stdout: run(history).stdout }
   expect compact_json(history, option)
     == compact_json(history, "").trim_suffix("}") + `,"carried":[]}`
 }
@@ -488,9 +450,9 @@ test "if the small sums come to the minimum or more, nothing is left" {
 }
 
 test "a refund is paid out while small sums are left" {
-  history = street.replace("529.17", "529").replace("601.66", "601.83")
+  history = street().replacing("529.17", "529").replacing("601.66", "601.83")
   with_tool(() => {
-    expect run_command("--cleared car-park --minimum 1", input: history).stdout.ends_with("""
+    expect run(history, "--cleared car-park --minimum 1").stdout.ends_with("""
       Ann       529.17     610.00  1139.00  nothing
       Bo       1039.17       0.00  1539.17  gets 500.00
       Cy        601.66       0.00   601.83  nothing
@@ -506,7 +468,7 @@ test "a refund is paid out while small sums are left" {
 
 test "the member with the largest adjustment carries the difference" {
   with_tool(() => {
-    report = run_command("--cleared car-park --minimum 1", input: round_payments()).stdout
+    report = run(round_payments(), "--cleared car-park --minimum 1").stdout
     expect report.ends_with("""
       Member  Ordinary  Surcharge     Paid  To settle
       Ann       529.17     610.00  1139.00  nothing
@@ -547,10 +509,9 @@ test "if even the largest adjustment is below the minimum, nothing is left" {
 test "--minimum changes nothing in the estimate" {
   history = round_payments()
   with_tool(() => {
-    report = run_command("--minimum 1", input: history).stdout
-    estimated = run_command("--outlook", input: history).stdout
-      .trim_prefix(run_command("", input: history).stdout + "\n")
-    expect run_command("--minimum 1 --outlook", input: history)
+    report = run(history, "--minimum 1").stdout
+    estimated = run(history, "--outlook").stdout.trim_prefix(run(history).stdout + "\n")
+    expect run(history, "--minimum 1 --outlook")
       == CommandResult { stdout: report + "\n" + estimated }
     expect estimated.lines().last_items(3) == [
       "Ann      125.00     0.00  pays 125.17",
@@ -565,13 +526,8 @@ test "--minimum changes nothing in the estimate" {
 }
 
 test "a year later, what was left turns up again" {
-  payments = """
-    "payments": [
-      \{ "member": "Ann", "amount": 120 },
-      \{ "member": "Bo", "amount": 620 },
-      \{ "member": "Cy", "amount": 260 },
-    """
-  history = with_2027(round_payments()).replace(`"payments": [`, payments)
+  payments = [("Ann", "120"), ("Bo", "620"), ("Cy", "260")]
+  history = round_payments().with_2027().with_payments(payments)
   with_tool(() => {
     expect to_settle(history) == ["pays 5.17", "pays 5.17", "gets 10.34"]
     expect_nothing_left(history, "--minimum 1")
@@ -626,14 +582,14 @@ test "a number that's refused is given the true reason, for every option that ta
 
 test "whatever kind of money is too large to add up, the refusal names that kind" {
   huge = "92233720368547758.07"
-  (history, kind) = each<(Text, Text)>(
-    (street.replace(`"base_premium": 1000`, `"base_premium": ` + huge), "premiums"),
-    (street.replace(`"fees": 40`, `"fees": ` + huge), "fees"),
-    (street.replace("601.66", huge), "payments"),
-    (with_deposits([("Ann", huge)]), "deposits"),
+  (history, kind) = each<(HistoryFile, Text)>(
+    (street().replacing(`"base_premium": 1000`, `"base_premium": ` + huge), "premiums"),
+    (street().replacing(`"fees": 40`, `"fees": ` + huge), "fees"),
+    (street().replacing("601.66", huge), "payments"),
+    (street().with_deposits([("Ann", huge)]), "deposits"),
   )
   with_tool(() => {
-    message = run_command("", input: history).stderr
+    message = run(history).stderr
     expect message.contains(kind) and message.ends_with("are too large to add up\n")
   })
 }
@@ -679,7 +635,7 @@ test "a reader that goes away ends the tool with 141" {
 }
 
 test "a damaged history is refused, or else still balances" (position: u16, new_byte: u8) {
-  var input = copy street.bytes
+  var input = copy street_json.bytes
   input[Int(position) % input.size] = new_byte
   history = json.decode_strict<History>(input) catch _ { return }
   settled = settle(history, Map()) catch _ { return }
