@@ -2,6 +2,7 @@
 // that the tests spell each field as a user would, and can write what no `History` could hold.
 
 pub const street_json: Str = embed "../../demo/street.json"
+pub const street_cleared: Str = embed "../../demo/street-cleared.txt"
 
 pub data HistoryFile { json: Text }
 
