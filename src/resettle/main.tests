@@ -14,12 +14,25 @@ pub fn run(history: HistoryFile, options: Str = "") -> CommandResult {
   run_command(options, input: history.json)
 }
 
-// The report's last column, for each member.
-pub fn to_settle(history: HistoryFile) -> List<Text> {
-  outcome = run(history)
+// The last column of the report's table of members.
+pub fn to_settle(history: HistoryFile, options: Str = "") -> List<Text> {
+  outcome = run(history, options)
   expect outcome.exit_code == 0
-  rows = outcome.stdout.lines().last_items(5).first_items(3)
-  rows.map(row => row.words().list()[4..].join(" "))
+  last_column(outcome.stdout, "To settle")
+}
+
+// The same for the estimate's.
+pub fn to_close(history: HistoryFile, options: Str = "") -> List<Text> {
+  outcome = run(history, "--outlook {options}")
+  expect outcome.exit_code == 0
+  last_column(outcome.stdout, "To close")
+}
+
+fn last_column(report: Str, heading: Str) -> List<Text> {
+  members = report.split_text("\n\n").first_where(paragraph => paragraph.contains(heading))
+  rows = (members else panic("no table has that heading")).lines()
+  starts_at = rows[0].size - heading.size
+  rows[1..].map(row => "{row[starts_at..]}")
 }
 
 pub fn compact_json(history: HistoryFile, options: Str) -> Text {
@@ -63,6 +76,14 @@ test "several decisions can change at once" {
     both = run(history, "--at-fault car-park --cleared roundabout").stdout
     expect both.ends_with("The insurer refunds 610.00.\n")
     expect run(history).stdout.ends_with("The insurer's total doesn't change.\n")
+  })
+}
+
+test "a member who comes back under another name shares only the days since then" {
+  cy = `{ "name": "Cy", "joined": "2024-07-02" }`
+  history = street().replacing(cy, cy + `, { "name": "Ann again", "joined": "2026-07-02" }`)
+  with_tool(() => {
+    expect to_settle(history) == ["nothing", "gets 41.77", "gets 41.79", "pays 83.56"]
   })
 }
 

@@ -3,7 +3,7 @@ import json
 import resettle { Settlement }
 import server/scenarios { CommandResult }
 import ./demo { HistoryFile, round_payments, street }
-import ./main { compact_json, outlook_of, run, to_settle, with_tool }
+import ./main { compact_json, outlook_of, run, to_close, to_settle, with_tool }
 
 with scenarios
 
@@ -139,5 +139,14 @@ test "--minimum changes nothing in the estimate" {
     (settled, _) = compact_json(history, "--minimum 1 --outlook").cut_text(`,"outlook":`)
     expect settled + "}" == compact_json(history, "--minimum 1")
     expect outlook_of(history, "--minimum 1") == outlook_of(history)
+  })
+}
+
+test "after a reversal, closing takes in the sums that the minimum left" {
+  options = "--cleared car-park --minimum 1"
+  with_tool(() => {
+    expect to_settle(round_payments(), "{options} --outlook")
+      == ["nothing", "gets 500.00", "nothing"]
+    expect to_close(round_payments(), options) == ["pays 125.17", "gets 499.83", "gets 0.34"]
   })
 }

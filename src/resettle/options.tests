@@ -26,6 +26,13 @@ test "--help prints the usage" {
   })
 }
 
+test "a decision can be repeated, or can confirm the fault that's listed" {
+  with_tool(() => {
+    expect run_command("street.json --cleared car-park --cleared car-park --at-fault roundabout")
+      == CommandResult { stdout: run_command("street.json --cleared car-park").stdout }
+  })
+}
+
 test "a mistake on the command line is named" {
   with_tool(() => {
     expect run_command("street.json --cleared dent")

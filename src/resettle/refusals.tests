@@ -40,6 +40,15 @@ test "each reason for not settling is put in words" {
   })
 }
 
+test "of several mistakes, one is named" {
+  unpaid = street().replacing(",\n    " + `{ "member": "Cy", "amount": 601.66 }`, "")
+  with_tool(() => {
+    expect run(unpaid, "--cleared dent") == refused_with(`no accident has the id "dent"`)
+    expect run(unpaid.with_payments([("Di", "0")]), "--cleared dent")
+      == refused_with(`no member is named "Di"`)
+  })
+}
+
 test "discounts that don't fit the ladder, or could reward an accident, are refused" {
   (discounts, reason) = each(
     ("[0, 20, 30, 40, 45]", "one for each rung"),
