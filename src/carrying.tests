@@ -1,6 +1,5 @@
 import ../resettle { Account, Assumptions, Decisions, History, estimate, settle }
-import ./accidents { Fault }
-import ./samples { crash, held, paid, street }
+import ./samples { adjustments, crash, decide, held, paid, street }
 
 // Ann and Bo have paid this much too little, and Cy has made up the difference.
 fn short_by(ann: Money, bo: Money) -> History {
@@ -8,12 +7,6 @@ fn short_by(ann: Money, bo: Money) -> History {
     ..street(),
     payments: [paid("Ann", 700 - ann), paid("Bo", 1000 - bo), paid("Cy", 600 + ann + bo)],
   }
-}
-
-fn clearing_ann() -> Decisions { Map<Text, Fault>.of_pairs([("2020-06-01", :cleared)]) }
-
-fn adjustments(settled: Settlement) -> List<Money> {
-  settled.accounts.map(account => account.adjustment)
 }
 
 fn left(settled: Settlement) -> List<Text> {
@@ -43,15 +36,15 @@ test "a sum of exactly the minimum is settled, to pay or to get" {
 }
 
 test "a large sum is settled while small ones are left" {
-  settled = settle(short_by(0, -0.17), clearing_ann(), 1)
+  settled = settle(short_by(0, -0.17), decide(cleared: "2020-06-01"), 1)
   expect adjustments(settled) == [-300, 0, 0] and left(settled) == ["Bo -0.17", "Cy 0.17"]
 }
 
 test "the largest adjustment carries the difference, whichever way either of them goes" {
-  settled = settle(short_by(0.17, 0), clearing_ann(), 1)
+  settled = settle(short_by(0.17, 0), decide(cleared: "2020-06-01"), 1)
   expect adjustments(settled) == [-300, 0, 0] and left(settled) == ["Ann 0.17", "Cy -0.17"]
 
-  last = settle(short_by(299.95, 0.17), clearing_ann(), 1)
+  last = settle(short_by(299.95, 0.17), decide(cleared: "2020-06-01"), 1)
   expect adjustments(last) == [0, 0, -300] and left(last) == ["Ann -0.05", "Bo 0.17", "Cy -0.12"]
 
   paying = settle(short_by(-5, 5.17), Map(), 1)
@@ -59,13 +52,13 @@ test "the largest adjustment carries the difference, whichever way either of the
 }
 
 test "in a tie, the first listed carries it" {
-  both_get = settle(short_by(150.10, -149.90), clearing_ann(), 1)
+  both_get = settle(short_by(150.10, -149.90), decide(cleared: "2020-06-01"), 1)
   expect adjustments(both_get) == [-150.10, -149.90, 0]
     and left(both_get) == ["Ann 0.20", "Cy -0.20"]
 }
 
 test "an adjustment of exactly the minimum can carry it, and is settled even if it's then smaller" {
-  settled = settle(short_by(-100, -250), clearing_ann(), 400)
+  settled = settle(short_by(-100, -250), decide(cleared: "2020-06-01"), 400)
   expect adjustments(settled) == [-300, 0, 0]
   expect left(settled) == ["Ann -100.00", "Bo -250.00", "Cy 350.00"]
 }
@@ -74,8 +67,8 @@ test "small sums that nobody can carry are settled, so that the adjustments stil
   (history, decisions, minimum) = each<(History, Decisions, Price)>(
     (short_by(0.17, 0.17), Map(), 0.18),  // The difference isn't small.
     (short_by(0.17, 0.17), Map(), 0.34),
-    (short_by(0, 0), clearing_ann(), 300.01),  // Every adjustment is.
-    (short_by(0.17, -0.17), clearing_ann(), 1000),
+    (short_by(0, 0), decide(cleared: "2020-06-01"), 300.01),  // Every adjustment is.
+    (short_by(0.17, -0.17), decide(cleared: "2020-06-01"), 1000),
   )
   settled = settle(history, decisions, minimum)
   expect settled.accounts == settle(history, decisions).accounts and left(settled).is_empty()
@@ -85,7 +78,7 @@ test "small sums that nobody can carry are settled, so that the adjustments stil
 test "once a settlement is paid, the next one has just what was left" {
   var history = short_by(each(0, 0.17, -0.34, 5), each(0, 0.17, -0.17))
   is_cleared = each(true, false)
-  decisions = if is_cleared { clearing_ann() } else { Decisions() }
+  decisions = if is_cleared { decide(cleared: "2020-06-01") } else { Decisions() }
   settled = settle(history, decisions, each(0, 0.20, 1, 1000))
 
   for account in settled.accounts {

@@ -1,6 +1,5 @@
 import ./money { Money }
-import ./policy { Protection }
-import ./samples { crash, five_years, held, street }
+import ./samples { crash, five_years, held, one_in_three, street }
 
 fn behind(policy: Policy, dates: [Str]) -> Size {
   years_behind(policy, dates.map(date => crash(date)))
@@ -21,10 +20,9 @@ test "a car that's low on the ladder through no accident isn't behind" {
 }
 
 test "protection covers a claim in the last listed year" {
-  protection = Protection { claims_forgiven: 1, within_years: 3 }
-  expect behind(five_years(5, protection), ["2024-06-01"]) == 0
-  expect behind(five_years(0, protection), ["2024-06-01"]) == 1
-  expect behind(five_years(5, protection), ["2022-06-01", "2024-06-01"]) == 2
+  expect behind(five_years(5, one_in_three), ["2024-06-01"]) == 0
+  expect behind(five_years(0, one_in_three), ["2024-06-01"]) == 1
+  expect behind(five_years(5, one_in_three), ["2022-06-01", "2024-06-01"]) == 2
 }
 
 test "a coming renewal climbs a rung, and has the last listed fees" {

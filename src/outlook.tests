@@ -1,12 +1,9 @@
-import ./accidents { Fault }
 import ./ladder { Rung }
-import ./policy { Protection, Renewal }
-import ./samples { crash, day, five_years, held, one_year, paid, street }
-
-fn blaming(id: Str) -> Decisions { Map<Text, Fault>.of_pairs([(id, :at_fault)]) }
+import ./policy { Renewal }
+import ./samples { crash, day, decide, five_years, held, one_in_three, one_year, paid, street }
 
 test "an accident in the last listed year has all its rises still to come" {
-  estimated = estimate(one_year(3, 640), blaming("gate"), Assumptions {})
+  estimated = estimate(one_year(3, 640), decide(at_fault: "gate"), Assumptions {})
   expect estimated.settlement.accounts[0].adjustment == 0
 
   outlook = estimated.outlook
@@ -19,10 +16,8 @@ test "an accident in the last listed year has all its rises still to come" {
     == [ClosingAccount { member: "Ann", to_come: 900, deposit: 0, to_close: 900 }]
 }
 
-const one_in_three = Protection { claims_forgiven: 1, within_years: 3 }
-
 test "a forgiven accident has only its lost climb to come" {
-  estimated = estimate(one_year(3, 640, one_in_three), blaming("gate"), Assumptions {})
+  estimated = estimate(one_year(3, 640, one_in_three), decide(at_fault: "gate"), Assumptions {})
   expect estimated.settlement.accounts[0].adjustment == 0
   expect estimated.outlook.years.map(year => year.year) == [2025, 2026]
   expect estimated.outlook.after.quotes.map(quote => quote.rung) == [3, 4]
@@ -49,7 +44,7 @@ test "to close is the adjustment and what's to come, less the member's own depos
 test "a lower rung is included even if it costs no more" {
   var history = one_year(5, 440)
   history.policy.ladder = [0, 0, 0, 1, 2, 3].map(after_claim => Rung { discount: 60, after_claim })
-  outlook = estimate(history, blaming("gate"), Assumptions {}).outlook
+  outlook = estimate(history, decide(at_fault: "gate"), Assumptions {}).outlook
   expect outlook.years.size == 2 and outlook.accounts[0].to_come == 0
 }
 
@@ -62,12 +57,15 @@ test "the years count on from the next renewal's, whatever its day" {
   history.policy.renewals[0].starts = day(starts)
   history.accidents[0].date = day(starts)
   first = Int(history.policy.next_renewal.year)
-  expect estimate(history, blaming("gate"), Assumptions {}).outlook.years.map(year => year.year)
+  expect estimate(history, decide(at_fault: "gate"), Assumptions {}).outlook.years
+      .map(year => year.year)
     == [first, first + 1]
 }
 
 test "an estimate is refused for whatever a settlement is" {
-  expect estimate(street(), blaming("dent"), Assumptions {}) fails :unknown_accident("dent")
+  expect estimate(street(), decide(at_fault: "dent"), Assumptions {}) fails :unknown_accident(
+    "dent"
+  )
 }
 
 test "the largest estimate that's accepted doesn't overflow" {
@@ -77,9 +75,9 @@ test "the largest estimate that's accepted doesn't overflow" {
     Rung { discount: 50, after_claim: 0 },
     Rung { discount: 100, after_claim: 0 },
   ]
-  outlook = estimate(history, blaming("gate"), Assumptions { next_base: room }).outlook
+  outlook = estimate(history, decide(at_fault: "gate"), Assumptions { next_base: room }).outlook
   expect outlook.accounts[0].to_close == room.div(2, :half_up)
-  expect estimate(history, blaming("gate"), Assumptions {
+  expect estimate(history, decide(at_fault: "gate"), Assumptions {
     next_base: room + 0.01,
   }) fails :too_much_money
 }
@@ -109,7 +107,7 @@ test "the estimate comes true, and later renewals add nothing" {
   history.payments = [
     paid("Bo", history.policy.replay(history.accidents).sum(quote => quote.premium)),
   ]
-  decisions = blaming(dates[0])
+  decisions = decide(at_fault: dates[0])
 
   Estimate { settlement, outlook } = estimate(history, decisions, Assumptions { growth: 3.33 })
   expected =

@@ -1,5 +1,5 @@
 import json
-import ./samples { crash, day, five_years }
+import ./samples { crash, day, five_years, one_in_three }
 
 fn rungs(policy: Policy, dates: [Str]) -> List<Size> {
   policy.replay(dates.map(date => crash(date))).map(quote => quote.rung)
@@ -31,30 +31,30 @@ test "fees aren't discounted" {
   expect policy.replay([])[0] == Quote { rung: 4, premium: 525.50 }
 }
 
-const one_in_three = Protection { claims_forgiven: 1, within_years: 3, from_rung: 3 }
+const from_rung_3 = Protection { ..one_in_three, from_rung: 3 }
 
 test "a forgiven claim keeps the rung, but doesn't climb" {
-  expect rungs(five_years(3, one_in_three), ["2020-06-01"]) == [3, 3, 4, 5, 5]
+  expect rungs(five_years(3, from_rung_3), ["2020-06-01"]) == [3, 3, 4, 5, 5]
 }
 
 test "protection is used up until its years have passed" {
-  policy = five_years(5, one_in_three)
+  policy = five_years(5, from_rung_3)
   expect rungs(policy, ["2020-06-01", "2020-07-01"]) == [5, 3, 4, 5, 5]
   expect rungs(policy, ["2020-06-01", "2022-12-31"]) == [5, 5, 5, 3, 4]
   expect rungs(policy, ["2020-06-01", "2023-01-01"]) == [5, 5, 5, 5, 5]
 }
 
 test "protection needs its rung, and covers only the years that have it" {
-  expect rungs(five_years(2, one_in_three), ["2020-06-01"]) == [2, 0, 1, 2, 3]
+  expect rungs(five_years(2, from_rung_3), ["2020-06-01"]) == [2, 0, 1, 2, 3]
 
-  var policy = five_years(5, one_in_three)
+  var policy = five_years(5, from_rung_3)
   policy.renewals[1].protection = none
   expect rungs(policy, ["2021-06-01"]) == [5, 5, 3, 4, 5]
 }
 
 // Returns why the sample policy can't be read once a part of its JSON is replaced.
 fn refusal(part: Str, replacement: Str) -> Text {
-  written = json.encode(five_years(2, one_in_three))
+  written = json.encode(five_years(2, from_rung_3))
   expect written.contains(part)
   _ = json.decode<Policy>(written.replace(part, replacement)) catch e { return "{e}" }
   "accepted"

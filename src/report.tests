@@ -1,10 +1,9 @@
-import ./accidents { Accident }
+import ./accidents { Accident, Decisions }
 import ./carrying { leave_small_sums }
 import ./coming { Assumptions }
 import ./history { History }
 import ./outlook { estimate }
-import ./policy { Protection }
-import ./samples { crash, five_years, held, member, one_year, paid, street }
+import ./samples { crash, decide, five_years, held, member, one_in_three, one_year, paid, street }
 import ./settlement { settle }
 
 // Unlike the demo, this has every kind of decision, and surcharges that remain afterward.
@@ -20,7 +19,7 @@ test "each amount is printed in its own row and column" {
     payments: [paid("Ann", 700), paid("Bo", 1000), paid("Cy", 800)],
   }
 
-  decisions = Map<Text, Fault>.of_pairs([("2020-06-01", :cleared), ("2021-06-01", :at_fault)])
+  decisions = decide(cleared: "2020-06-01", at_fault: "2021-06-01")
   expect render(settle(history, decisions)) == """
     Renewal     Rung was  Rung now  Ordinary  Premium was  Premium now
     2020-01-01         5         5    400.00       400.00       400.00
@@ -53,15 +52,15 @@ fn named(id: Str, accident: Accident) -> Accident { Accident { ..accident, id } 
 // Ann and Bo share a car whose protection forgives one claim in three years.
 fn protected(first_rung: Size, take accidents: List<Accident>, payments: [Money; 2]) -> History {
   History {
-    policy: five_years(first_rung, Protection { claims_forgiven: 1, within_years: 3 }),
+    policy: five_years(first_rung, one_in_three),
     members: [member("Ann", "2020-01-01"), member("Bo", "2020-01-01")],
     accidents,
     payments: [paid("Ann", payments[0]), paid("Bo", payments[1])],
   }
 }
 
-fn paragraphs(history: History, id: Str, fault: Fault) -> List<Text> {
-  report = render(settle(history, Map<Text, Fault>.of_pairs([(id, fault)])))
+fn paragraphs(history: History, decisions: Decisions) -> List<Text> {
+  report = render(settle(history, decisions))
   report.split_text("\n\n").map(paragraph => "{paragraph}")
 }
 
@@ -71,7 +70,7 @@ fn gate_and_wall() -> History {
 }
 
 test "a neighbor is told why their surcharge rose" {
-  expect paragraphs(gate_and_wall(), "gate", :at_fault)[2..4] == [
+  expect paragraphs(gate_and_wall(), decide(at_fault: "gate"))[2..4] == [
     "wall costs Bo 300.00 more, since the decision on an earlier accident changed.",
     """
       Member  Ordinary  Surcharge     Paid  To settle
@@ -88,7 +87,7 @@ test "the explanations are one paragraph, in the accident table's order" {
     named("gate", crash("2020-02-01", "Ann")),
   ]
 
-  expect paragraphs(protected(2, accidents, [1600, 2200]), "gate", :cleared)[2..4] == [
+  expect paragraphs(protected(2, accidents, [1600, 2200]), decide(cleared: "gate"))[2..4] == [
     """
       wall costs Bo 600.00 less, since the decision on an earlier accident changed.
       post costs Ann 900.00 more, since the decision on an earlier accident changed.
@@ -114,7 +113,7 @@ test "an explanation shows an id and a name as the accident table does" {
   history.members[1].name = written
   history.payments[1].member = written
 
-  report = paragraphs(history, "gate", :at_fault)
+  report = paragraphs(history, decide(at_fault: "gate"))
   expect report[1].lines()[2].count(shown) == 2
   expect report[2]
     == "{shown} costs {shown} 300.00 more, since the decision on an earlier accident changed."
@@ -161,8 +160,7 @@ test "each amount to come is printed in its own row and column" {
     deposits: [held("Ann", 50), held("Cy", 300)],
   }
 
-  outlook =
-    estimate(history, Map<Text, Fault>.of_pairs([("wall", :at_fault)]), Assumptions {}).outlook
+  outlook = estimate(history, decide(at_fault: "wall"), Assumptions {}).outlook
   expect render_outlook(outlook) == """
     An estimate of what's still to come, with no more claims:
 
@@ -189,9 +187,8 @@ test "each amount to come is printed in its own row and column" {
 }
 
 test "with no coming renewal, only the members' table is left" {
-  protection = Protection { claims_forgiven: 1, within_years: 3 }
-  history = History { ..one_year(5, 440, protection), deposits: [held("Ann", 300)] }
-  estimated = estimate(history, Map<Text, Fault>.of_pairs([("gate", :at_fault)]), Assumptions {})
+  history = History { ..one_year(5, 440, one_in_three), deposits: [held("Ann", 300)] }
+  estimated = estimate(history, decide(at_fault: "gate"), Assumptions {})
   expect estimated.settlement.accounts[0].adjustment == 0
   expect render_outlook(estimated.outlook) == """
     No rise is still to come.
@@ -208,7 +205,7 @@ test "what's left for next time comes between the members and the insurer" {
     payments: [paid("Ann", 700), paid("Bo", 1000.05), paid("Cy", 599.95)],
   }
 
-  in_full = settle(history, Map<Text, Fault>.of_pairs([("2020-06-01", :cleared)]))
+  in_full = settle(history, decide(cleared: "2020-06-01"))
   expect render(leave_small_sums(in_full, 0.05)) == render(in_full)
   expect render(leave_small_sums(in_full, 0.06)).ends_with("""
     Member  Ordinary  Surcharge     Paid  To settle

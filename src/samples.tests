@@ -1,11 +1,12 @@
-// Samples that the tests of several modules share.
+// Samples and helpers that the tests of several modules share.
 import time { Date }
-import ./accidents { Accident, Fault }
+import ./accidents { Accident, Decisions, Fault }
 import ./history { Deposit, History, Payment }
 import ./ladder { Ladder, Rung }
 import ./members { Member }
 import ./money { Money }
 import ./policy { Policy, Protection, Renewal }
+import ./settlement { Settlement }
 
 pub fn day(written: Str) -> Date { Date.parse(written) else panic("a test's date is valid") }
 
@@ -18,6 +19,8 @@ const six_rungs: Ladder = [
   Rung { discount: 50, after_claim: 2 },
   Rung { discount: 60, after_claim: 3 },
 ]
+
+pub const one_in_three = Protection { claims_forgiven: 1, within_years: 3 }
 
 // Renews on each January 1 from 2020 to 2024, for 1,000 before the discount.
 pub fn five_years(first_rung: Size, protection: Protection? = none) -> Policy {
@@ -33,6 +36,14 @@ pub fn five_years(first_rung: Size, protection: Protection? = none) -> Policy {
 // The accident's id is its date.
 pub fn crash(date: Str, driver: Str = "Ann", fault: Fault = :at_fault) -> Accident {
   Accident { id: date, date: day(date), driver, fault }
+}
+
+// The insurer's new decisions. Each argument is an accident's id.
+pub fn decide(cleared: Str? = none, at_fault: Str? = none) -> Decisions {
+  var decisions = Decisions()
+  if cleared is some(id) { decisions[id] = :cleared }
+  if at_fault is some(id) { decisions[id] = :at_fault }
+  decisions
 }
 
 pub fn member(name: Str, joined: Str, left: Str? = none) -> Member {
@@ -72,4 +83,8 @@ pub fn one_year(first_rung: Size, premium: Money, protection: Protection? = none
     accidents: [Accident { ..crash("2024-06-01", "Ann", :cleared), id: "gate" }],
     payments: [paid("Ann", premium)],
   }
+}
+
+pub fn adjustments(settled: Settlement) -> List<Money> {
+  settled.accounts.map(account => account.adjustment)
 }

@@ -1,6 +1,5 @@
-import ./accidents { Fault, in_date_order, redecide }
-import ./policy { Protection }
-import ./samples { crash, five_years }
+import ./accidents { in_date_order, redecide }
+import ./samples { crash, decide, five_years, one_in_three }
 
 fn totals(policy: Policy, accidents: [Accident]) -> List<Money> {
   attribute(policy, accidents).map(surcharge => surcharge.total)
@@ -26,15 +25,14 @@ test "the first of two accidents that each reach the bottom pays for the fall" {
 }
 
 test "a forgiven accident costs only the year that it didn't climb" {
-  protection = Protection { claims_forgiven: 1, within_years: 3 }
-  expect totals(five_years(5, protection), [crash("2020-06-01")]) == [0]
-  expect totals(five_years(4, protection), [crash("2020-06-01")]) == [100]
-  expect totals(five_years(5, protection), [crash("2020-06-01"), crash("2021-06-01")]) == [0, 300]
+  expect totals(five_years(5, one_in_three), [crash("2020-06-01")]) == [0]
+  expect totals(five_years(4, one_in_three), [crash("2020-06-01")]) == [100]
+  expect totals(five_years(5, one_in_three), [crash("2020-06-01"), crash("2021-06-01")]) == [0, 300]
 }
 
 test "a bill follows the new decisions, with its accidents in date order" {
   listed = [crash("2021-06-01", "Bo"), crash("2020-06-01", "Ann")]
-  decisions = Map<Text, Fault>.of_pairs([("2020-06-01", :cleared)])
+  decisions = decide(cleared: "2020-06-01")
   revised = bill(five_years(5), redecide(in_date_order(listed), decisions))
   expect revised.quotes.map(quote => quote.rung) == [5, 5, 3, 4, 5] and revised.total == 2300
   expect revised.surcharges.map(surcharge => surcharge.accident.driver) == ["Ann", "Bo"]
