@@ -62,8 +62,12 @@ data Span { first: Int, last: Int? }
 const discounts = [0, 2000, 3250, 3250, 6667]  // In hundredths of a percent.
 
 // Six renewals are listed. The model goes on for six more, well past the top of its ladder.
+const listed_years: List<Int> = [0, 1, 2, 3, 4, 5]
+const coming_years: List<Int> = [6, 7, 8, 9, 10, 11]
 const all_years = 12
+
 const names: List<Text> = ["Ann", "Bo", "Cy", "Di", "Ed", "Flo"]
+const everyone: List<Int> = [0, 1, 2, 3, 4, 5]  // Each is a position in `names`.
 
 fn World.start_of(self, year: Int) -> Int { @terms[..year].sum(terms => terms.days) }
 
@@ -124,7 +128,7 @@ fn Terms.base_cents(self) -> Int { @price * 12_000 + @odd_cents }
 fn to_nearest_cent(exact: Int) -> Int { exact / 10_000 + Int(exact % 10_000 >= 5_000) }
 
 fn World.bases(self) -> List<Int> {
-  var bases = List.filled_by(6, year => @terms[year].base_cents())
+  var bases = listed_years.map(year => @terms[year].base_cents())
   if @next_base_cents is some(quoted) { bases.push(quoted) }
   while bases.size < all_years {
     previous = bases[bases.size - 1]
@@ -150,7 +154,7 @@ fn World.premiums(self, fault_years: [Int]) -> List<Int> {
 }
 
 fn roll_on(spans: [Span], day: Int) -> List<Int> {
-  [0, 1, 2, 3, 4, 5].filter(who => spans[who].first <= day <= (spans[who].last else 9999))
+  everyone.filter(who => spans[who].first <= day <= (spans[who].last else 9999))
 }
 
 // Who is a member on each day of a year.
@@ -162,7 +166,7 @@ fn World.rolls(self, year: Int) -> List<List<Int>> {
 
 // Each day's cost goes into a pot, which is dealt out whenever the members are about to change.
 fn shares_of(premium: Int, rolls: [List<Int>]) -> List<Int> {
-  var shares = List.filled(6, 0), pot = 0, carry = 0
+  var shares = List.filled(names.size, 0), pot = 0, carry = 0
   for day, present in rolls {
     carry += premium
     pot += carry / rolls.size
@@ -175,6 +179,12 @@ fn shares_of(premium: Int, rolls: [List<Int>]) -> List<Int> {
   }
 
   shares
+}
+
+// Each member's share of each listed year's ordinary premium.
+fn World.shares(self) -> List<List<Int>> {
+  premiums = @premiums([])
+  listed_years.map(year => shares_of(premiums[year], @rolls(year)))
 }
 
 data Charge { id: Text, driver: Int, rises: List<Int> }
@@ -224,7 +234,7 @@ fn World.history(self, payments: [Int]) -> History {
       after_claim: @after_claim(at),
     }),
     first_rung: @first_rung,
-    renewals: List.filled_by(6, year => Renewal {
+    renewals: listed_years.map(year => Renewal {
       starts: date(@start_of(year)),
       base_premium: Money.units(@terms[year].base_cents()),
       fees: Money.units(@terms[year].fee_cents),
@@ -243,7 +253,7 @@ fn World.history(self, payments: [Int]) -> History {
   spans = @spans()
   History {
     policy,
-    members: List.filled_by(6, who => Member {
+    members: everyone.map(who => Member {
       name: names[who],
       joined: date(spans[who].first),
       left: spans[who].last.map(last => date(last + 1)),
@@ -254,11 +264,11 @@ fn World.history(self, payments: [Int]) -> History {
       driver: names[@crashes[at].driver],
       fault: fault_if(@crashes[at].was_at_fault),
     }),
-    payments: List.filled_by(6, who => Payment {
+    payments: everyone.map(who => Payment {
       member: names[who],
       amount: Money.units(payments[who]),
     }),
-    deposits: List.filled_by(6, who => Deposit {
+    deposits: everyone.map(who => Deposit {
       member: names[who],
       amount: Money.units(@deposits[who]),
     }),
@@ -322,7 +332,7 @@ fn World.explanations(self, before: Outcome, after: Outcome, verb: Str) -> List<
 // Expects each year of more than 550 days to be refused in its turn, and shortens it.
 fn with_years_corrected(take world: World) -> World {
   var corrected = world
-  for year in 0..6 {
+  for year in listed_years {
     if corrected.terms[year].days <= 550 { continue }
 
     expect settle(corrected.history([0; 6]), Map()) fails :year_too_long(from, until)
@@ -353,35 +363,55 @@ fn with_drivers_corrected(take world: World) -> World {
   corrected
 }
 
-fn expect_same_as_model(drawn: World) {
-  world = with_drivers_corrected(with_years_corrected(drawn))
-  before = world.outcome(crash => crash.was_at_fault).only([0, 1, 2, 3, 4, 5])
-  after = world.outcome(crash => crash.is_at_fault).only([0, 1, 2, 3, 4, 5])
-  others_paid = world.others_paid.map(amount => Int(amount))
-  payments = [before.premiums.sum() - others_paid.sum()] + others_paid
+// A world that can be settled, and what the model makes of its listed years under the earlier and
+// the new decisions.
+data Modeled { world: World, before: Outcome, after: Outcome, shares: List<List<Int>> }
 
-  decisions = world.decisions()
-  settlement = settle(world.history(payments), decisions)
+fn model(drawn: World) -> Modeled {
+  world = with_drivers_corrected(with_years_corrected(drawn))
+  Modeled {
+    world,
+    before: world.outcome(crash => crash.was_at_fault).only(listed_years),
+    after: world.outcome(crash => crash.is_at_fault).only(listed_years),
+    shares: world.shares(),
+  }
+}
+
+fn Modeled.ordinary(self, who: Int) -> Int { @shares.sum(of_year => of_year[who]) }
+
+// All that a member has to bear under the new decisions.
+fn Modeled.cost(self, who: Int) -> Int { @ordinary(who) + @after.charged_to(who) }
+
+fn Modeled.insurer_adjustment(self) -> Int { @after.premiums.sum() - @before.premiums.sum() }
+
+// Ann has paid whatever the other five haven't.
+fn Modeled.payments(self, others_paid: [Int]) -> List<Int> {
+  [@before.premiums.sum() - others_paid.sum()] + others_paid
+}
+
+fn expect_same_as_model(drawn: World) {
+  modeled = model(drawn)
+  Modeled { world, before, after, shares } = modeled
+  payments = modeled.payments(world.others_paid.map(amount => Int(amount)))
+
+  settlement = settle(world.history(payments), world.decisions())
   expect_same_bill(settlement.before, before)
   expect_same_bill(settlement.after, after)
-  expect settlement.insurer_adjustment.units == after.premiums.sum() - before.premiums.sum()
+  expect settlement.insurer_adjustment.units == modeled.insurer_adjustment()
   report = render(settlement)
   expect report.lines().filter(line => line.contains("costs")).join("\n")
     == world.explanations(before, after, "costs").join("\n")
 
-  var ordinary = List.filled(6, 0)
-  for year, premium in world.premiums([]).first_items(6) {
-    rolls = world.rolls(year)
-    shares = shares_of(premium, rolls)
-    expect cents(settlement.years[year].shares) == shares
-    expect_near_exact(cents(settlement.years[year].shares), premium, rolls)
-    for who, share in shares { ordinary[who] += share }
+  premiums = world.premiums([])
+  for year in listed_years {
+    expect cents(settlement.years[year].shares) == shares[year]
+    expect_near_exact(cents(settlement.years[year].shares), premiums[year], world.rolls(year))
   }
 
   for who, account in settlement.accounts {
-    expect account.ordinary.units == ordinary[who]
+    expect account.ordinary.units == modeled.ordinary(who)
     expect account.surcharge_before.units == before.charged_to(who)
-    expect account.adjustment.units == ordinary[who] + after.charged_to(who) - payments[who]
+    expect account.adjustment.units == modeled.cost(who) - payments[who]
   }
 
   expect_same_estimate(world, payments, settlement.accounts.map(account => account.adjustment))
@@ -397,7 +427,7 @@ fn expect_same_estimate(
   earlier = world.outcome(crash => crash.was_at_fault)
   revised = world.outcome(crash => crash.is_at_fault)
   ordinary = world.outcome(_ => false)
-  included = [6, 7, 8, 9, 10, 11].filter(year => {
+  included = coming_years.filter(year => {
     earlier.rungs[year] < ordinary.rungs[year] or revised.rungs[year] < ordinary.rungs[year]
   })
 
@@ -426,7 +456,7 @@ fn expect_same_estimate(
     ordinary_premium: Money.units(ordinary.premiums[year]),
   })
 
-  expect outlook.accounts.size == 6
+  expect outlook.accounts.size == names.size
   for who, account in outlook.accounts {
     expect account.to_come.units == after.charged_to(who)
     expect account.to_close.units
@@ -446,24 +476,17 @@ type OddCents = Int where -2 <= it <= 2
 type Minimum = Int where 0 <= it <= 4
 
 fn expect_same_sums_left(drawn: World, short_by: [Int], minimum: Int) {
-  world = with_drivers_corrected(with_years_corrected(drawn))
-  before = world.outcome(crash => crash.was_at_fault).only([0, 1, 2, 3, 4, 5])
-  after = world.outcome(crash => crash.is_at_fault).only([0, 1, 2, 3, 4, 5])
-  var costs = List.filled_by(6, who => after.charged_to(who))
-  for year, premium in world.premiums([]).first_items(6) {
-    for who, share in shares_of(premium, world.rolls(year)) { costs[who] += share }
-  }
-
-  others_paid = List.filled_by(5, other => costs[other + 1] - short_by[other])
-  payments = [before.premiums.sum() - others_paid.sum()] + others_paid
-  owed = List.filled_by(6, who => costs[who] - payments[who])
+  modeled = model(drawn)
+  world = modeled.world
+  payments = modeled.payments(everyone[1..].map(who => modeled.cost(who) - short_by[who - 1]))
+  owed = everyone.map(who => modeled.cost(who) - payments[who])
   var trimmed = owed.map(amount => if amount.abs() < minimum { 0 } else { amount })
-  difference = after.premiums.sum() - before.premiums.sum() - trimmed.sum()
-  carrier = [0, 1, 2, 3, 4, 5].sorted_by(who => (-owed[who].abs(), who))[0]
+  difference = modeled.insurer_adjustment() - trimmed.sum()
+  carrier = everyone.sorted_by(who => (-owed[who].abs(), who))[0]
   trimmed[carrier] += difference
   is_refused = difference != 0 and (owed[carrier].abs() < minimum or difference.abs() >= minimum)
   adjustments = if is_refused { owed } else { trimmed }
-  waiting = [0, 1, 2, 3, 4, 5].filter(who => adjustments[who] != owed[who])
+  waiting = everyone.filter(who => adjustments[who] != owed[who])
 
   settlement = settle(world.history(payments), world.decisions(), Price.units(minimum))
   expect settlement.accounts.map(account => account.adjustment.units) == adjustments
