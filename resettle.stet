@@ -11,7 +11,7 @@ import ./src/coming
 import ./src/history
 import ./src/ladder
 import ./src/members
-import ./src/money
+import ./src/money { absolute_cents }
 import ./src/outlook
 import ./src/policy
 import ./src/report
@@ -90,7 +90,7 @@ pub fn settle(history: History, decisions: Decisions, minimum: Price? = none) ->
 
   // Every sum that's left for next time is smaller than the minimum.
   claim if succeeds and minimum is some(least) and result.carried is some(carried) {
-    every left in carried { 0 < max(left.amount.units, -left.amount.units) < least.units }
+    every left in carried { 0 < absolute_cents(left.amount) < least.units }
   }
 
   // Nothing is forgiven.

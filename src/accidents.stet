@@ -11,6 +11,12 @@ pub data Accident is Json { id: Text, date: Date, driver: Text, fault: Fault }
 // The insurer's new decisions, by accident id. An accident that isn't named keeps its fault.
 pub type Decisions = Map<Text, Fault>
 
+pub spec fn has_unique_ids(listed: [Accident]) -> Bool {
+  every later in 0..listed.size {
+    every at in 0..later { listed[at].id != listed[later].id }
+  }
+}
+
 // Accidents on the same day stay in the order that they were listed.
 pub fn in_date_order(accidents: [Accident]) -> List<Accident> {
   claim is_permutation(result, accidents)

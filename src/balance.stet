@@ -58,7 +58,8 @@ proof fn adjustments_fit(
   }
 
   require every payment in history.payments { names_one_member(history.members, payment.member) }
-  claim accounts.sum(account => cents_to_move(account)) <= cents_to_settle(history)
+  claim accounts.sum(account => absolute_cents(account.adjustment))
+    <= premium_and_payment_cents(history)
 
   members = history.members
   shares_add_up(years, history.policy, members)
@@ -71,7 +72,7 @@ proof fn adjustments_fit(
   prove accounts.sum(account => cents_moved_by(history.payments, account.member))
     == members.sum(member => cents_moved_by(history.payments, member.name))
   prove every at, account in accounts {
-    cents_to_move(account)
+    absolute_cents(account.adjustment)
       <= account.ordinary.units
         + account.surcharge_after.units
         + cents_moved_by(history.payments, account.member)
@@ -84,24 +85,29 @@ proof fn adjustments_fit(
 }
 
 spec fn cents_moved_by(payments: [Payment], name: Str) -> Int {
-  payments.sum(payment => if payment.member == name { cents_moved(payment) } else { 0 })
+  payments.sum(payment => if payment.member == name { absolute_cents(payment.amount) } else { 0 })
 }
 
 proof fn moves_add_up(payments: [Payment], members: [Member]) {
   require every payment in payments { names_one_member(members, payment.member) }
   claim members.sum(member => cents_moved_by(payments, member.name))
-    == payments.sum(payment => cents_moved(payment))
+    == payments.sum(payment => absolute_cents(payment.amount))
 
   prove every payment in payments {
-    cents_assigned(members, payment.member, cents_moved(payment)) == cents_moved(payment)
+    cents_assigned(members, payment.member, absolute_cents(payment.amount))
+      == absolute_cents(payment.amount)
   }
 
   sum_by_rows_or_columns(
     members,
     payments,
-    (member, payment) => if payment.member == member.name { cents_moved(payment) } else { 0 },
+    (member, payment) => if payment.member == member.name {
+      absolute_cents(payment.amount)
+    } else {
+      0
+    },
     member => cents_moved_by(payments, member.name),
-    payment => cents_moved(payment),
+    payment => absolute_cents(payment.amount),
   )
 }
 

@@ -1,9 +1,9 @@
 // Leaves the adjustments that are too small to be worth a transfer for the next settlement.
-import ./money { Money, Price, subtotals_fit }
-import ./settlement { Account, Carried, Settlement, cents_to_move }
+import ./money { Money, Price, absolute_cents, subtotals_fit }
+import ./settlement { Account, Carried, Settlement }
 
 spec fn is_small(account: Account, minimum: Price) -> Bool {
-  cents_to_move(account) < minimum.units
+  absolute_cents(account.adjustment) < minimum.units
 }
 
 spec fn small_cents(account: Account, minimum: Price) -> Int {
@@ -15,8 +15,9 @@ spec fn is_first_largest(accounts: [Account], at: Int) -> Bool {
   require 0 <= at < accounts.size
 
   every other, account in accounts {
-    cents_to_move(account) < cents_to_move(accounts[at])
-      or (cents_to_move(account) == cents_to_move(accounts[at]) and at <= other)
+    absolute_cents(account.adjustment) < absolute_cents(accounts[at].adjustment)
+      or (absolute_cents(account.adjustment) == absolute_cents(accounts[at].adjustment)
+        and at <= other)
   }
 }
 
@@ -62,7 +63,7 @@ pub spec fn cents_left(settled: Settlement, name: Str) -> Int {
 
 // `in_full` is a settlement with no minimum.
 pub fn leave_small_sums(take in_full: Settlement, minimum: Price?) -> Settlement {
-  proved require in_full.accounts.sum(account => cents_to_move(account)) < 1 << 63
+  proved require in_full.accounts.sum(account => absolute_cents(account.adjustment)) < 1 << 63
   claim never panics
   claim terminates
   claim is_left_from(result, old in_full, minimum)
@@ -84,7 +85,7 @@ pub fn leave_small_sums(take in_full: Settlement, minimum: Price?) -> Settlement
 // Returns what's left of each member's adjustment. The neighbors' adjustments must still add up to
 // the insurer's, so these come to zero: the member with the largest carries any difference.
 fn amounts_to_leave(accounts: [Account], minimum: Price) -> List<Money> {
-  proved require accounts.sum(account => cents_to_move(account)) < 1 << 63
+  proved require accounts.sum(account => absolute_cents(account.adjustment)) < 1 << 63
   claim never panics
   claim result.size == accounts.size
   claim every at, amount in result { amount.units == cents_to_leave(accounts, minimum, at) }
@@ -93,11 +94,11 @@ fn amounts_to_leave(accounts: [Account], minimum: Price) -> List<Money> {
     -(1 << 63) < accounts[at].adjustment.units - amount.units < 1 << 63
   }
 
-  prove every account in accounts { cents_to_move(account) < 1 << 63 }
+  prove every account in accounts { absolute_cents(account.adjustment) < 1 << 63 }
   proof subtotals_fit(
     accounts,
     account => small_part(account.adjustment, minimum).units,
-    cents_to_move,
+    account => absolute_cents(account.adjustment),
   )
 
   var amounts = accounts.map(account => small_part(account.adjustment, minimum))
@@ -119,8 +120,8 @@ proof fn carrying_fits(accounts: [Account], minimum: Price, carrier: Int) {
   require 0 <= carrier < accounts.size, not is_small(accounts[carrier], minimum)
 
   spec total = accounts.sum(account => small_cents(account, minimum))
-  claim cents_to_move(accounts[carrier]) + max(total, -total)
-    <= accounts.sum(account => cents_to_move(account))
+  claim absolute_cents(accounts[carrier].adjustment) + max(total, -total)
+    <= accounts.sum(account => absolute_cents(account.adjustment))
 }
 
 // Names are unique, so what's listed under a member's name is just what was taken off their

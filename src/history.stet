@@ -1,10 +1,10 @@
 // All that the neighbors know about their car's insurance, and the checks that it fits together.
 import json { Json }
 import time { Date }
-import ./accidents { Accident }
+import ./accidents { Accident, has_unique_ids }
 import ./members { Member, is_member_on }
-import ./money { Money, subtotals_fit }
-import ./policy { Policy, gross_cents }
+import ./money { Money, absolute_cents, subtotals_fit }
+import ./policy { Policy, gross_cents, year_end }
 
 // Money that a member put toward the insurance. It's negative for money that they got back, from
 // the insurer or from a neighbor. `note` is only for people to read.
@@ -75,11 +75,6 @@ pub spec fn is_covered(policy: Policy, day: Date) -> Bool {
   policy.renewals[0].starts <= day and day < policy.next_renewal
 }
 
-// The day after a policy year's last.
-spec fn year_end(policy: Policy, year: Int) -> Date {
-  policy.renewals.get(year + 1)?.starts else policy.next_renewal
-}
-
 spec fn is_overlong(policy: Policy, year: Int) -> Bool {
   require 0 <= year < policy.renewals.size
 
@@ -99,30 +94,22 @@ spec fn is_acceptable(accident: Accident, history: History) -> Bool {
     and not has_absent_driver(accident, history.members)
 }
 
-// A payment's size, whichever way it went.
-pub spec fn cents_moved(payment: Payment) -> Int {
-  max(payment.amount.units, -payment.amount.units)
-}
-
-// The same for a deposit.
-spec fn cents_deposited(deposit: Deposit) -> Int {
-  max(deposit.amount.units, -deposit.amount.units)
-}
-
 // What the neighbors hold for one member.
 pub spec fn cents_held(deposits: [Deposit], name: Str) -> Int {
   deposits.sum(deposit => if deposit.member == name { deposit.amount.units } else { 0 })
 }
 
-// The premiums and payments, which are all that an adjustment is made of.
-pub spec fn cents_to_settle(history: History) -> Int {
-  gross_cents(history.policy) + history.payments.sum(payment => cents_moved(payment))
+// All the undiscounted premiums, with their fees, and all the payments, whichever way they went.
+pub spec fn premium_and_payment_cents(history: History) -> Int {
+  gross_cents(history.policy) + history.payments.sum(payment => absolute_cents(payment.amount))
 }
 
+// Those and the deposits, which is all of the history's money.
 pub spec fn turnover_cents(history: History) -> Int {
-  claim 0 <= cents_to_settle(history) <= result
+  claim 0 <= premium_and_payment_cents(history) <= result
 
-  cents_to_settle(history) + history.deposits.sum(deposit => cents_deposited(deposit))
+  premium_and_payment_cents(history)
+    + history.deposits.sum(deposit => absolute_cents(deposit.amount))
 }
 
 pub spec fn fits_in_64_bits(history: History) -> Bool { turnover_cents(history) < 1 << 63 }
@@ -138,9 +125,7 @@ pub spec fn fits_together(history: History) -> Bool {
     and every payment in history.payments { names_one_member(members, payment.member) }
     and every deposit in history.deposits { names_one_member(members, deposit.member) }
     and every accident in accidents { is_acceptable(accident, history) }
-    and every later in 0..accidents.size {
-      every at in 0..later { accidents[at].id != accidents[later].id }
-    }
+    and has_unique_ids(accidents)
     and fits_in_64_bits(history)
     and every member in members { cents_held(history.deposits, member.name) >= 0 }
 }
@@ -226,12 +211,12 @@ internal fn History.held_for(self, name: Str) -> Money {
   proved require fits_in_64_bits(self)
   claim never panics
   claim result.units == cents_held(@deposits, name)
-  claim max(result.units, -result.units) <= @deposits.sum(deposit => cents_deposited(deposit))
+  claim absolute_cents(result) <= @deposits.sum(deposit => absolute_cents(deposit.amount))
 
   proof subtotals_fit(
     @deposits,
     deposit => if deposit.member == name { deposit.amount.units } else { 0 },
-    cents_deposited,
+    deposit => absolute_cents(deposit.amount),
   )
 
   @deposits.sum(deposit => if deposit.member == name { deposit.amount } else { 0 })

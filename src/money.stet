@@ -4,6 +4,9 @@ pub type Money = Decimal(2)
 pub type Price = Money where it >= 0, "can't be negative"
 pub type Percent = Decimal(2) where 0 <= it <= 100, "must be from 0 to 100"
 
+// An amount's size, whichever way it went.
+pub spec fn absolute_cents(amount: Money) -> Int { max(amount.units, -amount.units) }
+
 // Takes a percentage off a price, to the nearest cent. Half a cent rounds up.
 pub fn discounted(price: Price, discount: Percent) -> Money {
   claim 0 <= result <= price

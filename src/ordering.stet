@@ -1,15 +1,9 @@
 // Proves that adding an accident to a list leaves those before it in their places in date order.
-import ./accidents { Accident }
+import ./accidents { Accident, has_unique_ids }
 
 // It's on an earlier day, or is listed first on the same day.
 pub spec fn comes_before(listed: [Accident], one: Accident, other: Accident) -> Bool {
   one.date < other.date or (one.date == other.date and appears_before(listed, one, other))
-}
-
-spec fn has_unique_ids(listed: [Accident]) -> Bool {
-  every later in 0..listed.size {
-    every at in 0..later { listed[at].id != listed[later].id }
-  }
 }
 
 spec fn is_date_order_of(sorted: [Accident], listed: [Accident]) -> Bool {

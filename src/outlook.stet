@@ -5,13 +5,16 @@ import ./coming {
   Assumptions, base_cents, base_premiums, coming_bill, coming_cents, coming_gross_cents,
   coming_total_cents, has_room_for, is_behind, is_coming_bill, replay_coming, years_behind,
 }
-import ./history { History, Problem, cents_held, fits_in_64_bits, names_one_member, turnover_cents }
+import ./history {
+  History, Problem, cents_held, fits_in_64_bits, names_one_member, premium_and_payment_cents,
+  turnover_cents,
+}
 import ./members { is_member_on }
-import ./money { Money, Price }
+import ./money { Money, Price, absolute_cents }
 import ./policy { Policy }
 import ./settlement {
-  Account, Settlement, cents_surcharged, is_problem_with, is_sound, is_within_turnover, settle,
-  surcharge_on, surcharges_add_up,
+  Account, Settlement, cents_surcharged, is_problem_with, is_sound, settle, surcharge_on,
+  surcharges_add_up,
 }
 import ./surcharges { Bill }
 
@@ -201,7 +204,8 @@ pub spec fn is_closing_for(
 }
 
 fn closing_account(history: History, account: Account, coming: Bill) -> ClosingAccount {
-  proved require fits_in_64_bits(history), is_within_turnover(account, history)
+  proved require fits_in_64_bits(history),
+    absolute_cents(account.adjustment) <= premium_and_payment_cents(history)
   proved require every surcharge in coming.surcharges { surcharge.total >= 0 }
   proved require turnover_cents(history) + coming.surcharges.sum(surcharge => surcharge.total.units)
     < 1 << 63

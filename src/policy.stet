@@ -46,6 +46,11 @@ fn is_earlier(first: Date, second: Date) -> Bool { first.day_number() < second.d
 // What the insurer charges at one renewal.
 pub data Quote is Json { rung: Size, premium: Money }
 
+// The day after a policy year's last.
+pub spec fn year_end(policy: Policy, year: Int) -> Date {
+  policy.renewals.get(year + 1)?.starts else policy.next_renewal
+}
+
 // Returns the day after a policy year's cover ends.
 internal fn Policy.end_of(self, year: Size) -> Date {
   if year + 1 < @renewals.size { @renewals[year + 1].starts } else { @next_renewal }
@@ -69,8 +74,7 @@ pub spec fn faults_in(policy: Policy, accidents: [Accident], year: Int) -> Int {
   require 0 <= year
 
   if year >= policy.renewals.size { return 0 }
-  next = policy.renewals.get(year + 1)?.starts else policy.next_renewal
-  faults_between(accidents, policy.renewals[year].starts, next)
+  faults_between(accidents, policy.renewals[year].starts, year_end(policy, year))
 }
 
 // The one rung that a renewal lands on by the insurer's rules, whether it's listed or still to

@@ -6,15 +6,15 @@ import time { Date }
 import ./accidents { Accident, Decisions, in_date_order, redecide }
 import ./fairness { fewer_faults_cost_no_more, is_no_worse }
 import ./history {
-  History, Payment, Problem, cents_moved, cents_to_settle, fits_together, has_absent_driver,
-  is_mistake_in, names_one_member,
+  History, Payment, Problem, fits_together, has_absent_driver, is_mistake_in, names_one_member,
+  premium_and_payment_cents,
 }
 import ./members {
   Member, Period, are_equal_shares, has_members_throughout, is_gap, is_member_on, misses, most_due,
   nothing_due_if_missed, share, treats_alike,
 }
-import ./money { Money, subtotals_fit }
-import ./policy { Policy, cents_at, gross_cents }
+import ./money { Money, absolute_cents, subtotals_fit }
+import ./policy { Policy, cents_at, gross_cents, year_end }
 import ./surcharges { Bill, Surcharge, bill, is_bill_for, same_start_same_surcharge, total_cents }
 
 // The premium that a renewal would have had with no at-fault accidents. `shares` has an amount for
@@ -145,12 +145,14 @@ pub fn settle(history: History, decisions: Decisions) -> Settlement fails Proble
 
   // An estimate relies on this bound when it adds to an adjustment.
   claim if succeeds {
-    every account in result.accounts { is_within_turnover(account, history) }
+    every account in result.accounts {
+      absolute_cents(account.adjustment) <= premium_and_payment_cents(history)
+    }
   }
 
   // A minimum relies on this one when it adds some adjustments to another.
   claim if succeeds {
-    result.accounts.sum(account => cents_to_move(account)) < 1 << 63
+    result.accounts.sum(account => absolute_cents(account.adjustment)) < 1 << 63
   }
 
   // The neighbors' adjustments add up exactly to the insurer's.
@@ -182,8 +184,12 @@ pub fn settle(history: History, decisions: Decisions) -> Settlement fails Proble
   before = bill(history.policy, accidents)
   after = bill(history.policy, redecide(accidents, decisions))
 
-  prove cents_to_settle(history) < 1 << 63
-  proof subtotals_fit(history.payments, payment => payment.amount.units, cents_moved)
+  prove premium_and_payment_cents(history) < 1 << 63
+  proof subtotals_fit(
+    history.payments,
+    payment => payment.amount.units,
+    payment => absolute_cents(payment.amount),
+  )
 
   // Otherwise a missing payment or a mistyped rule would be passed off as the insurer's adjustment.
   paid = history.payments.sum(payment => payment.amount)
@@ -196,7 +202,7 @@ pub fn settle(history: History, decisions: Decisions) -> Settlement fails Proble
     invariant accounts.size == at
     invariant every done, account in accounts {
       is_account_for(account, history, done, years, before, after)
-        and is_within_turnover(account, history)
+        and absolute_cents(account.adjustment) <= premium_and_payment_cents(history)
     }
 
     accounts.push(account_for(history, at, years, before, after))
@@ -218,8 +224,10 @@ pub spec fn are_shared_fairly(years: [Year], policy: Policy, members: [Member]) 
 pub spec fn period_of(policy: Policy, year: Int) -> Period {
   require 0 <= year < policy.renewals.size
 
-  next = policy.renewals.get(year + 1)?.starts else policy.next_renewal
-  Period { from: policy.renewals[year].starts.day_number(), until: next.day_number() }
+  Period {
+    from: policy.renewals[year].starts.day_number(),
+    until: year_end(policy, year).day_number(),
+  }
 }
 
 pub spec fn is_shared_fairly(year: Year, policy: Policy, at: Int, members: [Member]) -> Bool {
@@ -314,25 +322,14 @@ pub spec fn is_account_for(
       == account.ordinary.units + account.surcharge_after.units
 }
 
-// An adjustment's size, whether it's to pay or to get.
-pub spec fn cents_to_move(account: Account) -> Int {
-  max(account.adjustment.units, -account.adjustment.units)
-}
-
-// Either way, the adjustment is no more than all the premiums and payments. So there's room to add
-// deposits and coming rises to it.
-pub spec fn is_within_turnover(account: Account, history: History) -> Bool {
-  cents_to_move(account) <= cents_to_settle(history)
-}
-
 fn account_for(history: History, at: Size, years: [Year], before: Bill, after: Bill) -> Account {
   require at < history.members.size
-  proved require cents_to_settle(history) < 1 << 63
+  proved require premium_and_payment_cents(history) < 1 << 63
   proved require are_shared_fairly(years, history.policy, history.members)
   proved require leaves_room(before, history.policy), leaves_room(after, history.policy)
   claim never panics
   claim is_account_for(result, history, at, years, before, after)
-  claim is_within_turnover(result, history)
+  claim absolute_cents(result.adjustment) <= premium_and_payment_cents(history)
 
   name = history.members[at].name
   prove every year in years {
@@ -349,7 +346,7 @@ fn account_for(history: History, at: Size, years: [Year], before: Bill, after: B
   proof subtotals_fit(
     history.payments,
     payment => if payment.member == name { payment.amount.units } else { 0 },
-    cents_moved,
+    payment => absolute_cents(payment.amount),
   )
 
   ordinary = years.sum(year => year.shares[at])
