@@ -1,45 +1,11 @@
-// Proves that the members' accounts add up to the insurer's bill, that clearing a driver can't
-// raise it, and that nobody pays for a year that they missed or an accident they didn't cause.
+// Proves that the members' accounts add up to the insurer's bill, that their adjustments can't
+// overflow a sum, that clearing a driver can't raise the bill, and that nobody pays for a year that
+// they missed or an accident they didn't cause.
 part of settlement
 
-// Every share, surcharge and payment is in exactly one account.
+// Every share, surcharge and payment is in exactly one account. So the adjustments add up to what's
+// unpaid, and whichever way they go, they're together no more than the premiums and payments.
 proof fn accounts_balance(
-  accounts: [Account],
-  history: History,
-  years: [Year],
-  before: Bill,
-  after: Bill,
-) {
-  require accounts.size == history.members.size
-  require every at, account in accounts {
-    is_account_for(account, history, at, years, before, after)
-  }
-
-  require are_shared_fairly(years, history.policy, history.members)
-  require every surcharge in after.surcharges {
-    names_one_member(history.members, surcharge.accident.driver)
-  }
-
-  require every payment in history.payments { names_one_member(history.members, payment.member) }
-  claim accounts.sum(account => account.adjustment.units)
-    == total_cents(history.policy, [])
-      + after.surcharges.sum(surcharge => surcharge.total.units)
-      - history.payments.sum(payment => payment.amount.units)
-
-  members = history.members
-  shares_add_up(years, history.policy, members)
-  surcharges_add_up(after.surcharges, members)
-  payments_add_up(history.payments, members)
-  prove accounts.sum(account => account.ordinary.units)
-    == range_list(0, members.size).sum(at => cents_shared(years, at))
-  prove accounts.sum(account => account.surcharge_after.units)
-    == members.sum(member => cents_surcharged(after.surcharges, member.name))
-  prove accounts.sum(account => account.paid.units)
-    == members.sum(member => cents_paid(history.payments, member.name))
-}
-
-// Whichever way they go, the adjustments together are no more than the premiums and payments.
-proof fn adjustments_fit(
   accounts: [Account],
   history: History,
   years: [Year],
@@ -58,57 +24,58 @@ proof fn adjustments_fit(
   }
 
   require every payment in history.payments { names_one_member(history.members, payment.member) }
+  claim accounts.sum(account => account.adjustment.units)
+    == total_cents(history.policy, [])
+      + after.surcharges.sum(surcharge => surcharge.total.units)
+      - history.payments.sum(payment => payment.amount.units)
   claim accounts.sum(account => absolute_cents(account.adjustment))
     <= premium_and_payment_cents(history)
 
   members = history.members
+  payments = history.payments
   shares_add_up(years, history.policy, members)
-  surcharges_add_up(after.surcharges, members)
-  moves_add_up(history.payments, members)
   prove accounts.sum(account => account.ordinary.units)
     == range_list(0, members.size).sum(at => cents_shared(years, at))
+
+  surcharges_add_up(after.surcharges, members)
   prove accounts.sum(account => account.surcharge_after.units)
     == members.sum(member => cents_surcharged(after.surcharges, member.name))
-  prove accounts.sum(account => cents_moved_by(history.payments, account.member))
-    == members.sum(member => cents_moved_by(history.payments, member.name))
+
+  adds_up_by_member(
+    payments,
+    members,
+    payment => payment.member,
+    payment => payment.amount.units,
+    member => cents_paid(payments, member.name),
+  )
+  prove accounts.sum(account => account.paid.units)
+    == members.sum(member => cents_paid(payments, member.name))
+
+  // For the bound, each payment counts by its size.
+  adds_up_by_member(
+    payments,
+    members,
+    payment => payment.member,
+    payment => absolute_cents(payment.amount),
+    member => absolute_cents_paid(payments, member.name),
+  )
+  prove accounts.sum(account => absolute_cents_paid(payments, account.member))
+    == members.sum(member => absolute_cents_paid(payments, member.name))
   prove every at, account in accounts {
     absolute_cents(account.adjustment)
       <= account.ordinary.units
         + account.surcharge_after.units
-        + cents_moved_by(history.payments, account.member)
+        + absolute_cents_paid(payments, account.member)
   } by {
     prove every year in years { (year.shares.get(at)?.units else 0) >= 0 }
     prove account.ordinary >= 0 and account.surcharge_after >= 0
-    prove account.paid.units <= cents_moved_by(history.payments, account.member)
-    prove -account.paid.units <= cents_moved_by(history.payments, account.member)
+    prove account.paid.units <= absolute_cents_paid(payments, account.member)
+    prove -account.paid.units <= absolute_cents_paid(payments, account.member)
   }
 }
 
-spec fn cents_moved_by(payments: [Payment], name: Str) -> Int {
+spec fn absolute_cents_paid(payments: [Payment], name: Str) -> Int {
   payments.sum(payment => if payment.member == name { absolute_cents(payment.amount) } else { 0 })
-}
-
-proof fn moves_add_up(payments: [Payment], members: [Member]) {
-  require every payment in payments { names_one_member(members, payment.member) }
-  claim members.sum(member => cents_moved_by(payments, member.name))
-    == payments.sum(payment => absolute_cents(payment.amount))
-
-  prove every payment in payments {
-    cents_assigned(members, payment.member, absolute_cents(payment.amount))
-      == absolute_cents(payment.amount)
-  }
-
-  sum_by_rows_or_columns(
-    members,
-    payments,
-    (member, payment) => if payment.member == member.name {
-      absolute_cents(payment.amount)
-    } else {
-      0
-    },
-    member => cents_moved_by(payments, member.name),
-    payment => absolute_cents(payment.amount),
-  )
 }
 
 proof fn shares_add_up(years: [Year], policy: Policy, members: [Member]) {
@@ -129,44 +96,42 @@ pub proof fn surcharges_add_up(surcharges: [Surcharge], members: [Member]) {
   claim members.sum(member => cents_surcharged(surcharges, member.name))
     == surcharges.sum(surcharge => surcharge.total.units)
 
-  prove every surcharge in surcharges {
-    cents_assigned(members, surcharge.accident.driver, surcharge.total.units)
-      == surcharge.total.units
-  }
-
-  sum_by_rows_or_columns(
-    members,
+  adds_up_by_member(
     surcharges,
-    (member, surcharge) => if surcharge.accident.driver == member.name {
-      surcharge.total.units
-    } else {
-      0
-    },
-    member => cents_surcharged(surcharges, member.name),
+    members,
+    surcharge => surcharge.accident.driver,
     surcharge => surcharge.total.units,
+    member => cents_surcharged(surcharges, member.name),
   )
 }
 
-proof fn payments_add_up(payments: [Payment], members: [Member]) {
-  require every payment in payments { names_one_member(members, payment.member) }
-  claim members.sum(member => cents_paid(payments, member.name))
-    == payments.sum(payment => payment.amount.units)
+// If each item names one member, then the members' own totals add up to that of all the items.
+proof fn adds_up_by_member<T: Exact>(
+  items: [T],
+  members: [Member],
+  name_of: fn(T) -> Str,
+  cents: fn(T) -> Int,
+  own_total: fn(Member) -> Int,
+) {
+  require every item in items { names_one_member(members, name_of(item)) }
+  require every member in members {
+    own_total(member)
+      == items.sum(item => if name_of(item) == member.name { cents(item) } else { 0 })
+  }
 
-  prove every payment in payments {
-    cents_assigned(members, payment.member, payment.amount.units) == payment.amount.units
+  claim members.sum(own_total) == items.sum(cents)
+
+  prove every item in items {
+    members.sum(member => if name_of(item) == member.name { cents(item) } else { 0 }) == cents(item)
   }
 
   sum_by_rows_or_columns(
     members,
-    payments,
-    (member, payment) => if payment.member == member.name { payment.amount.units } else { 0 },
-    member => cents_paid(payments, member.name),
-    payment => payment.amount.units,
+    items,
+    (member, item) => if name_of(item) == member.name { cents(item) } else { 0 },
+    own_total,
+    cents,
   )
-}
-
-spec fn cents_assigned(members: [Member], name: Str, cents: Int) -> Int {
-  members.sum(member => if name == member.name { cents } else { 0 })
 }
 
 proof fn clearing_costs_no_more(policy: Policy, earlier: [Accident], revised: [Accident]) {

@@ -143,16 +143,10 @@ pub fn settle(history: History, decisions: Decisions) -> Settlement fails Proble
   // This settles in full. A minimum is applied afterward, in src/carrying.stet.
   claim if succeeds { result.carried is none }
 
-  // An estimate relies on this bound when it adds to an adjustment.
+  // This leaves room for an estimate to add to an adjustment, and for a minimum to add up several.
   claim if succeeds {
-    every account in result.accounts {
-      absolute_cents(account.adjustment) <= premium_and_payment_cents(history)
-    }
-  }
-
-  // A minimum relies on this one when it adds some adjustments to another.
-  claim if succeeds {
-    result.accounts.sum(account => absolute_cents(account.adjustment)) < 1 << 63
+    result.accounts.sum(account => absolute_cents(account.adjustment))
+      <= premium_and_payment_cents(history)
   }
 
   // The neighbors' adjustments add up exactly to the insurer's.
@@ -202,14 +196,12 @@ pub fn settle(history: History, decisions: Decisions) -> Settlement fails Proble
     invariant accounts.size == at
     invariant every done, account in accounts {
       is_account_for(account, history, done, years, before, after)
-        and absolute_cents(account.adjustment) <= premium_and_payment_cents(history)
     }
 
     accounts.push(account_for(history, at, years, before, after))
   }
 
   proof accounts_balance(accounts, history, years, before, after)
-  proof adjustments_fit(accounts, history, years, before, after)
   Settlement { before, after, years, accounts, insurer_adjustment: after.total - before.total }
 }
 
@@ -329,7 +321,6 @@ fn account_for(history: History, at: Size, years: [Year], before: Bill, after: B
   proved require leaves_room(before, history.policy), leaves_room(after, history.policy)
   claim never panics
   claim is_account_for(result, history, at, years, before, after)
-  claim absolute_cents(result.adjustment) <= premium_and_payment_cents(history)
 
   name = history.members[at].name
   prove every year in years {
