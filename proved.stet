@@ -3,11 +3,11 @@
 import ./src/accidents { Accident, Decisions, in_date_order, redecide }
 import ./src/arrival { are_all_listed, has_arrived, has_come_true, surcharge_comes_true }
 import ./src/coming { Assumptions }
-import ./src/outlook { bases_of, estimate }
+import ./src/outlook { bases_of, estimate_in_full }
 import ./src/ordering { comes_before, sorted_lists_start_alike }
 import ./src/policy { Policy, cents_at, discount_at, rung_at }
 import ./src/history { History }
-import ./src/settlement { cents_surcharged, is_blameless, period_of, settle }
+import ./src/settlement { cents_surcharged, is_blameless, period_of, settle_in_full }
 import ./src/surcharges { Bill, is_bill_for, same_start_same_surcharge }
 
 // Whatever is decided about later accidents, this one's surcharge is the same at every renewal.
@@ -19,17 +19,18 @@ pub proof fn later_decisions_change_no_surcharge(
 ) {
   spec ordered = in_date_order(history.accidents)
 
-  require settle(history, one) succeeds, settle(history, other) succeeds
+  require settle_in_full(history, one) succeeds, settle_in_full(history, other) succeeds
   require 0 <= at < ordered.size
   require every done in 0..=at { one.get(ordered[done].id) == other.get(ordered[done].id) }
 
-  claim settle(history, one).after.surcharges[at] == settle(history, other).after.surcharges[at]
+  claim settle_in_full(history, one).after.surcharges[at]
+    == settle_in_full(history, other).after.surcharges[at]
 
   same_start_same_surcharge(
     history.policy,
-    settle(history, one).after,
+    settle_in_full(history, one).after,
     redecide(ordered, one),
-    settle(history, other).after,
+    settle_in_full(history, other).after,
     redecide(ordered, other),
     at,
   )
@@ -48,13 +49,14 @@ pub proof fn later_accident_changes_no_surcharge(
   spec listed = with_it.accidents
   spec ordered = in_date_order(without_it.accidents)
 
-  require settle(without_it, one) succeeds, settle(with_it, other) succeeds
+  require settle_in_full(without_it, one) succeeds, settle_in_full(with_it, other) succeeds
   require with_it.policy == without_it.policy, 0 <= added_at < listed.size
   require without_it.accidents == listed[..added_at] + listed[added_at + 1..]
   require every accident in ordered { one.get(accident.id) == other.get(accident.id) }
   require 0 <= at < ordered.size, comes_before(listed, ordered[at], listed[added_at])
 
-  claim settle(with_it, other).after.surcharges[at] == settle(without_it, one).after.surcharges[at]
+  claim settle_in_full(with_it, other).after.surcharges[at]
+    == settle_in_full(without_it, one).after.surcharges[at]
 
   sorted_lists_start_alike(
     without_it.accidents,
@@ -66,9 +68,9 @@ pub proof fn later_accident_changes_no_surcharge(
   )
   same_start_same_surcharge(
     with_it.policy,
-    settle(with_it, other).after,
+    settle_in_full(with_it, other).after,
     redecide(in_date_order(listed), other),
-    settle(without_it, one).after,
+    settle_in_full(without_it, one).after,
     redecide(ordered, one),
     at,
   )
@@ -79,7 +81,7 @@ pub proof fn later_accident_changes_no_surcharge(
 pub proof fn last_accident_is_no_gain(history: History, decisions: Decisions, at: Int, who: Int) {
   spec ordered = in_date_order(history.accidents)
 
-  require settle(history, Decisions()) succeeds, settle(history, decisions) succeeds
+  require settle_in_full(history, Decisions()) succeeds, settle_in_full(history, decisions) succeeds
   require 0 <= at < ordered.size, 0 <= who < history.members.size
 
   spec accident = ordered[at]
@@ -88,13 +90,13 @@ pub proof fn last_accident_is_no_gain(history: History, decisions: Decisions, at
   require is_blameless(accident.driver, ordered[at + 1..])
   require every id, _ in decisions { id == accident.id }
 
-  spec owed_before = settle(history, Decisions()).accounts[who].adjustment
-  spec owed_after = settle(history, decisions).accounts[who].adjustment
+  spec owed_before = settle_in_full(history, Decisions()).accounts[who].adjustment
+  spec owed_after = settle_in_full(history, decisions).accounts[who].adjustment
   claim if decisions.get(accident.id) is some(:cleared) { owed_after <= owed_before }
   claim if decisions.get(accident.id) is some(:at_fault) { owed_after >= owed_before }
 
-  spec undecided = settle(history, Decisions())
-  spec decided = settle(history, decisions)
+  spec undecided = settle_in_full(history, Decisions())
+  spec decided = settle_in_full(history, decisions)
   spec revised = redecide(ordered, decisions)
   only_own_surcharge_moves(history.policy, undecided.after, ordered, decided.after, revised, at)
   prove owed_after.units - owed_before.units
@@ -152,17 +154,17 @@ pub proof fn estimate_comes_true(
 ) {
   spec decided = redecide(in_date_order(history.accidents), decisions)
 
-  require estimate(history, decisions, assumptions) succeeds,
-    settle(later, later_decisions) succeeds
+  require estimate_in_full(history, decisions, assumptions) succeeds,
+    settle_in_full(later, later_decisions) succeeds
 
-  spec estimated = estimate(history, decisions, assumptions)
+  spec estimated = estimate_in_full(history, decisions, assumptions)
 
   require has_arrived(later.policy, history.policy, bases_of(estimated.outlook.years))
   require redecide(in_date_order(later.accidents), later_decisions) == decided
   require 0 <= at < decided.size
 
-  spec actual = settle(later, later_decisions).after.surcharges[at]
-  spec settled = settle(history, decisions).after.surcharges[at]
+  spec actual = settle_in_full(later, later_decisions).after.surcharges[at]
+  spec settled = settle_in_full(history, decisions).after.surcharges[at]
   spec coming = estimated.outlook.after.surcharges[at]
   claim has_come_true(actual, settled, coming)
 
@@ -186,13 +188,13 @@ pub proof fn deposits_change_no_adjustment(
   decisions: Decisions,
   who: Int,
 ) {
-  require settle(one, decisions) succeeds, settle(other, decisions) succeeds
+  require settle_in_full(one, decisions) succeeds, settle_in_full(other, decisions) succeeds
   require other == History { ..one, deposits: other.deposits }, 0 <= who < one.members.size
-  claim settle(one, decisions).accounts[who].adjustment
-    == settle(other, decisions).accounts[who].adjustment
+  claim settle_in_full(one, decisions).accounts[who].adjustment
+    == settle_in_full(other, decisions).accounts[who].adjustment
 
-  spec first = settle(one, decisions)
-  spec second = settle(other, decisions)
+  spec first = settle_in_full(one, decisions)
+  spec second = settle_in_full(other, decisions)
   spec decided = redecide(in_date_order(one.accidents), decisions)
   prove every at in 0..decided.size {
     first.after.surcharges[at] == second.after.surcharges[at]
@@ -212,12 +214,12 @@ pub proof fn new_discounts_change_no_earlier_year(
   decisions: Decisions,
   year: Int,
 ) {
-  require settle(one, decisions) succeeds, settle(other, decisions) succeeds
+  require settle_in_full(one, decisions) succeeds, settle_in_full(other, decisions) succeeds
   require other.members == one.members, other.accidents == one.accidents
   require agree_through(one.policy, other.policy, year)
 
-  spec first = settle(one, decisions)
-  spec second = settle(other, decisions)
+  spec first = settle_in_full(one, decisions)
+  spec second = settle_in_full(other, decisions)
   claim first.years[year] == second.years[year]
   claim charge_alike(first.before, second.before, year)
   claim charge_alike(first.after, second.after, year)

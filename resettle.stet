@@ -12,10 +12,10 @@ import ./src/history
 import ./src/ladder
 import ./src/members
 import ./src/money { absolute_cents }
-import ./src/outlook
+import ./src/outlook { estimate_in_full }
 import ./src/policy
 import ./src/report
-import ./src/settlement
+import ./src/settlement { settle_in_full }
 import ./src/surcharges
 
 // What goes in.
@@ -60,15 +60,15 @@ pub type Percent = money.Percent
 // the difference isn't. Then nothing is left.
 pub fn settle(history: History, decisions: Decisions, minimum: Price? = none) -> Settlement
     fails Problem {
-  spec in_full = settlement.settle(history, decisions)
+  spec in_full = settle_in_full(history, decisions)
 
   claim never panics
   claim terminates
 
   // A minimum has no bearing on what's refused, or why.
-  claim succeeds == (settlement.settle(history, decisions) succeeds)
+  claim succeeds == (settle_in_full(history, decisions) succeeds)
   claim if fails problem {
-    settlement.settle(history, decisions) fails same and same == problem
+    settle_in_full(history, decisions) fails same and same == problem
   }
 
   // Without one, all that's proved in src/settlement.stet holds here too.
@@ -105,7 +105,7 @@ pub fn settle(history: History, decisions: Decisions, minimum: Price? = none) ->
     nothing_is_forgiven(result, in_full, minimum, at)
   }
 
-  leave_small_sums(settlement.settle(history, decisions), minimum)
+  leave_small_sums(settle_in_full(history, decisions), minimum)
 }
 
 // Settles as `settle` does, and then carries the replay on past the last renewal, with no more
@@ -117,21 +117,21 @@ pub fn estimate(
   assumptions: Assumptions = Assumptions {},
   minimum: Price? = none,
 ) -> Estimate fails Problem {
-  spec in_full = outlook.estimate(history, decisions, assumptions)
+  spec in_full = estimate_in_full(history, decisions, assumptions)
 
   claim never panics
   claim terminates
 
-  claim succeeds == (outlook.estimate(history, decisions, assumptions) succeeds)
+  claim succeeds == (estimate_in_full(history, decisions, assumptions) succeeds)
   claim if fails problem {
-    outlook.estimate(history, decisions, assumptions) fails same and same == problem
+    estimate_in_full(history, decisions, assumptions) fails same and same == problem
   }
 
   // No minimum changes what anyone pays or gets to close, or anything else in the outlook.
   claim if succeeds { result.outlook == in_full.outlook }
   claim if succeeds { result.settlement == settle(history, decisions, minimum) }
 
-  estimated = outlook.estimate(history, decisions, assumptions)
+  estimated = estimate_in_full(history, decisions, assumptions)
   Estimate { ..estimated, settlement: leave_small_sums(estimated.settlement, minimum) }
 }
 

@@ -13,7 +13,7 @@ import ./members { is_member_on }
 import ./money { Money, Price, absolute_cents }
 import ./policy { Policy }
 import ./settlement {
-  Account, Settlement, cents_surcharged, is_problem_with, is_sound, settle, surcharge_on,
+  Account, Settlement, cents_surcharged, is_problem_with, is_sound, settle_in_full, surcharge_on,
   surcharges_add_up,
 }
 import ./surcharges { Bill }
@@ -36,9 +36,12 @@ pub data Outlook is Json {
 
 pub data Estimate { settlement: Settlement, outlook: Outlook }
 
-// Accounts are in the history's order, and surcharges are in date order.
-pub fn estimate(history: History, decisions: Decisions, assumptions: Assumptions) -> Estimate
-    fails Problem {
+// Estimates with no minimum. Accounts are in the history's order, and surcharges are in date order.
+pub fn estimate_in_full(
+  history: History,
+  decisions: Decisions,
+  assumptions: Assumptions,
+) -> Estimate fails Problem {
   spec ordered = in_date_order(history.accidents)
   spec decided = redecide(ordered, decisions)
   spec included = max(years_behind(history.policy, ordered), years_behind(history.policy, decided))
@@ -65,7 +68,7 @@ pub fn estimate(history: History, decisions: Decisions, assumptions: Assumptions
   }
 
   // No estimate changes anyone's adjustment, or anything else in the settlement.
-  claim if succeeds { result.settlement == settle(history, decisions) }
+  claim if succeeds { result.settlement == settle_in_full(history, decisions) }
 
   // A renewal is included if the car is behind then, under either set of decisions.
   claim if succeeds {
@@ -112,7 +115,7 @@ pub fn estimate(history: History, decisions: Decisions, assumptions: Assumptions
         - result.outlook.years.sum(year => year.ordinary_premium.units)
   }
 
-  settlement = settle(history, decisions)
+  settlement = settle_in_full(history, decisions)
   policy = history.policy
   earlier = in_date_order(history.accidents)
   revised = redecide(earlier, decisions)

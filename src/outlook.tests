@@ -3,7 +3,7 @@ import ./policy { Renewal }
 import ./samples { crash, day, decide, five_years, held, one_in_three, one_year, paid, street }
 
 test "an accident in the last listed year has all its rises still to come" {
-  estimated = estimate(one_year(3, 640), decide(at_fault: "gate"), Assumptions {})
+  estimated = estimate_in_full(one_year(3, 640), decide(at_fault: "gate"), Assumptions {})
   expect estimated.settlement.accounts[0].adjustment == 0
 
   outlook = estimated.outlook
@@ -17,7 +17,8 @@ test "an accident in the last listed year has all its rises still to come" {
 }
 
 test "a forgiven accident has only its lost climb to come" {
-  estimated = estimate(one_year(3, 640, one_in_three), decide(at_fault: "gate"), Assumptions {})
+  estimated =
+    estimate_in_full(one_year(3, 640, one_in_three), decide(at_fault: "gate"), Assumptions {})
   expect estimated.settlement.accounts[0].adjustment == 0
   expect estimated.outlook.years.map(year => year.year) == [2025, 2026]
   expect estimated.outlook.after.quotes.map(quote => quote.rung) == [3, 4]
@@ -32,8 +33,8 @@ test "to close is the adjustment and what's to come, less the member's own depos
     deposits: [held("Bo", -25), held("Cy", 10), held("Bo", 125)],
   }
 
-  estimated = estimate(history, Map(), Assumptions {})
-  expect estimated.settlement == settle(History { ..history, deposits: [] }, Map())
+  estimated = estimate_in_full(history, Map(), Assumptions {})
+  expect estimated.settlement == settle_in_full(History { ..history, deposits: [] }, Map())
   expect estimated.outlook.accounts == [
     ClosingAccount { member: "Ann", to_come: 0, deposit: 0, to_close: 50 },
     ClosingAccount { member: "Bo", to_come: 300, deposit: 100, to_close: 150 },
@@ -44,7 +45,7 @@ test "to close is the adjustment and what's to come, less the member's own depos
 test "a lower rung is included even if it costs no more" {
   var history = one_year(5, 440)
   history.policy.ladder = [0, 0, 0, 1, 2, 3].map(after_claim => Rung { discount: 60, after_claim })
-  outlook = estimate(history, decide(at_fault: "gate"), Assumptions {}).outlook
+  outlook = estimate_in_full(history, decide(at_fault: "gate"), Assumptions {}).outlook
   expect outlook.years.size == 2 and outlook.accounts[0].to_come == 0
 }
 
@@ -57,15 +58,17 @@ test "the years count on from the next renewal's, whatever its day" {
   history.policy.renewals[0].starts = day(starts)
   history.accidents[0].date = day(starts)
   first = Int(history.policy.next_renewal.year)
-  expect estimate(history, decide(at_fault: "gate"), Assumptions {}).outlook.years
+  expect estimate_in_full(history, decide(at_fault: "gate"), Assumptions {}).outlook.years
       .map(year => year.year)
     == [first, first + 1]
 }
 
 test "an estimate is refused for whatever a settlement is" {
-  expect estimate(street(), decide(at_fault: "dent"), Assumptions {}) fails :unknown_accident(
-    "dent"
-  )
+  expect estimate_in_full(
+    street(),
+    decide(at_fault: "dent"),
+    Assumptions {},
+  ) fails :unknown_accident("dent")
 }
 
 test "the largest estimate that's accepted doesn't overflow" {
@@ -75,9 +78,10 @@ test "the largest estimate that's accepted doesn't overflow" {
     Rung { discount: 50, after_claim: 0 },
     Rung { discount: 100, after_claim: 0 },
   ]
-  outlook = estimate(history, decide(at_fault: "gate"), Assumptions { next_base: room }).outlook
+  outlook =
+    estimate_in_full(history, decide(at_fault: "gate"), Assumptions { next_base: room }).outlook
   expect outlook.accounts[0].to_close == room.div(2, :half_up)
-  expect estimate(history, decide(at_fault: "gate"), Assumptions {
+  expect estimate_in_full(history, decide(at_fault: "gate"), Assumptions {
     next_base: room + 0.01,
   }) fails :too_much_money
 }
@@ -93,7 +97,7 @@ fn renew(edit history: History, base_premium: Price) {
 }
 
 fn surcharges_now(history: History, decisions: Decisions) -> List<Money> {
-  settle(history, decisions).after.surcharges.map(surcharge => surcharge.total)
+  settle_in_full(history, decisions).after.surcharges.map(surcharge => surcharge.total)
 }
 
 test "the estimate comes true, and later renewals add nothing" {
@@ -109,7 +113,8 @@ test "the estimate comes true, and later renewals add nothing" {
   ]
   decisions = decide(at_fault: dates[0])
 
-  Estimate { settlement, outlook } = estimate(history, decisions, Assumptions { growth: 3.33 })
+  Estimate { settlement, outlook } =
+    estimate_in_full(history, decisions, Assumptions { growth: 3.33 })
   expected =
     [0, 1].map(at => settlement.after.surcharges[at].total + outlook.after.surcharges[at].total)
   for year in outlook.years { renew(edit history, year.base_premium) }
@@ -117,5 +122,5 @@ test "the estimate comes true, and later renewals add nothing" {
 
   for _ in 0..3 { renew(edit history, 7777) }
   expect surcharges_now(history, decisions) == expected
-  expect estimate(history, decisions, Assumptions {}).outlook.years.is_empty()
+  expect estimate_in_full(history, decisions, Assumptions {}).outlook.years.is_empty()
 }

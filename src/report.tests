@@ -2,9 +2,9 @@ import ./accidents { Accident, Decisions }
 import ./carrying { leave_small_sums }
 import ./coming { Assumptions }
 import ./history { History }
-import ./outlook { estimate }
+import ./outlook { estimate_in_full }
 import ./samples { crash, decide, five_years, held, member, one_in_three, one_year, paid, street }
-import ./settlement { settle }
+import ./settlement { settle_in_full }
 
 // Unlike the demo, this has every kind of decision, and surcharges that remain afterward.
 test "each amount is printed in its own row and column" {
@@ -20,7 +20,7 @@ test "each amount is printed in its own row and column" {
   }
 
   decisions = decide(cleared: "2020-06-01", at_fault: "2021-06-01")
-  expect render(settle(history, decisions)) == """
+  expect render(settle_in_full(history, decisions)) == """
     Renewal     Rung was  Rung now  Ordinary  Premium was  Premium now
     2020-01-01         5         5    400.00       400.00       400.00
     2021-01-01         3         5    400.00       600.00       400.00
@@ -60,7 +60,7 @@ fn protected(first_rung: Size, take accidents: List<Accident>, payments: [Money;
 }
 
 fn paragraphs(history: History, decisions: Decisions) -> List<Text> {
-  report = render(settle(history, decisions))
+  report = render(settle_in_full(history, decisions))
   report.split_text("\n\n").map(paragraph => "{paragraph}")
 }
 
@@ -138,7 +138,7 @@ fn report_for_one(name: Str) -> Text {
     payments: [paid(name, 2000)],
   }
 
-  render(settle(history, Map()))
+  render(settle_in_full(history, Map()))
 }
 
 test "with no accidents, their table is left out" {
@@ -160,7 +160,7 @@ test "each amount to come is printed in its own row and column" {
     deposits: [held("Ann", 50), held("Cy", 300)],
   }
 
-  outlook = estimate(history, decide(at_fault: "wall"), Assumptions {}).outlook
+  outlook = estimate_in_full(history, decide(at_fault: "wall"), Assumptions {}).outlook
   expect render_outlook(outlook) == """
     An estimate of what's still to come, with no more claims:
 
@@ -188,7 +188,7 @@ test "each amount to come is printed in its own row and column" {
 
 test "with no coming renewal, only the members' table is left" {
   history = History { ..one_year(5, 440, one_in_three), deposits: [held("Ann", 300)] }
-  estimated = estimate(history, decide(at_fault: "gate"), Assumptions {})
+  estimated = estimate_in_full(history, decide(at_fault: "gate"), Assumptions {})
   expect estimated.settlement.accounts[0].adjustment == 0
   expect render_outlook(estimated.outlook) == """
     No rise is still to come.
@@ -205,7 +205,7 @@ test "what's left for next time comes between the members and the insurer" {
     payments: [paid("Ann", 700), paid("Bo", 1000.05), paid("Cy", 599.95)],
   }
 
-  in_full = settle(history, decide(cleared: "2020-06-01"))
+  in_full = settle_in_full(history, decide(cleared: "2020-06-01"))
   expect render(leave_small_sums(in_full, 0.05)) == render(in_full)
   expect render(leave_small_sums(in_full, 0.06)).ends_with("""
     Member  Ordinary  Surcharge     Paid  To settle
@@ -228,7 +228,7 @@ test "a name can't break the line that says what's left" {
   }
 
   history.members[2].name = "C\ny"
-  lines = render(leave_small_sums(settle(history, Map()), 1)).lines().last_items(6)
+  lines = render(leave_small_sums(settle_in_full(history, Map()), 1)).lines().last_items(6)
   expect lines[2].starts_with("Bo is still owed")
   expect lines[3] == lines[0].cut_text("  ").0 + " still owes 0.05, which is left for next time."
 }

@@ -1,4 +1,5 @@
-// The heart of the library: `settle` says who pays or gets what when the insurer changes its mind.
+// The heart of the library: `settle_in_full` says who pays or gets what when the insurer changes
+// its mind.
 part balance, refusals
 
 import json { Json }
@@ -48,8 +49,9 @@ pub data Settlement is Json {
   carried: List<Carried>? = none,
 }
 
-// Years and accounts are in the history's order, and surcharges are in date order.
-pub fn settle(history: History, decisions: Decisions) -> Settlement fails Problem {
+// Settles with no minimum. Years and accounts are in the history's order, and surcharges are in
+// date order.
+pub fn settle_in_full(history: History, decisions: Decisions) -> Settlement fails Problem {
   spec earlier = in_date_order(history.accidents)
   spec revised = redecide(earlier, decisions)
 

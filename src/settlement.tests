@@ -1,7 +1,7 @@
 import ./samples { adjustments, crash, day, decide, five_years, member, one_in_three, paid, street }
 
 test "a cleared driver gets the whole refund, even after leaving" {
-  settlement = settle(street(), decide(cleared: "2020-06-01"))
+  settlement = settle_in_full(street(), decide(cleared: "2020-06-01"))
   expect settlement.insurer_adjustment == -300 and adjustments(settlement) == [-300, 0, 0]
   expect settlement.accounts[0] == Account {
     member: "Ann",
@@ -20,18 +20,18 @@ test "a driver who is now blamed pays the whole surcharge" {
     payments: [paid("Ann", 400), paid("Bo", 1000), paid("Cy", 600)],
   }
 
-  settlement = settle(history, decide(at_fault: "2020-06-01"))
+  settlement = settle_in_full(history, decide(at_fault: "2020-06-01"))
   expect settlement.insurer_adjustment == 300 and adjustments(settlement) == [300, 0, 0]
 }
 
 test "the refund goes to those who really paid the rise" {
   history = History { ..street(), payments: [paid("Ann", 500), paid("Bo", 1150), paid("Cy", 650)] }
-  expect adjustments(settle(history, decide(cleared: "2020-06-01"))) == [-100, -150, -50]
+  expect adjustments(settle_in_full(history, decide(cleared: "2020-06-01"))) == [-100, -150, -50]
 }
 
 test "with nothing new from the insurer, the neighbors only square up with each other" {
   history = History { ..street(), payments: [paid("Bo", 2300)] }
-  settlement = settle(history, each(Decisions(), decide(at_fault: "2020-06-01")))
+  settlement = settle_in_full(history, each(Decisions(), decide(at_fault: "2020-06-01")))
   expect settlement.insurer_adjustment == 0 and adjustments(settlement) == [700, -1300, 600]
 }
 
@@ -43,7 +43,7 @@ test "clearing one driver can free the protection for another" {
     payments: [paid("Ann", 400), paid("Bo", 1300), paid("Cy", 600)],
   }
 
-  expect adjustments(settle(history, decide(cleared: "2020-06-01"))) == [0, -300, 0]
+  expect adjustments(settle_in_full(history, decide(cleared: "2020-06-01"))) == [0, -300, 0]
 }
 
 test "clearing one driver can pass the fall to another" {
@@ -54,7 +54,7 @@ test "clearing one driver can pass the fall to another" {
     payments: [paid("Ann", 2400), paid("Bo", 1500)],
   }
 
-  settlement = settle(history, decide(cleared: "2020-02-01"))
+  settlement = settle_in_full(history, decide(cleared: "2020-02-01"))
   expect settlement.insurer_adjustment == 0 and adjustments(settlement) == [-900, 900]
 }
 
@@ -67,7 +67,7 @@ test "blaming one driver can use up the protection, so that only another pays" {
     payments: [paid("Ann", 1000), paid("Bo", 1000)],
   }
 
-  settlement = settle(history, decide(at_fault: "2020-06-01"))
+  settlement = settle_in_full(history, decide(at_fault: "2020-06-01"))
   expect settlement.insurer_adjustment == 300 and adjustments(settlement) == [0, 300]
 }
 
@@ -79,7 +79,7 @@ test "a driver who is cleared of one accident can pay more for another" {
     payments: [paid("Ann", 1600), paid("Bo", 2200)],
   }
 
-  settlement = settle(history, decide(cleared: "2020-02-01"))
+  settlement = settle_in_full(history, decide(cleared: "2020-02-01"))
   expect settlement.before.surcharges.map(surcharge => surcharge.total) == [300, 900, 0]
   expect settlement.after.surcharges.map(surcharge => surcharge.total) == [0, 300, 900]
   expect settlement.insurer_adjustment == 0 and adjustments(settlement) == [600, -600]
@@ -92,24 +92,25 @@ test "a settlement that has been paid can be reversed again" {
     payments: street().payments + [paid("Ann", -300)],
   }
 
-  expect adjustments(settle(history, Map())) == [0, 0, 0]
-  expect adjustments(settle(history, decide(at_fault: "2020-06-01"))) == [300, 0, 0]
+  expect adjustments(settle_in_full(history, Map())) == [0, 0, 0]
+  expect adjustments(settle_in_full(history, decide(at_fault: "2020-06-01"))) == [300, 0, 0]
 }
 
 test "a settlement is refused if it would have to guess" {
-  expect settle(street(), decide(cleared: "dent")) fails :unknown_accident("dent")
+  expect settle_in_full(street(), decide(cleared: "dent")) fails :unknown_accident("dent")
 
   short = History { ..street(), payments: [paid("Bo", 2299.99)] }
-  expect settle(short, Map()) fails :payments_differ(2299.99, [400, 600, 500, 400, 400])
+  expect settle_in_full(short, Map()) fails :payments_differ(2299.99, [400, 600, 500, 400, 400])
 
   var late = street()
   for edit neighbor in late.members { neighbor = member(neighbor.name, "2020-01-02") }
-  expect settle(late, Map()) fails :nobody_to_pay(first) and first == day("2020-01-01")
+  expect settle_in_full(late, Map()) fails :nobody_to_pay(first) and first == day("2020-01-01")
 }
 
 test "the largest amounts that are accepted don't overflow" {
   var history = History { ..street(), policy: five_years(0), accidents: [crash("2020-06-01")] }
   for edit renewal in history.policy.renewals { renewal.base_premium = 10_000_000_000_000_000 }
   history.payments = [paid("Cy", 41_000_000_000_000_000)]
-  expect settle(history, decide(cleared: "2020-06-01")).insurer_adjustment == -5_000_000_000_000_000
+  expect settle_in_full(history, decide(cleared: "2020-06-01")).insurer_adjustment
+    == -5_000_000_000_000_000
 }
