@@ -1,14 +1,15 @@
 // Proves the rules that compare two settlements, or an estimate with a settlement.
 // Callers can't import this file.
-import ./src/accidents { Accident, Decisions, in_date_order, redecide }
+import ./src/accidents { Accident, Decisions, in_date_order, is_blameless, redecide }
 import ./src/arrival { are_all_listed, has_arrived, has_come_true, surcharge_comes_true }
 import ./src/coming { Assumptions }
 import ./src/outlook { bases_of, estimate_in_full }
 import ./src/ordering { comes_before, sorted_lists_start_alike }
 import ./src/policy { Policy, cents_at, discount_at, rung_at }
 import ./src/history { History }
-import ./src/settlement { cents_surcharged, is_blameless, period_of, settle_in_full }
-import ./src/surcharges { Bill, is_bill_for, same_start_same_surcharge }
+import ./src/settlement { settle_in_full }
+import ./src/shares { period_of }
+import ./src/surcharges { Bill, cents_surcharged, is_bill_for, same_start_same_surcharge }
 
 // Whatever is decided about later accidents, this one's surcharge is the same at every renewal.
 pub proof fn later_decisions_change_no_surcharge(

@@ -4,6 +4,7 @@
 pub module
 
 import ./src/accidents
+import ./src/accounts
 import ./src/carrying {
   cents_adjusted, cents_left, is_left_from, leave_small_sums, nothing_is_forgiven,
 }
@@ -16,6 +17,7 @@ import ./src/outlook { estimate_in_full }
 import ./src/policy
 import ./src/report
 import ./src/settlement { settle_in_full }
+import ./src/shares
 import ./src/surcharges
 
 // What goes in.
@@ -40,8 +42,8 @@ pub type Settlement = settlement.Settlement
 pub type Bill = surcharges.Bill
 pub type Quote = policy.Quote
 pub type Surcharge = surcharges.Surcharge
-pub type Year = settlement.Year
-pub type Account = settlement.Account
+pub type Year = shares.Year
+pub type Account = accounts.Account
 pub type Carried = settlement.Carried
 pub type Estimate = outlook.Estimate
 pub type Outlook = outlook.Outlook

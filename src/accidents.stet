@@ -38,6 +38,10 @@ pub fn redecide(accidents: [Accident], decisions: Decisions) -> List<Accident> {
   })
 }
 
+pub spec fn is_blameless(name: Str, accidents: [Accident]) -> Bool {
+  every accident in accidents { accident.driver != name or accident.fault is :cleared }
+}
+
 // The number of at-fault accidents on or after `from`, and before `until`.
 pub spec fn faults_between(accidents: [Accident], from: Date, until: Date) -> Int {
   accidents.count(accident => accident.fault is :at_fault and from <= accident.date < until)

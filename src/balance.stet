@@ -1,22 +1,17 @@
-// Proves that the members' accounts add up to the insurer's bill, that their adjustments can't
-// overflow a sum, that clearing a driver can't raise the bill, and that nobody pays for a year that
-// they missed or an accident they didn't cause.
-part of settlement
+// Proves that the members' accounts add up to the insurer's bill, and bounds their adjustments so
+// that no later sum of them can overflow.
+part of accounts
 
 // Every share, surcharge and payment is in exactly one account. So the adjustments add up to what's
 // unpaid, and whichever way they go, they're together no more than the premiums and payments.
-proof fn accounts_balance(
+pub proof fn accounts_balance(
   accounts: [Account],
   history: History,
   years: [Year],
   before: Bill,
   after: Bill,
 ) {
-  require accounts.size == history.members.size
-  require every at, account in accounts {
-    is_account_for(account, history, at, years, before, after)
-  }
-
+  require are_accounts_for(accounts, history, years, before, after)
   require are_shared_fairly(years, history.policy, history.members),
     leaves_room(after, history.policy)
   require every surcharge in after.surcharges {
@@ -132,60 +127,4 @@ proof fn adds_up_by_member<T: Exact>(
     own_total,
     cents,
   )
-}
-
-proof fn clearing_costs_no_more(policy: Policy, earlier: [Accident], revised: [Accident]) {
-  require revised.size == earlier.size
-  require every at, accident in revised {
-    accident.date == earlier[at].date
-      and (accident.fault is :cleared or earlier[at].fault is :at_fault)
-  }
-
-  claim total_cents(policy, revised) <= total_cents(policy, earlier)
-
-  prove every year in 0..policy.renewals.size {
-    cents_at(policy, revised, year) <= cents_at(policy, earlier, year)
-  } by {
-    fewer_faults_cost_no_more(policy, revised, earlier, year)
-  }
-}
-
-proof fn outsiders_pay_nothing(years: [Year], policy: Policy, members: [Member]) {
-  require are_shared_fairly(years, policy, members)
-  claim every at, year in years {
-    every who, member in members {
-      if misses(member, period_of(policy, at)) { year.shares[who] == 0 }
-    }
-  } by {
-    period = period_of(policy, at)
-    nothing_due_if_missed(cents_at(policy, [], at), period, members, member, period.until)
-  }
-}
-
-proof fn blameless_pay_nothing(charged: Bill, policy: Policy, accidents: [Accident], name: Str) {
-  require is_bill_for(charged, policy, accidents)
-  claim if is_blameless(name, accidents) { cents_surcharged(charged.surcharges, name) == 0 }
-}
-
-// Sorting the accidents and deciding them again changes no driver and no date.
-proof fn drivers_were_members(
-  history: History,
-  earlier: [Accident],
-  revised: [Accident],
-  before: Bill,
-  after: Bill,
-) {
-  require fits_together(history), is_permutation(earlier, history.accidents)
-  require revised.size == earlier.size
-  require every at, accident in revised {
-    accident.driver == earlier[at].driver and accident.date == earlier[at].date
-  }
-
-  require is_bill_for(before, history.policy, earlier), is_bill_for(after, history.policy, revised)
-  claim every surcharge in before.surcharges + after.surcharges {
-    not has_absent_driver(surcharge.accident, history.members)
-  }
-
-  prove every accident in earlier { not has_absent_driver(accident, history.members) }
-  prove every accident in revised { not has_absent_driver(accident, history.members) }
 }

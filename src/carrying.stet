@@ -1,6 +1,7 @@
 // Leaves the adjustments that are too small to be worth a transfer for the next settlement.
+import ./accounts { Account }
 import ./money { Money, Price, absolute_cents, subtotals_fit }
-import ./settlement { Account, Carried, Settlement }
+import ./settlement { Carried, Settlement }
 
 spec fn is_small(account: Account, minimum: Price) -> Bool {
   absolute_cents(account.adjustment) < minimum.units

@@ -1,6 +1,7 @@
 // Estimates the rises still to come, and says what each member would pay or get to close.
 import json { Json }
 import ./accidents { Decisions, in_date_order, redecide }
+import ./accounts { Account, surcharges_add_up }
 import ./coming {
   Assumptions, base_cents, base_premiums, coming_bill, coming_cents, coming_gross_cents,
   coming_total_cents, has_room_for, is_behind, is_coming_bill, replay_coming, years_behind,
@@ -12,11 +13,8 @@ import ./history {
 import ./members { is_member_on }
 import ./money { Money, Price, absolute_cents }
 import ./policy { Policy }
-import ./settlement {
-  Account, Settlement, cents_surcharged, is_problem_with, is_sound, settle_in_full, surcharge_on,
-  surcharges_add_up,
-}
-import ./surcharges { Bill }
+import ./settlement { Settlement, is_problem_with, is_sound, settle_in_full }
+import ./surcharges { Bill, cents_surcharged, surcharge_on }
 
 // The ordinary premium of a coming renewal is shared with nobody yet.
 pub data ComingYear is Json { year: Int, base_premium: Price, ordinary_premium: Money }

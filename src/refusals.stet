@@ -32,14 +32,6 @@ spec fn has_accident(history: History, id: Str) -> Bool {
   any accident in history.accidents { accident.id == id }
 }
 
-spec fn is_never_without_members(policy: Policy, members: [Member]) -> Bool {
-  every year in 0..policy.renewals.size { has_members_throughout(period_of(policy, year), members) }
-}
-
-spec fn has_nobody_on(policy: Policy, members: [Member], day: Date) -> Bool {
-  any year in 0..policy.renewals.size { is_gap(period_of(policy, year), members, day.day_number()) }
-}
-
 // The insurer's premiums don't depend on the order in which the accidents are listed.
 proof fn order_changes_no_premium(policy: Policy, listed: [Accident], sorted: [Accident]) {
   require is_permutation(sorted, listed)

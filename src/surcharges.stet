@@ -175,6 +175,29 @@ pub fn surcharge_between(accident: Accident, without_it: [Quote], with_it: [Quot
   Surcharge { accident, rises, total }
 }
 
+// What one driver's accidents cost.
+pub spec fn cents_surcharged(surcharges: [Surcharge], name: Str) -> Int {
+  surcharges.sum(surcharge => if surcharge.accident.driver == name {
+    surcharge.total.units
+  } else {
+    0
+  })
+}
+
+pub fn surcharge_on(charged: Bill, name: Str) -> Money {
+  proved require every surcharge in charged.surcharges { surcharge.total >= 0 }
+  proved require charged.surcharges.sum(surcharge => surcharge.total.units) < 1 << 63
+  claim never panics
+  claim result.units == cents_surcharged(charged.surcharges, name)
+  claim 0 <= result.units <= charged.surcharges.sum(surcharge => surcharge.total.units)
+
+  charged.surcharges.sum(surcharge => if surcharge.accident.driver == name {
+    surcharge.total
+  } else {
+    0
+  })
+}
+
 // A surcharge depends only on its own accident and those before it.
 pub proof fn same_start_same_surcharge(
   policy: Policy,
