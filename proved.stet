@@ -182,6 +182,19 @@ pub proof fn estimate_comes_true(
   )
 }
 
+// No accident, decision, payment or deposit has any bearing on the ordinary premiums or their
+// shares.
+pub proof fn accidents_change_no_share(
+  one: History,
+  other: History,
+  decisions: Decisions,
+  other_decisions: Decisions,
+) {
+  require settle_in_full(one, decisions) succeeds, settle_in_full(other, other_decisions) succeeds
+  require other.policy == one.policy, other.members == one.members
+  claim settle_in_full(one, decisions).years == settle_in_full(other, other_decisions).years
+}
+
 // Whatever the deposits are, everyone's adjustment is the same.
 pub proof fn deposits_change_no_adjustment(
   one: History,
@@ -205,6 +218,7 @@ pub proof fn deposits_change_no_adjustment(
   }
 
   prove first.after.surcharges == second.after.surcharges
+  accidents_change_no_share(one, other, decisions, decisions)
 }
 
 // New discounts never change a premium, share or rise at an earlier renewal. The two histories

@@ -57,6 +57,11 @@ spec fn is_account_for(
       == account.ordinary.units + account.surcharge_after.units
 }
 
+// Whichever way they go, the adjustments together are no more than the premiums and payments.
+pub spec fn adjustments_fit(accounts: [Account], history: History) -> Bool {
+  accounts.sum(account => absolute_cents(account.adjustment)) <= premium_and_payment_cents(history)
+}
+
 // The surcharges and the ordinary premiums together are no more than the undiscounted premiums.
 pub spec fn leaves_room(charged: Bill, policy: Policy) -> Bool {
   every surcharge in charged.surcharges { surcharge.total >= 0 }

@@ -3,7 +3,7 @@
 part of accounts
 
 // Every share, surcharge and payment is in exactly one account. So the adjustments add up to what's
-// unpaid, and whichever way they go, they're together no more than the premiums and payments.
+// unpaid, and their sizes to no more than the premiums and payments.
 pub proof fn accounts_balance(
   accounts: [Account],
   history: History,
@@ -23,8 +23,7 @@ pub proof fn accounts_balance(
     == total_cents(history.policy, [])
       + after.surcharges.sum(surcharge => surcharge.total.units)
       - history.payments.sum(payment => payment.amount.units)
-  claim accounts.sum(account => absolute_cents(account.adjustment))
-    <= premium_and_payment_cents(history)
+  claim adjustments_fit(accounts, history)
 
   members = history.members
   payments = history.payments

@@ -1,10 +1,10 @@
 // The heart of the library: `settle_in_full` says who pays or gets what when the insurer changes
-// its mind.
-part refusals
+// its mind. src/promises.stet proves what that guarantees the neighbors.
+part promises, refusals
 
 import json { Json }
 import ./accidents { Accident, Decisions, in_date_order, is_blameless, redecide }
-import ./accounts { Account, accounts_balance, are_accounts_for, draw_up_accounts }
+import ./accounts { Account, accounts_balance, adjustments_fit, are_accounts_for, draw_up_accounts }
 import ./fairness { fewer_faults_cost_no_more }
 import ./history {
   History, Problem, fits_together, has_absent_driver, is_mistake_in, premium_and_payment_cents,
@@ -54,86 +54,19 @@ pub fn settle_in_full(history: History, decisions: Decisions) -> Settlement fail
   claim if succeeds { is_bill_for(result.before, history.policy, earlier) }
   claim if succeeds { is_bill_for(result.after, history.policy, revised) }
 
-  // A cleared driver bears no surcharge for that accident.
-  claim if succeeds {
-    every surcharge in result.after.surcharges {
-      if decisions.get(surcharge.accident.id) is some(:cleared) {
-        surcharge.total == 0 and every rise in surcharge.rises { rise == 0 }
-      }
-    }
-  }
-
-  // Nobody shares ordinary premiums from before joining, or from after leaving.
+  // Nobody shares ordinary premiums from before joining, or from after leaving. No accident,
+  // decision or other year has any bearing on a year's shares.
   claim if succeeds {
     are_shared_fairly(result.years, history.policy, history.members)
   }
 
-  // No accident or decision has any bearing on those shares.
-  claim if succeeds {
-    identical(result.years, share_ordinary_premiums(history.policy, history.members))
-  }
-
-  // Nor does any other year.
   claim if succeeds {
     every at, year in result.years { is_shared_alone(year, history.policy, at, history.members) }
-  }
-
-  // Not even an odd cent falls on someone who was no member at any time in that year.
-  claim if succeeds {
-    every at, year in result.years {
-      every who, member in history.members {
-        if misses(member, period_of(history.policy, at)) { year.shares[who] == 0 }
-      }
-    }
-  } by {
-    outsiders_pay_nothing(result.years, history.policy, history.members)
-  }
-
-  // Someone who is at fault for no accident has no surcharge at all.
-  claim if succeeds {
-    every account in result.accounts {
-      if is_blameless(account.member, revised) { account.surcharge_after == 0 }
-    }
-  } by {
-    blameless_pay_nothing(result.after, history.policy, revised, account.member)
-  }
-
-  // Nobody is charged for an accident from before they joined, or after they left.
-  claim if succeeds {
-    every surcharge in result.before.surcharges + result.after.surcharges {
-      every member in history.members {
-        if member.name == surcharge.accident.driver {
-          is_member_on(member, surcharge.accident.date.day_number())
-        }
-      }
-    }
-  } by {
-    drivers_were_members(history, earlier, revised, result.before, result.after)
-  }
-
-  // A surcharge changes only if the decision changed on its own accident, or on an earlier one.
-  claim if succeeds {
-    every at, surcharge in result.after.surcharges {
-      if every done in 0..=at { revised[done].fault == earlier[done].fault } {
-        surcharge == result.before.surcharges[at]
-      }
-    }
-  } by {
-    same_start_same_surcharge(history.policy, result.after, revised, result.before, earlier, at)
   }
 
   // Each member ends up having paid for those shares and their own accidents, and nothing else.
   claim if succeeds {
     are_accounts_for(result.accounts, history, result.years, result.before, result.after)
-  }
-
-  // This settles in full. A minimum is applied afterward, in src/carrying.stet.
-  claim if succeeds { result.carried is none }
-
-  // This leaves room for an estimate to add to an adjustment, and for a minimum to add up several.
-  claim if succeeds {
-    result.accounts.sum(account => absolute_cents(account.adjustment))
-      <= premium_and_payment_cents(history)
   }
 
   // The neighbors' adjustments add up exactly to the insurer's.
@@ -146,11 +79,10 @@ pub fn settle_in_full(history: History, decisions: Decisions) -> Settlement fail
     result.accounts.sum(account => account.adjustment.units) == result.insurer_adjustment.units
   }
 
-  // Clearing drivers never makes the insurance dearer.
-  claim if succeeds and every _, fault in decisions { fault is :cleared } {
-    result.insurer_adjustment <= 0
-  } by {
-    clearing_costs_no_more(history.policy, earlier, revised)
+  // Nothing is carried yet, and there's room for a minimum or an estimate to add to the
+  // adjustments.
+  claim if succeeds {
+    result.carried is none and adjustments_fit(result.accounts, history)
   }
 
   history.check()
@@ -181,60 +113,4 @@ pub fn settle_in_full(history: History, decisions: Decisions) -> Settlement fail
   accounts = draw_up_accounts(history, years, before, after)
   proof accounts_balance(accounts, history, years, before, after)
   Settlement { before, after, years, accounts, insurer_adjustment: after.total - before.total }
-}
-
-proof fn clearing_costs_no_more(policy: Policy, earlier: [Accident], revised: [Accident]) {
-  require revised.size == earlier.size
-  require every at, accident in revised {
-    accident.date == earlier[at].date
-      and (accident.fault is :cleared or earlier[at].fault is :at_fault)
-  }
-
-  claim total_cents(policy, revised) <= total_cents(policy, earlier)
-
-  prove every year in 0..policy.renewals.size {
-    cents_at(policy, revised, year) <= cents_at(policy, earlier, year)
-  } by {
-    fewer_faults_cost_no_more(policy, revised, earlier, year)
-  }
-}
-
-proof fn outsiders_pay_nothing(years: [Year], policy: Policy, members: [Member]) {
-  require are_shared_fairly(years, policy, members)
-  claim every at, year in years {
-    every who, member in members {
-      if misses(member, period_of(policy, at)) { year.shares[who] == 0 }
-    }
-  } by {
-    period = period_of(policy, at)
-    nothing_due_if_missed(cents_at(policy, [], at), period, members, member, period.until)
-  }
-}
-
-proof fn blameless_pay_nothing(charged: Bill, policy: Policy, accidents: [Accident], name: Str) {
-  require is_bill_for(charged, policy, accidents)
-  claim if is_blameless(name, accidents) { cents_surcharged(charged.surcharges, name) == 0 }
-}
-
-// Sorting the accidents and deciding them again changes no driver and no date.
-proof fn drivers_were_members(
-  history: History,
-  earlier: [Accident],
-  revised: [Accident],
-  before: Bill,
-  after: Bill,
-) {
-  require fits_together(history), is_permutation(earlier, history.accidents)
-  require revised.size == earlier.size
-  require every at, accident in revised {
-    accident.driver == earlier[at].driver and accident.date == earlier[at].date
-  }
-
-  require is_bill_for(before, history.policy, earlier), is_bill_for(after, history.policy, revised)
-  claim every surcharge in before.surcharges + after.surcharges {
-    not has_absent_driver(surcharge.accident, history.members)
-  }
-
-  prove every accident in earlier { not has_absent_driver(accident, history.members) }
-  prove every accident in revised { not has_absent_driver(accident, history.members) }
 }
