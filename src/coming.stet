@@ -3,7 +3,6 @@
 import ./accidents { Accident }
 import ./fairness { fewer_faults_land_no_lower, higher_rung_costs_no_more, is_no_worse }
 import ./history { History, Problem, fits_in_64_bits, turnover_cents }
-import ./ladder { climb }
 import ./money { Percent, Price, raised }
 import ./policy { Policy, Quote, cents_quoted, discount_at, hold_at, rung_at }
 import ./surcharges { Bill, Surcharge, surcharge_between }
@@ -49,8 +48,9 @@ pub fn years_behind(policy: Policy, accidents: [Accident]) -> Size {
     }
   }
 
-  rung = policy.first_coming_rung(accidents)
-  if rung < policy.first_coming_rung([]) { policy.ladder.size - 1 - rung } else { 0 }
+  next = policy.renewals.size
+  rung = policy.rungs(accidents, next + 1)[next]
+  if rung < policy.rungs([], next + 1)[next] { policy.ladder.size - 1 - rung } else { 0 }
 }
 
 // The base premium of a coming renewal, in cents.
@@ -169,13 +169,13 @@ pub fn replay_coming(policy: Policy, bases: [Price], accidents: [Accident]) -> L
 
   fees = policy.last_renewal().fees
   discounts = policy.coming_discounts()
-  var quotes = List<Quote>(), rung = policy.first_coming_rung(accidents)
+  rungs = policy.rungs(accidents, policy.renewals.size + bases.size)
+  var quotes = List<Quote>()
   for ahead, base in bases {
-    invariant quotes.size == ahead and rung == coming_rung(policy, accidents, ahead)
+    invariant quotes.size == ahead
     invariant hold_at(discounts, policy, policy.renewals.size + ahead - 1)
 
-    quotes.push(policy.quote(rung, discounts, base, fees))
-    rung = climb(policy.ladder, rung)
+    quotes.push(policy.quote(rungs[policy.renewals.size + ahead], discounts, base, fees))
   }
 
   quotes

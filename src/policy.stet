@@ -153,32 +153,37 @@ internal fn Policy.replay(self, accidents: [Accident]) -> List<Quote> {
     quote.premium >= 0 and quote.premium.units == cents_at(self, accidents, year)
   }
 
-  var quotes = List<Quote>(), rung = @first_rung, discounts: [Percent]? = none
+  rungs = @rungs(accidents, @renewals.size)
+  var quotes = List<Quote>(), discounts: [Percent]? = none
   for year, renewal in @renewals {
-    invariant if year < @renewals.size { rung == rung_at(self, accidents, year) }
     invariant hold_at(discounts, self, year - 1)
 
     if renewal.discounts is some(brought) { discounts = brought[..] }
-    quotes.push(@quote(rung, discounts, renewal.base_premium, renewal.fees))
-    rung = @next_rung(accidents, year, rung)
+    quotes.push(@quote(rungs[year], discounts, renewal.base_premium, renewal.fees))
   }
 
   quotes
 }
 
-// Returns the rung of the first renewal that isn't listed yet.
-internal fn Policy.first_coming_rung(self, accidents: [Accident]) -> Size {
+// Returns the rungs of the first `count` renewals, listed or still to come, as if these were the
+// only accidents.
+internal fn Policy.rungs(self, accidents: [Accident], count: Size) -> List<Size> {
   claim never panics
-  claim result == rung_at(self, accidents, @renewals.size)
+  claim result.size == count
+  claim every year, rung in result {
+    rung < @ladder.size and rung == rung_at(self, accidents, year)
+  }
 
-  var rung = @first_rung
-  for year in 0..@renewals.size {
+  var rungs = List<Size>(), rung = @first_rung
+  rungs.reserve(count)
+  for year in 0..count {
     invariant rung == rung_at(self, accidents, year)
 
+    rungs.push(rung)
     rung = @next_rung(accidents, year, rung)
   }
 
-  rung
+  rungs
 }
 
 // Returns the last discounts that a renewal brought, which hold for those that aren't listed yet.
@@ -212,9 +217,15 @@ internal fn Policy.last_renewal(self) -> Renewal { @renewals[@renewals.size - 1]
 
 // A year whose claims are all forgiven keeps its rung, but doesn't climb.
 fn Policy.next_rung(self, accidents: [Accident], year: Size, rung: Size) -> Size {
-  require year < @renewals.size, rung < @ladder.size
+  require rung < @ladder.size
 
-  faults = count_faults(accidents, @renewals[year].starts, @end_of(year))
+  is_listed = year < @renewals.size
+  faults = if is_listed {
+    count_faults(accidents, @renewals[year].starts, @end_of(year))
+  } else {
+    0
+  }
+
   if faults == 0 { return climb(@ladder, rung) }
   forgiven = min(faults, @forgivable(accidents, year, rung))
   fall(@ladder, rung, faults - forgiven)
