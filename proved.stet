@@ -5,7 +5,8 @@ import ./src/arrival { are_all_listed, has_arrived, has_come_true, surcharge_com
 import ./src/coming { Assumptions }
 import ./src/outlook { bases_of, estimate_in_full }
 import ./src/ordering { comes_before, sorted_lists_start_alike }
-import ./src/policy { Policy, cents_at, discount_at, rung_at }
+import ./src/policy { Policy, discount_at, rung_at }
+import ./src/replay { cents_at }
 import ./src/history { History }
 import ./src/settlement { settle_in_full }
 import ./src/shares { period_of }
@@ -118,7 +119,8 @@ proof fn only_own_surcharge_moves(
   revised: [Accident],
   at: Int,
 ) {
-  require is_bill_for(before, policy, earlier), is_bill_for(after, policy, revised)
+  require is_bill_for(before, policy, :listed, earlier),
+    is_bill_for(after, policy, :listed, revised)
   require 0 <= at < earlier.size, revised.size == earlier.size
 
   spec driver = earlier[at].driver
@@ -279,7 +281,8 @@ proof fn same_start_same_charges(
   year: Int,
 ) {
   require agree_through(one, other, year)
-  require is_bill_for(first, one, accidents), is_bill_for(second, other, accidents)
+  require is_bill_for(first, one, :listed, accidents),
+    is_bill_for(second, other, :listed, accidents)
   claim charge_alike(first, second, year)
 
   same_start_same_premium(one, other, accidents, year)
@@ -298,7 +301,7 @@ proof fn same_start_same_premium(one: Policy, other: Policy, accidents: [Acciden
     discount_at(one, year, rung) == discount_at(other, year, rung)
   }
 
-  claim cents_at(one, accidents, year) == cents_at(other, accidents, year)
+  claim cents_at(one, :listed, accidents, year) == cents_at(other, :listed, accidents, year)
   decreases year
 
   if year > 0 { same_start_same_premium(one, other, accidents, year - 1) }

@@ -15,6 +15,7 @@ import ./src/members
 import ./src/money { absolute_cents }
 import ./src/outlook { estimate_in_full }
 import ./src/policy
+import ./src/replay
 import ./src/report
 import ./src/settlement { settle_in_full }
 import ./src/shares
@@ -40,7 +41,7 @@ pub type Assumptions = coming.Assumptions
 // What comes back.
 pub type Settlement = settlement.Settlement
 pub type Bill = surcharges.Bill
-pub type Quote = policy.Quote
+pub type Quote = replay.Quote
 pub type Surcharge = surcharges.Surcharge
 pub type Year = shares.Year
 pub type Account = accounts.Account

@@ -5,9 +5,10 @@ import json { Json }
 import ./history { History, Payment, names_one_member, premium_and_payment_cents }
 import ./members { Member }
 import ./money { Money, absolute_cents, subtotals_fit }
-import ./policy { Policy, gross_cents }
+import ./policy { Policy }
+import ./replay { gross_cents, total_cents }
 import ./shares { Year, are_shared_fairly }
-import ./surcharges { Bill, Surcharge, cents_surcharged, surcharge_on, total_cents }
+import ./surcharges { Bill, Surcharge, cents_surcharged, surcharge_on }
 
 // One member's totals. A positive adjustment is for them to pay, and a negative one is their
 // refund.
@@ -65,8 +66,9 @@ pub spec fn adjustments_fit(accounts: [Account], history: History) -> Bool {
 // The surcharges and the ordinary premiums together are no more than the undiscounted premiums.
 pub spec fn leaves_room(charged: Bill, policy: Policy) -> Bool {
   every surcharge in charged.surcharges { surcharge.total >= 0 }
-    and charged.surcharges.sum(surcharge => surcharge.total.units) + total_cents(policy, [])
-      <= gross_cents(policy)
+    and charged.surcharges.sum(surcharge => surcharge.total.units)
+        + total_cents(policy, :listed, [])
+      <= gross_cents(policy, :listed)
 }
 
 // Returns an account for each member, in the history's order.
@@ -99,7 +101,7 @@ fn account_for(history: History, at: Size, years: [Year], before: Bill, after: B
       and 0 <= year.shares[at].units <= year.ordinary_premium.units
   }
 
-  prove years.sum(year => year.ordinary_premium.units) == total_cents(history.policy, [])
+  prove years.sum(year => year.ordinary_premium.units) == total_cents(history.policy, :listed, [])
   proof subtotals_fit(
     years,
     year => year.shares.get(at)?.units else 0,
@@ -112,7 +114,7 @@ fn account_for(history: History, at: Size, years: [Year], before: Bill, after: B
   )
 
   ordinary = years.sum(year => year.shares[at])
-  prove 0 <= ordinary.units <= total_cents(history.policy, [])
+  prove 0 <= ordinary.units <= total_cents(history.policy, :listed, [])
   surcharge_after = surcharge_on(after, name)
   paid = history.payments.sum(payment => if payment.member == name { payment.amount } else { 0 })
   Account {

@@ -1,10 +1,11 @@
 // Proves that coming renewals, once they're listed, land on the rungs and bring the rises that were
 // estimated.
 import ./accidents { Accident }
-import ./coming { coming_cents, coming_fees, coming_rung, is_behind, is_coming_surcharge }
+import ./coming { coming_rung, is_behind }
 import ./fairness { fewer_faults_land_no_lower }
 import ./money { Price }
-import ./policy { Policy, cents_at, discount_at, faults_in, rung_at }
+import ./policy { Policy, discount_at, faults_in, rung_at }
+import ./replay { coming_fees }
 import ./surcharges { Surcharge, is_rise_for, is_surcharge_for }
 
 // The later policy lists more renewals, from the day of this one's next renewal. As far as `bases`
@@ -51,15 +52,16 @@ pub proof fn surcharge_comes_true(
     if ahead >= bases.size { not is_behind(policy, accidents, ahead) }
   }
 
-  require is_surcharge_for(actual, later, accidents, at),
-    is_surcharge_for(settled, policy, accidents, at)
-  require is_coming_surcharge(coming, policy, bases, accidents, at)
+  require is_surcharge_for(actual, later, :listed, accidents, at),
+    is_surcharge_for(settled, policy, :listed, accidents, at)
+  require coming.rises.size == bases.size,
+    is_surcharge_for(coming, policy, :coming(bases), accidents, at)
   claim has_come_true(actual, settled, coming)
 
   expected = settled.rises + coming.rises
   prove every year, rise in actual.rises { rise == (expected.get(year) else 0) } by {
     ahead = year - policy.renewals.size
-    prove is_rise_for(rise, later, accidents, at, year)
+    prove is_rise_for(rise, later, :listed, accidents, at, year)
     lands_as_estimated(later, policy, bases, accidents[..at], year)
     lands_as_estimated(later, policy, bases, accidents[..at + 1], year)
     if ahead < bases.size {
@@ -74,7 +76,7 @@ pub proof fn surcharge_comes_true(
     }
 
     if ahead < 0 {
-      prove is_rise_for(settled.rises[year], policy, accidents, at, year)
+      prove is_rise_for(settled.rises[year], policy, :listed, accidents, at, year)
     } else if ahead >= bases.size {
       stays_caught_up(policy, accidents, at, ahead)
       stays_caught_up(policy, accidents, at + 1, ahead)

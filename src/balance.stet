@@ -20,7 +20,7 @@ pub proof fn accounts_balance(
 
   require every payment in history.payments { names_one_member(history.members, payment.member) }
   claim accounts.sum(account => account.adjustment.units)
-    == total_cents(history.policy, [])
+    == total_cents(history.policy, :listed, [])
       + after.surcharges.sum(surcharge => surcharge.total.units)
       - history.payments.sum(payment => payment.amount.units)
   claim adjustments_fit(accounts, history)
@@ -74,7 +74,8 @@ spec fn absolute_cents_paid(payments: [Payment], name: Str) -> Int {
 
 proof fn shares_add_up(years: [Year], policy: Policy, members: [Member]) {
   require are_shared_fairly(years, policy, members)
-  claim range_list(0, members.size).sum(at => cents_shared(years, at)) == total_cents(policy, [])
+  claim range_list(0, members.size).sum(at => cents_shared(years, at))
+    == total_cents(policy, :listed, [])
 
   sum_by_rows_or_columns(
     range_list(0, members.size),

@@ -1,11 +1,9 @@
-// Carries the replay on past the last listed renewal, with no more claims. Coming renewals have no
-// dates, since no accident can fall in them, and a long ladder could outlast the calendar.
+// Says how many coming renewals an estimate includes, and what their base premiums are.
 import ./accidents { Accident }
-import ./fairness { fewer_faults_land_no_lower, higher_rung_costs_no_more, is_no_worse }
 import ./history { History, Problem, fits_in_64_bits, turnover_cents }
 import ./money { Percent, Price, raised }
-import ./policy { Policy, Quote, cents_quoted, discount_at, hold_at, rung_at }
-import ./surcharges { Bill, Surcharge, surcharge_between }
+import ./policy { Policy, rung_at }
+import ./replay { coming_fees, gross_cents }
 
 // Each coming base premium is the one before it, raised by `growth`. `next_base` gives the first
 // one outright, as from the insurer's quote.
@@ -67,13 +65,6 @@ pub spec fn base_cents(policy: Policy, assumptions: Assumptions, ahead: Int) -> 
   (previous * (10_000 + assumptions.growth.units) + 5_000) / 10_000
 }
 
-pub spec fn coming_fees(policy: Policy) -> Price { policy.renewals[policy.renewals.size - 1].fees }
-
-// These coming premiums before any discount, with their fees.
-pub spec fn coming_gross_cents(policy: Policy, bases: [Price]) -> Int {
-  bases.sum(base => base.units + coming_fees(policy).units)
-}
-
 // The history's money and the first `count` coming renewals fit in 64 bits of cents.
 pub spec fn has_room_for(history: History, assumptions: Assumptions, count: Int) -> Bool {
   turnover_cents(history) + assumed_cents(history.policy, assumptions, count) < 1 << 63
@@ -98,7 +89,7 @@ pub fn base_premiums(history: History, assumptions: Assumptions, count: Size) ->
   }
 
   claim if succeeds {
-    turnover_cents(history) + coming_gross_cents(history.policy, result) < 1 << 63
+    turnover_cents(history) + gross_cents(history.policy, :coming(result)) < 1 << 63
   }
 
   last = history.policy.last_renewal()
@@ -127,167 +118,4 @@ pub fn base_premiums(history: History, assumptions: Assumptions, count: Size) ->
   }
 
   bases
-}
-
-// A coming renewal's premium after these accidents, in cents.
-pub spec fn coming_cents(policy: Policy, bases: [Price], accidents: [Accident], ahead: Int) -> Int {
-  require 0 <= ahead < bases.size
-  claim 0 <= result <= bases[ahead].units + coming_fees(policy).units
-
-  discount =
-    discount_at(policy, policy.renewals.size + ahead, coming_rung(policy, accidents, ahead))
-  cents_quoted(discount, bases[ahead], coming_fees(policy))
-}
-
-pub spec fn coming_total_cents(policy: Policy, bases: [Price], accidents: [Accident]) -> Int {
-  claim 0 <= result <= coming_gross_cents(policy, bases)
-
-  range_list(0, bases.size).sum(ahead => coming_cents(policy, bases, accidents, ahead))
-}
-
-// Each coming renewal is on its one rung, and is priced at that rung.
-pub spec fn are_coming_quotes(
-  quotes: [Quote],
-  policy: Policy,
-  bases: [Price],
-  accidents: [Accident],
-) -> Bool {
-  quotes.size == bases.size
-    and every ahead, quote in quotes {
-      quote.rung < policy.ladder.size
-        and quote.rung == coming_rung(policy, accidents, ahead)
-        and quote.premium.units == coming_cents(policy, bases, accidents, ahead)
-    }
-    and quotes.sum(quote => quote.premium.units) == coming_total_cents(policy, bases, accidents)
-}
-
-// Returns a quote for each coming base premium, as if these were the only accidents.
-pub fn replay_coming(policy: Policy, bases: [Price], accidents: [Accident]) -> List<Quote> {
-  proved require coming_gross_cents(policy, bases) < 1 << 63
-  claim never panics
-  claim are_coming_quotes(result, policy, bases, accidents)
-
-  fees = policy.last_renewal().fees
-  discounts = policy.coming_discounts()
-  rungs = policy.rungs(accidents, policy.renewals.size + bases.size)
-  var quotes = List<Quote>()
-  for ahead, base in bases {
-    invariant quotes.size == ahead
-    invariant hold_at(discounts, policy, policy.renewals.size + ahead - 1)
-
-    quotes.push(policy.quote(rungs[policy.renewals.size + ahead], discounts, base, fees))
-  }
-
-  quotes
-}
-
-// The surcharge is the coming rise that the accident at `at` causes. It's never a gain, and it's
-// nothing if the driver was cleared.
-pub spec fn is_coming_surcharge(
-  surcharge: Surcharge,
-  policy: Policy,
-  bases: [Price],
-  accidents: [Accident],
-  at: Int,
-) -> Bool {
-  0 <= at < accidents.size
-    and surcharge.accident == accidents[at]
-    and surcharge.total >= 0
-    and (surcharge.accident.fault is :at_fault or surcharge.total == 0)
-    and surcharge.rises.size == bases.size
-    and surcharge.rises.sum(rise => rise.units) == surcharge.total.units
-    and every ahead, rise in surcharge.rises {
-      rise >= 0
-        and rise.units
-          == coming_cents(policy, bases, accidents[..at + 1], ahead)
-            - coming_cents(policy, bases, accidents[..at], ahead)
-    }
-}
-
-// The surcharges account for all that the accidents add to the coming premiums.
-pub spec fn is_coming_bill(
-  bill: Bill,
-  policy: Policy,
-  bases: [Price],
-  accidents: [Accident],
-) -> Bool {
-  are_coming_quotes(bill.quotes, policy, bases, accidents)
-    and bill.total.units == coming_total_cents(policy, bases, accidents)
-    and bill.surcharges.size == accidents.size
-    and every at, surcharge in bill.surcharges {
-      is_coming_surcharge(surcharge, policy, bases, accidents, at)
-    }
-    and bill.surcharges.sum(surcharge => surcharge.total.units)
-      == bill.total.units - coming_total_cents(policy, bases, [])
-}
-
-// Returns the bill for the coming renewals alone. As in `bill`, each accident is replayed on top of
-// those listed before it.
-pub fn coming_bill(policy: Policy, bases: [Price], accidents: [Accident]) -> Bill {
-  proved require coming_gross_cents(policy, bases) < 1 << 63
-  claim never panics
-  claim is_coming_bill(result, policy, bases, accidents)
-
-  var quotes = replay_coming(policy, bases, []), surcharges = List<Surcharge>()
-  for at, accident in accidents {
-    invariant are_coming_quotes(quotes, policy, bases, accidents[..at]) and surcharges.size == at
-    invariant every done, surcharge in surcharges {
-      is_coming_surcharge(surcharge, policy, bases, accidents, done)
-    }
-
-    invariant surcharges.sum(surcharge => surcharge.total.units)
-      == coming_total_cents(policy, bases, accidents[..at]) - coming_total_cents(policy, bases, [])
-
-    proof only_a_fault_adds(policy, bases, accidents, at)
-    with_it = replay_coming(policy, bases, accidents[..at + 1])
-    surcharges.push(surcharge_between(accident, quotes, with_it))
-    quotes = with_it
-  }
-
-  total = quotes.sum(quote => quote.premium)
-  Bill { quotes, surcharges, total }
-}
-
-proof fn only_a_fault_adds(policy: Policy, bases: [Price], accidents: [Accident], at: Int) {
-  require 0 <= at < accidents.size
-
-  spec without_it = accidents[..at]
-  spec with_it = accidents[..at + 1]
-
-  claim every ahead in 0..bases.size {
-    coming_cents(policy, bases, without_it, ahead) <= coming_cents(policy, bases, with_it, ahead)
-  }
-
-  claim if accidents[at].fault is :cleared {
-    coming_total_cents(policy, bases, with_it) <= coming_total_cents(policy, bases, without_it)
-  }
-
-  fewer_faults_bring_no_more(policy, bases, without_it, with_it)
-  if accidents[at].fault is :cleared {
-    fewer_faults_bring_no_more(policy, bases, with_it, without_it)
-  }
-}
-
-proof fn fewer_faults_bring_no_more(
-  policy: Policy,
-  bases: [Price],
-  better: [Accident],
-  worse: [Accident],
-) {
-  require is_no_worse(better, worse)
-  claim every ahead in 0..bases.size {
-    coming_cents(policy, bases, better, ahead) <= coming_cents(policy, bases, worse, ahead)
-  } by {
-    fewer_faults_land_no_lower(policy, better, worse, policy.renewals.size + ahead)
-
-    // The discounts rise with the rungs.
-    higher_rung_costs_no_more(
-      policy,
-      policy.renewals.size + ahead,
-      bases[ahead],
-      coming_fees(policy),
-      coming_rung(policy, better, ahead),
-      coming_rung(policy, worse, ahead),
-    )
-  }
 }

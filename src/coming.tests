@@ -25,18 +25,6 @@ test "protection covers a claim in the last listed year" {
   expect behind(five_years(5, one_in_three), ["2022-06-01", "2024-06-01"]) == 2
 }
 
-test "a coming renewal climbs a rung, and has the last listed fees" {
-  var policy = five_years(5)
-  policy.renewals[3].fees = 99
-  policy.renewals[4].fees = 25.50
-  expect replay_coming(policy, [1000, 1000.01, 2000, 0], [crash("2024-06-01")]) == [
-    Quote { rung: 3, premium: 625.50 },
-    Quote { rung: 4, premium: 525.51 },
-    Quote { rung: 5, premium: 825.50 },
-    Quote { rung: 5, premium: 25.50 },
-  ]
-}
-
 test "each base premium grows from the rounded one before it" {
   expect base_premiums(street(), Assumptions {}, 2) == [1000, 1000]
   expect base_premiums(street(), Assumptions { growth: 10 }, 2) == [1100, 1210]
@@ -58,13 +46,4 @@ test "the included renewals, with their fees, count toward the limit" {
     Assumptions { growth: each(0, 100), next_base: room },
     2,
   ) fails :too_much_money
-}
-
-test "the coming rises go to each accident on top of those before it" {
-  accidents = [crash("2023-06-01"), crash("2024-02-01", fault: :cleared), crash("2024-06-01")]
-  charged = coming_bill(five_years(5), [1000, 1000, 1000, 2000], accidents)
-  expect charged.quotes.map(quote => quote.rung) == [1, 2, 3, 4] and charged.total == 3100
-  expect charged.surcharges.map(surcharge => surcharge.rises)
-    == [[100, 0, 0, 0], [0, 0, 0, 0], [300, 300, 200, 200]]
-  expect charged.surcharges.map(surcharge => surcharge.total) == [100, 0, 1000]
 }

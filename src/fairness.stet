@@ -4,7 +4,8 @@ import time { Date }
 import ./accidents { Accident, faults_between }
 import ./ladder { Ladder, rung_after_claims }
 import ./money { Price }
-import ./policy { Policy, allowance, cents_at, cents_quoted, discount_at, faults_in, rung_at }
+import ./policy { Policy, allowance, discount_at, faults_in, rung_at }
+import ./replay { Span, base_premium_at, cents_at, cents_quoted, fees_at, renewals_in, year_of }
 
 // No stretch of time has more at-fault accidents in `better` than in `worse`.
 pub spec fn is_no_worse(better: [Accident], worse: [Accident]) -> Bool {
@@ -17,25 +18,27 @@ pub spec fn is_no_worse(better: [Accident], worse: [Accident]) -> Bool {
 
 pub proof fn fewer_faults_cost_no_more(
   policy: Policy,
+  span: Span,
   better: [Accident],
   worse: [Accident],
-  year: Int,
+  at: Int,
 ) {
-  require 0 <= year < policy.renewals.size, is_no_worse(better, worse)
-  claim cents_at(policy, better, year) <= cents_at(policy, worse, year)
+  require 0 <= at < renewals_in(policy, span), is_no_worse(better, worse)
+  claim cents_at(policy, span, better, at) <= cents_at(policy, span, worse, at)
 
+  year = year_of(policy, span, at)
   fewer_faults_land_no_lower(policy, better, worse, year)
   higher_rung_costs_no_more(
     policy,
     year,
-    policy.renewals[year].base_premium,
-    policy.renewals[year].fees,
+    base_premium_at(policy, span, at),
+    fees_at(policy, span, at),
     rung_at(policy, better, year),
     rung_at(policy, worse, year),
   )
 }
 
-pub proof fn higher_rung_costs_no_more(
+proof fn higher_rung_costs_no_more(
   policy: Policy,
   year: Int,
   base: Price,

@@ -4,7 +4,8 @@ import time { Date }
 import ./accidents { Accident, has_unique_ids }
 import ./members { Member, is_member_on }
 import ./money { Money, absolute_cents, subtotals_fit }
-import ./policy { Policy, gross_cents, year_end }
+import ./policy { Policy, year_end }
+import ./replay { gross_cents }
 
 // Money that a member put toward the insurance. It's negative for money that they got back, from
 // the insurer or from a neighbor. `note` is only for people to read.
@@ -101,7 +102,8 @@ pub spec fn cents_held(deposits: [Deposit], name: Str) -> Int {
 
 // All the undiscounted premiums, with their fees, and all the payments, whichever way they went.
 pub spec fn premium_and_payment_cents(history: History) -> Int {
-  gross_cents(history.policy) + history.payments.sum(payment => absolute_cents(payment.amount))
+  gross_cents(history.policy, :listed)
+    + history.payments.sum(payment => absolute_cents(payment.amount))
 }
 
 // Those and the deposits, which is all of the history's money.

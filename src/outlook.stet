@@ -2,10 +2,7 @@
 import json { Json }
 import ./accidents { Decisions, in_date_order, redecide }
 import ./accounts { Account, surcharges_add_up }
-import ./coming {
-  Assumptions, base_cents, base_premiums, coming_bill, coming_cents, coming_gross_cents,
-  coming_total_cents, has_room_for, is_behind, is_coming_bill, replay_coming, years_behind,
-}
+import ./coming { Assumptions, base_cents, base_premiums, has_room_for, is_behind, years_behind }
 import ./history {
   History, Problem, cents_held, fits_in_64_bits, names_one_member, premium_and_payment_cents,
   turnover_cents,
@@ -13,8 +10,9 @@ import ./history {
 import ./members { is_member_on }
 import ./money { Money, Price, absolute_cents }
 import ./policy { Policy }
+import ./replay { Replay, cents_at, gross_cents, total_cents }
 import ./settlement { Settlement, is_problem_with, is_sound, settle_in_full }
-import ./surcharges { Bill, cents_surcharged, surcharge_on }
+import ./surcharges { Bill, bill, cents_surcharged, is_bill_for, surcharge_on }
 
 // The ordinary premium of a coming renewal is shared with nobody yet.
 pub data ComingYear is Json { year: Int, base_premium: Price, ordinary_premium: Money }
@@ -83,13 +81,31 @@ pub fn estimate_in_full(
     are_as_assumed(result.outlook.years, history.policy, assumptions)
   }
 
+  // Its ordinary premium is what it would cost with no accidents.
+  claim if succeeds {
+    every ahead, year in result.outlook.years {
+      year.ordinary_premium.units
+        == cents_at(history.policy, :coming(bases_of(result.outlook.years)), [], ahead)
+    }
+  }
+
   // Each is on exactly one rung, and each accident has the rises that it causes still to come.
   claim if succeeds {
-    is_coming_bill(result.outlook.before, history.policy, bases_of(result.outlook.years), ordered)
+    is_bill_for(
+      result.outlook.before,
+      history.policy,
+      :coming(bases_of(result.outlook.years)),
+      ordered,
+    )
   }
 
   claim if succeeds {
-    is_coming_bill(result.outlook.after, history.policy, bases_of(result.outlook.years), decided)
+    is_bill_for(
+      result.outlook.after,
+      history.policy,
+      :coming(bases_of(result.outlook.years)),
+      decided,
+    )
   }
 
   // A cleared accident has nothing to come.
@@ -126,8 +142,8 @@ pub fn estimate_in_full(
   bases = base_premiums(history, assumptions, count)
 
   years = coming_years(policy, bases)
-  before = coming_bill(policy, bases, earlier)
-  after = coming_bill(policy, bases, revised)
+  before = bill(policy, :coming(bases), earlier)
+  after = bill(policy, :coming(bases), revised)
 
   var accounts = List<ClosingAccount>()
   for at, account in settlement.accounts {
@@ -157,28 +173,27 @@ spec fn has_member_to_renew(history: History) -> Bool {
 
 pub spec fn bases_of(years: [ComingYear]) -> [Price] { years.map(year => year.base_premium) }
 
-// Each year has its label, the assumed base premium, and its premium with no accidents.
+// Each year has its label, and the assumed base premium.
 pub spec fn are_as_assumed(years: [ComingYear], policy: Policy, assumptions: Assumptions) -> Bool {
   every ahead, year in years {
     year.year == policy.next_renewal.year + ahead
       and year.base_premium.units == base_cents(policy, assumptions, ahead)
-      and year.ordinary_premium.units == coming_cents(policy, bases_of(years), [], ahead)
   }
 }
 
 fn coming_years(policy: Policy, bases: [Price]) -> List<ComingYear> {
-  proved require coming_gross_cents(policy, bases) < 1 << 63
+  proved require gross_cents(policy, :coming(bases)) < 1 << 63
   claim never panics
   claim bases_of(result) == bases
   claim every ahead, year in result {
     year.year == policy.next_renewal.year + ahead
-      and year.ordinary_premium.units == coming_cents(policy, bases, [], ahead)
+      and year.ordinary_premium.units == cents_at(policy, :coming(bases), [], ahead)
   }
 
-  claim result.sum(year => year.ordinary_premium.units) == coming_total_cents(policy, bases, [])
+  claim result.sum(year => year.ordinary_premium.units) == total_cents(policy, :coming(bases), [])
 
   var years = List<ComingYear>()
-  for ahead, quote in replay_coming(policy, bases, []) {
+  for ahead, quote in Replay(policy, :coming(bases)).quotes([]) {
     years.push(ComingYear {
       year: Int(policy.next_renewal.year) + ahead,
       base_premium: bases[ahead],

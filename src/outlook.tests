@@ -1,6 +1,8 @@
 import ./ladder { Rung }
 import ./policy { Renewal }
-import ./samples { crash, day, decide, five_years, held, one_in_three, one_year, paid, street }
+import ./samples {
+  crash, day, decide, five_years, held, listed_quotes, one_in_three, one_year, paid, street,
+}
 
 test "an accident in the last listed year has all its rises still to come" {
   estimated = estimate_in_full(one_year(3, 640), decide(at_fault: "gate"), Assumptions {})
@@ -92,7 +94,7 @@ fn renew(edit history: History, base_premium: Price) {
   history.policy.next_renewal = day("{starts.year + 1}-01-01")
   renewal = Renewal { ..history.policy.last_renewal(), starts, base_premium }
   history.policy.renewals.push(renewal)
-  quotes = history.policy.replay(history.accidents)
+  quotes = listed_quotes(history.policy, history.accidents)
   history.payments.push(paid("Bo", quotes[quotes.size - 1].premium))
 }
 
@@ -109,7 +111,7 @@ test "the estimate comes true, and later renewals add nothing" {
   }
 
   history.payments = [
-    paid("Bo", history.policy.replay(history.accidents).sum(quote => quote.premium)),
+    paid("Bo", listed_quotes(history.policy, history.accidents).sum(quote => quote.premium)),
   ]
   decisions = decide(at_fault: dates[0])
 

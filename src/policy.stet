@@ -1,9 +1,9 @@
-// The insurer's side: replays the discount through every renewal, and prices each one.
+// The insurer's side: its policy, and the rules that give each renewal's rung and discounts.
 import json { Json }
 import time { Date }
 import ./accidents { Accident, count_faults, faults_between }
 import ./ladder { Discounts, Ladder, climb, fall, rung_after_claims }
-import ./money { Money, Percent, Price, discounted }
+import ./money { Percent, Price }
 
 pub type Years = Size where it >= 1, "must be at least 1"
 
@@ -42,9 +42,6 @@ pub data Policy is Json {
     "a renewal's discounts must have one for each rung"
 
 fn is_earlier(first: Date, second: Date) -> Bool { first.day_number() < second.day_number() }
-
-// What the insurer charges at one renewal.
-pub data Quote is Json { rung: Size, premium: Money }
 
 // The day after a policy year's last.
 pub spec fn year_end(policy: Policy, year: Int) -> Date {
@@ -105,66 +102,6 @@ pub spec fn discount_at(policy: Policy, year: Int, rung: Int) -> Percent {
   discount_at(policy, year - 1, rung)
 }
 
-// These are a renewal's discounts, where none stands for the ladder's own.
-pub spec fn hold_at(discounts: [Percent]?, policy: Policy, year: Int) -> Bool {
-  (discounts?.size else policy.ladder.size) == policy.ladder.size
-    and every rung in 0..policy.ladder.size {
-      discount_at(policy, year, rung)
-        == if discounts is some(brought) { brought[rung] } else { policy.ladder[rung].discount }
-    }
-}
-
-// What a renewal with these terms costs, in cents.
-pub spec fn cents_quoted(discount: Percent, base_premium: Price, fees: Price) -> Int {
-  (base_premium.units * (10_000 - discount.units) + 5_000) / 10_000 + fees.units
-}
-
-// A listed renewal's premium on a rung, in cents.
-pub spec fn cents_on_rung(policy: Policy, year: Int, rung: Int) -> Int {
-  require 0 <= year < policy.renewals.size, 0 <= rung < policy.ladder.size
-
-  renewal = policy.renewals[year]
-  cents_quoted(discount_at(policy, year, rung), renewal.base_premium, renewal.fees)
-}
-
-// A renewal's premium after these accidents, in cents.
-pub spec fn cents_at(policy: Policy, accidents: [Accident], year: Int) -> Int {
-  require 0 <= year < policy.renewals.size
-  claim 0 <= result <= policy.renewals[year].base_premium.units + policy.renewals[year].fees.units
-
-  cents_on_rung(policy, year, rung_at(policy, accidents, year))
-}
-
-// All the premiums before any discount, with their fees.
-pub spec fn gross_cents(policy: Policy) -> Int {
-  policy.renewals.sum(renewal => renewal.base_premium.units + renewal.fees.units)
-}
-
-// Returns a quote for each renewal, as if these were the only accidents.
-internal fn Policy.replay(self, accidents: [Accident]) -> List<Quote> {
-  proved require gross_cents(self) < 1 << 63
-  claim never panics
-  claim result.size == @renewals.size
-  claim every year, quote in result {
-    quote.rung < @ladder.size and quote.rung == rung_at(self, accidents, year)
-  }
-
-  claim every year, quote in result {
-    quote.premium >= 0 and quote.premium.units == cents_at(self, accidents, year)
-  }
-
-  rungs = @rungs(accidents, @renewals.size)
-  var quotes = List<Quote>(), discounts: [Percent]? = none
-  for year, renewal in @renewals {
-    invariant hold_at(discounts, self, year - 1)
-
-    if renewal.discounts is some(brought) { discounts = brought[..] }
-    quotes.push(@quote(rungs[year], discounts, renewal.base_premium, renewal.fees))
-  }
-
-  quotes
-}
-
 // Returns the rungs of the first `count` renewals, listed or still to come, as if these were the
 // only accidents.
 internal fn Policy.rungs(self, accidents: [Accident], count: Size) -> List<Size> {
@@ -180,52 +117,23 @@ internal fn Policy.rungs(self, accidents: [Accident], count: Size) -> List<Size>
     invariant rung == rung_at(self, accidents, year)
 
     rungs.push(rung)
-    rung = @next_rung(accidents, year, rung)
+    rung = if year < @renewals.size {
+      @next_rung(accidents, year, rung)
+    } else {
+      climb(@ladder, rung)
+    }
   }
 
   rungs
-}
-
-// Returns the last discounts that a renewal brought, which hold for those that aren't listed yet.
-internal fn Policy.coming_discounts(self) -> [Percent]? {
-  claim never panics
-  claim hold_at(result, self, @renewals.size - 1)
-
-  var discounts: [Percent]? = none
-  for renewal in @renewals {
-    if renewal.discounts is some(brought) { discounts = brought[..] }
-  }
-
-  discounts
-}
-
-// With no `discounts`, the ladder's own apply.
-internal fn Policy.quote(
-  self,
-  rung: Size,
-  discounts: [Percent]?,
-  base_premium: Price,
-  fees: Price,
-) -> Quote {
-  require rung < @ladder.size, (discounts?.size else @ladder.size) == @ladder.size
-
-  discount = if discounts is some(brought) { brought[rung] } else { @ladder[rung].discount }
-  Quote { rung, premium: discounted(base_premium, discount) + fees }
 }
 
 internal fn Policy.last_renewal(self) -> Renewal { @renewals[@renewals.size - 1] }
 
 // A year whose claims are all forgiven keeps its rung, but doesn't climb.
 fn Policy.next_rung(self, accidents: [Accident], year: Size, rung: Size) -> Size {
-  require rung < @ladder.size
+  require year < @renewals.size, rung < @ladder.size
 
-  is_listed = year < @renewals.size
-  faults = if is_listed {
-    count_faults(accidents, @renewals[year].starts, @end_of(year))
-  } else {
-    0
-  }
-
+  faults = count_faults(accidents, @renewals[year].starts, @end_of(year))
   if faults == 0 { return climb(@ladder, rung) }
   forgiven = min(faults, @forgivable(accidents, year, rung))
   fall(@ladder, rung, faults - forgiven)

@@ -2,12 +2,11 @@ import json
 import ./samples { crash, day, five_years, one_in_three }
 
 fn rungs(policy: Policy, dates: [Str]) -> List<Size> {
-  policy.replay(dates.map(date => crash(date))).map(quote => quote.rung)
+  policy.rungs(dates.map(date => crash(date)), policy.renewals.size)
 }
 
 test "claim-free years climb to the top, and stay there" {
   expect rungs(five_years(2), []) == [2, 3, 4, 5, 5]
-  expect five_years(2).replay([]).map(quote => quote.premium) == [700, 600, 500, 400, 400]
 }
 
 test "each at-fault claim drops the next renewal" {
@@ -19,16 +18,6 @@ test "each at-fault claim drops the next renewal" {
 test "an accident on the day of a renewal belongs to the new year" {
   expect rungs(five_years(5), ["2020-12-31"]) == [5, 3, 4, 5, 5]
   expect rungs(five_years(5), ["2021-01-01"]) == [5, 5, 3, 4, 5]
-}
-
-test "a year with only a cleared accident is claim-free" {
-  expect five_years(2).replay([crash("2020-06-01", fault: :cleared)]) == five_years(2).replay([])
-}
-
-test "fees aren't discounted" {
-  var policy = five_years(4)
-  policy.renewals[0].fees = 25.50
-  expect policy.replay([])[0] == Quote { rung: 4, premium: 525.50 }
 }
 
 const from_rung_3 = Protection { ..one_in_three, from_rung: 3 }

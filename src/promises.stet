@@ -32,7 +32,7 @@ proof fn bill_spares_the_blameless(
   accidents: [Accident],
   name: Str,
 ) {
-  require is_bill_for(charged, policy, accidents)
+  require is_bill_for(charged, policy, :listed, accidents)
   claim if is_blameless(name, accidents) { cents_surcharged(charged.surcharges, name) == 0 }
 }
 
@@ -48,7 +48,13 @@ pub proof fn outsiders_pay_nothing(history: History, decisions: Decisions) {
     }
   } by {
     period = period_of(policy, at)
-    nothing_due_if_missed(cents_at(policy, [], at), period, history.members, member, period.until)
+    nothing_due_if_missed(
+      cents_at(policy, :listed, [], at),
+      period,
+      history.members,
+      member,
+      period.until,
+    )
   }
 }
 
@@ -100,8 +106,8 @@ pub proof fn clearing_costs_no_more(history: History, decisions: Decisions) {
   earlier = in_date_order(history.accidents)
   revised = redecide(earlier, decisions)
   prove every year in 0..policy.renewals.size {
-    cents_at(policy, revised, year) <= cents_at(policy, earlier, year)
+    cents_at(policy, :listed, revised, year) <= cents_at(policy, :listed, earlier, year)
   } by {
-    fewer_faults_cost_no_more(policy, revised, earlier, year)
+    fewer_faults_cost_no_more(policy, :listed, revised, earlier, year)
   }
 }

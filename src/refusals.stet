@@ -8,7 +8,7 @@ pub spec fn is_sound(history: History, decisions: Decisions) -> Bool {
     and every id, _ in decisions { has_accident(history, id) }
     and is_never_without_members(history.policy, history.members)
     and history.payments.sum(payment => payment.amount.units)
-      == total_cents(history.policy, history.accidents)
+      == total_cents(history.policy, :listed, history.accidents)
 }
 
 // What the problem says is true, down to the name, day or amounts that it gives.
@@ -19,10 +19,10 @@ pub spec fn is_problem_with(problem: Problem, history: History, decisions: Decis
     :nobody_to_pay(day) => has_nobody_on(policy, history.members, day)
     :payments_differ(paid, premiums) => paid.units
         == history.payments.sum(payment => payment.amount.units)
-      and paid.units != total_cents(policy, history.accidents)
+      and paid.units != total_cents(policy, :listed, history.accidents)
       and premiums.size == policy.renewals.size
       and every year, premium in premiums {
-        premium.units == cents_at(policy, history.accidents, year)
+        premium.units == cents_at(policy, :listed, history.accidents, year)
       }
     else => is_mistake_in(problem, history)
   }
@@ -36,16 +36,18 @@ spec fn has_accident(history: History, id: Str) -> Bool {
 proof fn order_changes_no_premium(policy: Policy, listed: [Accident], sorted: [Accident]) {
   require is_permutation(sorted, listed)
   claim every year in 0..policy.renewals.size {
-    cents_at(policy, sorted, year) == cents_at(policy, listed, year)
+    cents_at(policy, :listed, sorted, year) == cents_at(policy, :listed, listed, year)
   }
 
-  claim total_cents(policy, sorted) == total_cents(policy, listed)
+  claim total_cents(policy, :listed, sorted) == total_cents(policy, :listed, listed)
 
   // Neither order is dearer than the other, so they cost the same.
   prove every year in 0..policy.renewals.size {
-    cents_at(policy, sorted, year) == cents_at(policy, listed, year)
+    cents_at(policy, :listed, sorted, year) == cents_at(policy, :listed, listed, year)
   } by {
-    fewer_faults_cost_no_more(policy, sorted, listed, year)
-    fewer_faults_cost_no_more(policy, listed, sorted, year)  // Neither costs more than the other.
+    fewer_faults_cost_no_more(policy, :listed, sorted, listed, year)
+
+    // Neither costs more than the other.
+    fewer_faults_cost_no_more(policy, :listed, listed, sorted, year)
   }
 }

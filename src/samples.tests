@@ -6,6 +6,7 @@ import ./ladder { Ladder, Rung }
 import ./members { Member }
 import ./money { Money }
 import ./policy { Policy, Protection, Renewal }
+import ./replay { Quote, Replay }
 import ./settlement { Settlement }
 
 pub fn day(written: Str) -> Date { Date.parse(written) else panic("a test's date is valid") }
@@ -83,6 +84,10 @@ pub fn one_year(first_rung: Size, premium: Money, protection: Protection? = none
     accidents: [Accident { ..crash("2024-06-01", "Ann", :cleared), id: "gate" }],
     payments: [paid("Ann", premium)],
   }
+}
+
+pub fn listed_quotes(policy: Policy, accidents: [Accident]) -> List<Quote> {
+  Replay(policy, :listed).quotes(accidents)
 }
 
 pub fn adjustments(settled: Settlement) -> List<Money> {

@@ -11,14 +11,13 @@ import ./history {
 }
 import ./members { Member, is_member_on, misses, nothing_due_if_missed }
 import ./money { Money, absolute_cents, subtotals_fit }
-import ./policy { Policy, cents_at }
+import ./policy { Policy }
+import ./replay { cents_at, total_cents }
 import ./shares {
   Year, are_shared_fairly, has_nobody_on, is_never_without_members, is_shared_alone, period_of,
   share_ordinary_premiums,
 }
-import ./surcharges {
-  Bill, bill, cents_surcharged, is_bill_for, same_start_same_surcharge, total_cents,
-}
+import ./surcharges { Bill, bill, cents_surcharged, is_bill_for, same_start_same_surcharge }
 
 // A sum that's left for next time. It's positive if the member still owes it, and negative if
 // they're still owed it.
@@ -51,8 +50,8 @@ pub fn settle_in_full(history: History, decisions: Decisions) -> Settlement fail
   claim if fails problem { is_problem_with(problem, history, decisions) }
 
   // Each renewal is on exactly one rung, and each accident costs the rise that it caused.
-  claim if succeeds { is_bill_for(result.before, history.policy, earlier) }
-  claim if succeeds { is_bill_for(result.after, history.policy, revised) }
+  claim if succeeds { is_bill_for(result.before, history.policy, :listed, earlier) }
+  claim if succeeds { is_bill_for(result.after, history.policy, :listed, revised) }
 
   // Nobody shares ordinary premiums from before joining, or from after leaving. No accident,
   // decision or other year has any bearing on a year's shares.
@@ -72,7 +71,8 @@ pub fn settle_in_full(history: History, decisions: Decisions) -> Settlement fail
   // The neighbors' adjustments add up exactly to the insurer's.
   claim if succeeds {
     result.insurer_adjustment.units
-      == total_cents(history.policy, revised) - total_cents(history.policy, earlier)
+      == total_cents(history.policy, :listed, revised)
+        - total_cents(history.policy, :listed, earlier)
   }
 
   claim if succeeds {
@@ -94,8 +94,8 @@ pub fn settle_in_full(history: History, decisions: Decisions) -> Settlement fail
   accidents = in_date_order(history.accidents)
   proof order_changes_no_premium(history.policy, history.accidents, accidents)
 
-  before = bill(history.policy, accidents)
-  after = bill(history.policy, redecide(accidents, decisions))
+  before = bill(history.policy, :listed, accidents)
+  after = bill(history.policy, :listed, redecide(accidents, decisions))
 
   prove premium_and_payment_cents(history) < 1 << 63
   proof subtotals_fit(

@@ -7,7 +7,8 @@ import ./members {
   Member, Period, are_equal_shares, has_members_throughout, is_gap, most_due, share, treats_alike,
 }
 import ./money { Money }
-import ./policy { Policy, cents_at, gross_cents, year_end }
+import ./policy { Policy, year_end }
+import ./replay { Replay, cents_at, gross_cents }
 
 // The premium that a renewal would have had with no at-fault accidents. `shares` has an amount for
 // each member.
@@ -33,7 +34,7 @@ pub spec fn are_shared_fairly(years: [Year], policy: Policy, members: [Member]) 
 pub spec fn is_shared_fairly(year: Year, policy: Policy, at: Int, members: [Member]) -> Bool {
   require 0 <= at < policy.renewals.size
 
-  premium = cents_at(policy, [], at)
+  premium = cents_at(policy, :listed, [], at)
   period = period_of(policy, at)
   year.starts == policy.renewals[at].starts
     and year.ordinary_premium.units == premium
@@ -64,7 +65,7 @@ pub spec fn has_nobody_on(policy: Policy, members: [Member], day: Date) -> Bool 
 }
 
 pub fn share_ordinary_premiums(policy: Policy, members: [Member]) -> List<Year> fails Problem {
-  proved require gross_cents(policy) < 1 << 63
+  proved require gross_cents(policy, :listed) < 1 << 63
   claim never panics
   claim if succeeds { are_shared_fairly(result, policy, members) }
   claim if succeeds {
@@ -77,7 +78,7 @@ pub fn share_ordinary_premiums(policy: Policy, members: [Member]) -> List<Year> 
   }
 
   var years = List<Year>()
-  for at, quote in policy.replay([]) {
+  for at, quote in Replay(policy, :listed).quotes([]) {
     invariant years.size == at
 
     // Each year so far has been shared fairly.

@@ -2,11 +2,11 @@ import ./accidents { in_date_order, redecide }
 import ./samples { crash, decide, five_years, one_in_three }
 
 fn totals(policy: Policy, accidents: [Accident]) -> List<Money> {
-  attribute(policy, accidents).map(surcharge => surcharge.total)
+  bill(policy, :listed, accidents).surcharges.map(surcharge => surcharge.total)
 }
 
 test "an accident costs the rise at every renewal until the discount has recovered" {
-  surcharge = attribute(five_years(5), [crash("2020-06-01")])[0]
+  surcharge = bill(five_years(5), :listed, [crash("2020-06-01")]).surcharges[0]
   expect surcharge.rises == [0, 200, 100, 0, 0] and surcharge.total == 300
 }
 
@@ -33,8 +33,17 @@ test "a forgiven accident costs only the year that it didn't climb" {
 test "a bill follows the new decisions, with its accidents in date order" {
   listed = [crash("2021-06-01", "Bo"), crash("2020-06-01", "Ann")]
   decisions = decide(cleared: "2020-06-01")
-  revised = bill(five_years(5), redecide(in_date_order(listed), decisions))
+  revised = bill(five_years(5), :listed, redecide(in_date_order(listed), decisions))
   expect revised.quotes.map(quote => quote.rung) == [5, 5, 3, 4, 5] and revised.total == 2300
   expect revised.surcharges.map(surcharge => surcharge.accident.driver) == ["Ann", "Bo"]
   expect revised.surcharges.map(surcharge => surcharge.total) == [0, 300]
+}
+
+test "the coming rises go to each accident on top of those before it" {
+  accidents = [crash("2023-06-01"), crash("2024-02-01", fault: :cleared), crash("2024-06-01")]
+  charged = bill(five_years(5), :coming([1000, 1000, 1000, 2000]), accidents)
+  expect charged.quotes.map(quote => quote.rung) == [1, 2, 3, 4] and charged.total == 3100
+  expect charged.surcharges.map(surcharge => surcharge.rises)
+    == [[100, 0, 0, 0], [0, 0, 0, 0], [300, 300, 200, 200]]
+  expect charged.surcharges.map(surcharge => surcharge.total) == [100, 0, 1000]
 }
