@@ -34,6 +34,7 @@ Cents:
 - A discounted premium is rounded to the nearest cent, with a half going up. So is each coming base premium, which grows from the rounded one before it.
 - A premium is spread evenly over its days, with the running total rounded down to a cent. Between one change of members and the next, odd cents go to those listed first.
 - The member who carries the small sums' difference can be a former one. Their adjustment is settled even if the difference takes it below the minimum.
+- A member whose adjustment is already zero has nothing left for next time, and gets no line for it.
 
 Refusals:
 - A ladder is refused if a claim could lead upward, or if a higher rung has a lower discount or drops to a lower rung.
