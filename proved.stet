@@ -137,11 +137,13 @@ proof fn only_own_surcharge_moves(
     same_start_same_surcharge(policy, before, earlier, after, revised, done)
   }
 
-  // So the driver's totals before and after this accident stay as they were.
+  // So the driver's total for the earlier accidents stays as it was.
   prove cents_surcharged(after.surcharges[..at], driver)
     == cents_surcharged(before.surcharges[..at], driver)
+
+  // And the later ones cost the driver nothing, either now or before.
   prove cents_surcharged(after.surcharges[at + 1..], driver) == 0
-  prove cents_surcharged(before.surcharges[at + 1..], driver) == 0
+    and cents_surcharged(before.surcharges[at + 1..], driver) == 0
 }
 
 // The estimate comes true. `later` lists some or all of the coming renewals as they were assumed,

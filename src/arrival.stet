@@ -75,9 +75,7 @@ pub proof fn surcharge_comes_true(
       )
     }
 
-    if ahead < 0 {
-      prove is_rise_for(settled.rises[year], policy, :listed, accidents, at, year)
-    } else if ahead >= bases.size {
+    if ahead >= bases.size {
       stays_caught_up(policy, accidents, at, ahead)
       stays_caught_up(policy, accidents, at + 1, ahead)
     }

@@ -1,4 +1,4 @@
-import ../resettle { Account, Assumptions, Decisions, History, estimate, settle }
+import ../resettle { Account, Decisions, History, estimate, settle }
 import ./samples { adjustments, crash, decide, held, paid, street }
 
 // Ann and Bo have paid this much too little, and Cy has made up the difference.

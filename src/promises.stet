@@ -92,6 +92,7 @@ pub proof fn only_decisions_change_surcharges(history: History, decisions: Decis
       surcharge == settled.before.surcharges[at]
     }
   } by {
+    // Both bills have the same accidents this far.
     same_start_same_surcharge(history.policy, settled.after, revised, settled.before, earlier, at)
   }
 }

@@ -9,7 +9,7 @@ import ./fairness { fewer_faults_cost_no_more }
 import ./history {
   History, Problem, fits_together, has_absent_driver, is_mistake_in, premium_and_payment_cents,
 }
-import ./members { Member, is_member_on, misses, nothing_due_if_missed }
+import ./members { is_member_on, misses, nothing_due_if_missed }
 import ./money { Money, absolute_cents, subtotals_fit }
 import ./policy { Policy }
 import ./replay { cents_at, total_cents }

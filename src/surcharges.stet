@@ -94,10 +94,6 @@ pub fn bill(policy: Policy, span: Span, accidents: [Accident]) -> Bill {
     // Each rise starts where the one before it ended, so together they make up the whole rise.
     invariant surcharges.sum(surcharge => surcharge.total.units)
       == total_cents(policy, span, accidents[..at]) - total_cents(policy, span, [])
-    invariant every year in 0..renewals_in(policy, span) {
-      cents_risen(surcharges, year)
-        == cents_at(policy, span, accidents[..at], year) - cents_at(policy, span, [], year)
-    }
 
     with_it = replay.quotes(accidents[..at + 1])
     proof differences_are_rises(policy, span, accidents, at, quotes, with_it)

@@ -1,5 +1,5 @@
 // The histories that the command refuses, what it says of each, and the nearest that it accepts.
-import server/scenarios { run_command }
+import server/scenarios
 import ./demo { HistoryFile, discounted_in_2027, street }
 import ./main { refused_with, run, to_settle, with_tool }
 
